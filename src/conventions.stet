@@ -1,0 +1,43 @@
+// The conventions that steps can disagree about, and what it means for two settings to agree.
+
+pub table Convention | title: Str {
+  order              | "sort order"
+  encoding           | "text encoding"
+  timezone           | "time zone"
+}
+
+// One value for each convention.
+pub data PerConvention<T> { order: T, encoding: T, timezone: T }
+
+pub fn PerConvention.of(self, convention: Convention) -> read T {
+  match convention {
+    :order => @order
+    :encoding => @encoding
+    :timezone => @timezone
+  }
+}
+
+// What a setting does, however it's spelled.
+pub type Meaning =
+  | exact(Text)   // Two of these behave alike just when their keys are equal.
+  | opaque(Text)  // Only the name is known, and another name may mean the same.
+  | unknown
+
+pub data Choice {
+  meaning: Meaning,
+  // Where it comes from, for the report, such as "LANG=en_US.UTF-8".
+  origin: Text,
+}
+
+pub type Agreement = same | different | unsure
+
+pub fn agreement(a: Meaning, b: Meaning) -> Agreement {
+  claim (result == :same) == (a == b and a != :unknown)
+  claim (result == :different) == (a is :exact(_) and b is :exact(_) and a != b)
+
+  match (a, b) {
+    (:exact(x), :exact(y)) => if x == y { :same } else { :different }
+    (:opaque(x), :opaque(y)) if x == y => :same
+    else => :unsure
+  }
+}

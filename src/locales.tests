@@ -1,0 +1,50 @@
+import ./conventions { agreement }
+
+fn env_of(variables: [(Text, Text)]) -> Environment {
+  Environment { variables: Map.of_pairs(variables) }
+}
+
+test "LC_ALL overrides the category, which overrides LANG" {
+  var variables: List<(Text, Text)> = []
+  expect sort_order(env_of(variables)) == Choice { meaning: :exact("C"), origin: "C (default)" }
+  variables.push(("LANG", "de_DE.UTF-8"))
+  expect sort_order(env_of(variables)).origin == "LANG=de_DE.UTF-8"
+  variables.push(("LC_COLLATE", "sv_SE.UTF-8"))
+  expect sort_order(env_of(variables))
+    == Choice { meaning: :exact("sv_SE"), origin: "LC_COLLATE=sv_SE.UTF-8" }
+  variables.push(("LC_ALL", "POSIX"))
+  expect sort_order(env_of(variables)) == Choice { meaning: :exact("C"), origin: "LC_ALL=POSIX" }
+}
+
+test "empty variables are ignored" {
+  env = env_of([("LC_ALL", ""), ("LC_COLLATE", ""), ("LC_CTYPE", "C.UTF-8"), ("LANG", "de_DE")])
+  expect sort_order(env).origin == "LANG=de_DE"
+  expect text_encoding(env) == Choice { meaning: :exact("utf8"), origin: "LC_CTYPE=C.UTF-8" }
+  expect text_encoding(env_of([("LANG", "")])).origin == "C (default)"
+}
+
+test "a category's variable affects only that category" {
+  expect text_encoding(env_of([("LC_COLLATE", "de_DE.UTF-8")])).meaning == :exact("ascii")
+  expect sort_order(env_of([("LC_CTYPE", "de_DE.UTF-8"), ("LANGUAGE", "de")])).meaning
+    == :exact("C")
+}
+
+test "sort orders are compared by what they mean" {
+  expect agreement(order_of("C"), order_of(each("POSIX", "C.UTF-8", "C.utf8"))) == :same
+  expect agreement(order_of("de_DE"), order_of(each("de_DE.UTF-8", "de_DE@euro"))) == :same
+  expect agreement(order_of("en_US.UTF-8"), order_of(each("C.UTF-8", "sv_SE.UTF-8"))) == :different
+  expect agreement(order_of("sr_RS"), order_of("sr_RS@latin")) == :different
+  expect agreement(order_of("/opt/locales/C.mine"), order_of("C")) == :unsure
+}
+
+test "encodings are compared by what they mean" {
+  expect agreement(encoding_of("en_US.UTF-8"), encoding_of(each("C.utf8", "sr_RS.utf-8@latin")))
+    == :same
+  expect agreement(encoding_of("de_DE.ISO-8859-1"), encoding_of("en_US.latin1")) == :same
+  expect agreement(encoding_of("C.UTF-8"), encoding_of(each("C", "de_DE.ISO-8859-1"))) == :different
+}
+
+test "a locale that names no codeset is only known to agree with itself" {
+  expect agreement(encoding_of("en_US"), encoding_of("en_US")) == :same
+  expect agreement(encoding_of("en_US"), encoding_of(each("en_US.UTF-8", "C", "de_DE"))) == :unsure
+}
