@@ -1,0 +1,120 @@
+// The supplied table, which says what each command does with each convention.
+import ./conventions { PerConvention }
+
+// A command that has none of these neither cares about the convention nor passes it on.
+pub data Roles {
+  produces: Bool = false,   // Its output follows its own setting.
+  preserves: Bool = false,  // Its output keeps what its input had.
+  depends: Bool = false,    // It assumes that its input follows its own setting.
+}
+
+pub data Row {
+  line_number: Int,
+  command: Text,
+  // The row only applies if all of these are among the command's arguments.
+  arguments: List<Text>,
+  roles: PerConvention<Roles>,
+}
+
+pub data Table { rows: List<Row> }
+
+pub type Problem =
+  | no_header
+  | too_few_columns
+  | path_as_command
+  | bad_role(Text)
+  | hidden_by(line_number: Int)
+
+pub data BadTable { line_number: Int, problem: Problem }
+
+const header = "command order encoding timezone"
+
+pub fn Problem.message(self) -> Text {
+  match self {
+    :no_header => "expected the header \"{header}\""
+    :too_few_columns => "expected a command, and its roles for order, encoding and timezone"
+    :path_as_command => "expected a command's name, without its folder"
+    :bad_role(word) => "expected produces, preserves, depends or a lone -, but found \"{word}\""
+    :hidden_by(line_number) => "this row can never apply, since line {line_number} matches first"
+  }
+}
+
+pub fn parse(text: Str) -> Table {
+  var commands = Table { rows: [] }, has_header = false
+  for index, line in text.lines() {
+    line_number = index + 1
+    words = words_before_comment(line)
+    if words.is_empty() { continue }
+    if not has_header {
+      if words.join(" ") != header { fail BadTable { line_number, problem: :no_header } }
+      has_header = true
+      continue
+    }
+
+    row = parse_row(line_number, words) catch problem { fail BadTable { line_number, problem } }
+    if commands.row_for(row.command, row.arguments) is some(earlier) {
+      fail BadTable { line_number, problem: :hidden_by(earlier.line_number) }
+    }
+
+    commands.rows.push(row)
+  }
+
+  if not has_header { fail BadTable { line_number: 1, problem: :no_header } }
+  commands
+}
+
+fn words_before_comment(line: Str) -> List<Text> {
+  var words = List<Text>()
+  for word in line.words() {
+    if word.starts_with("#") { break }
+    words.push(word)
+  }
+
+  words
+}
+
+fn parse_row(line_number: Int, words: [Text]) -> Row {
+  if words.size < 4 { fail Problem.too_few_columns }
+  if words[0].has('/') { fail Problem.path_as_command }
+  first_role = words.size - 3
+  roles = PerConvention {
+    order: parse_roles(words[first_role]),
+    encoding: parse_roles(words[first_role + 1]),
+    timezone: parse_roles(words[first_role + 2]),
+  }
+
+  Row { line_number, command: words[0], arguments: copy words[1..first_role], roles }
+}
+
+fn parse_roles(cell: Str) -> Roles {
+  var roles = Roles {}
+  if cell == "-" { return roles }
+  for word in cell.split(',') {
+    match word {
+      "produces" => roles.produces = true
+      "preserves" => roles.preserves = true
+      "depends" => roles.depends = true
+      else => fail Problem.bad_role(word)
+    }
+  }
+
+  roles
+}
+
+// Returns the first row that applies, or none if the command is unknown.
+pub fn Table.row_for(self, command: Str, arguments: [Text]) -> Row? {
+  @rows.first_where(row => row.applies_to(command, arguments))
+}
+
+fn Row.applies_to(self, command: Str, arguments: [Text]) -> Bool {
+  @command == command and @arguments.all(wanted => {
+    arguments.any(given => given == wanted or file_name(given) == wanted)
+  })
+}
+
+pub fn Row.title(self) -> Text { ([@command] + @arguments).join(" ") }
+
+pub fn file_name(path: Str) -> Str {
+  (before, after) = path.cut_last('/')
+  after else before
+}
