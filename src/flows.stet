@@ -8,25 +8,59 @@ import ./routes { Network, Route }
 // nodes, and the channels are numbered after them.
 pub data Trace { convention: Convention, route: Route }
 
+pub fn Trace.source(self) -> Size { @route[0] }
+
+pub fn Trace.consumer(self) -> Size { @route[@route.size - 1] }
+
+// What's known to happen, or all that can't be ruled out.
+type Outlook = certain | possible
+
 // Traces each producer to each step that depends on the convention and has another setting.
 pub fn mismatches(job: Job) -> List<Trace> {
+  traces_in(job, :certain, (convention, node, consumer) => {
+    node < job.steps.size
+      and roles_of(job.steps[node], convention, :certain).produces
+      and agreement_of(job.steps[node], job.steps[consumer], convention) == :different
+  })
+}
+
+// Traces the mismatches that can't be ruled out, including the certain ones. The others involve an
+// unknown command, a descriptor that may be idle, or settings that can't be compared.
+pub fn possible_mismatches(job: Job) -> List<Trace> {
+  traces_in(job, :possible, (convention, node, consumer) => {
+    node < job.steps.size
+      and roles_of(job.steps[node], convention, :possible).produces
+      and agreement_of(job.steps[node], job.steps[consumer], convention) != :same
+  })
+}
+
+// Traces each channel that's fed from outside the job to each step that's known to depend on it.
+pub fn outside_inputs(job: Job) -> List<Trace> {
+  is_outside = job.channels.map(channel => channel.is_fed_from_outside())
+  traces_in(job, :possible, (convention, node, consumer) => {
+    node >= job.steps.size
+      and is_outside[node - job.steps.size]
+      and roles_of(job.steps[consumer], convention, :certain).depends
+  })
+}
+
+// `is_source` takes a convention, a node, and a step that depends on that convention.
+fn traces_in(
+  job: Job,
+  outlook: Outlook,
+  is_source: pure fn(Convention, Size, Size) -> Bool,
+) -> List<Trace> {
   var traces = List<Trace>()
   for convention in Convention.all {
-    network = network_of(job, convention)
+    network = network_of(job, convention, outlook)
     for consumer in 0..job.steps.size {
-      if not roles_of(job.steps[consumer], convention).depends { continue }
-      found = network.routes_to(consumer, node => clashes(job, convention, node, consumer))
+      if not roles_of(job.steps[consumer], convention, outlook).depends { continue }
+      found = network.routes_to(consumer, node => is_source(convention, node, consumer))
       for route in take found { traces.push(Trace { convention, route }) }
     }
   }
 
   traces
-}
-
-fn clashes(job: Job, convention: Convention, node: Size, consumer: Size) -> Bool {
-  node < job.steps.size
-    and roles_of(job.steps[node], convention).produces
-    and agreement_of(job.steps[node], job.steps[consumer], convention) == :different
 }
 
 fn agreement_of(a: Step, b: Step, convention: Convention) -> Agreement {
@@ -36,26 +70,30 @@ fn agreement_of(a: Step, b: Step, convention: Convention) -> Agreement {
   )
 }
 
-fn roles_of(step: Step, convention: Convention) -> Roles {
-  row = step.row else return Roles {}
-  row.roles.of(convention)
+// An unknown command has no role for certain, and may have any.
+fn roles_of(step: Step, convention: Convention, outlook: Outlook) -> Roles {
+  if step.row is some(row) { return row.roles.of(convention) }
+  may = outlook == :possible
+  Roles { produces: may, preserves: may, depends: may }
 }
 
-fn network_of(job: Job, convention: Convention) -> Network {
+fn is_used(end: End, outlook: Outlook) -> Bool { outlook == :possible or not end.may_be_idle }
+
+fn network_of(job: Job, convention: Convention, outlook: Outlook) -> Network {
   var feeders = List.filled(job.steps.size + job.channels.size, List<Size>())
   for index, channel in job.channels {
     node = job.steps.size + index
     for end in channel.writers {
-      if not end.may_be_idle { feeders[node].push(end.step) }
+      if is_used(end, outlook) { feeders[node].push(end.step) }
     }
 
     for end in channel.readers {
-      if not end.may_be_idle { feeders[end.step].push(node) }
+      if is_used(end, outlook) { feeders[end.step].push(node) }
     }
   }
 
   passes = List.filled_by(feeders.size, node => {
-    node >= job.steps.size or roles_of(job.steps[node], convention).preserves
+    node >= job.steps.size or roles_of(job.steps[node], convention, outlook).preserves
   })
 
   Network { feeders, passes }

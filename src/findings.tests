@@ -1,0 +1,65 @@
+import ./jobs { Process }
+import ./sample_jobs { job_of, pipeline, process, reads, writes }
+
+fn routes_of(traces: [Trace]) -> List<List<Size>> { traces.map(trace => trace.route) }
+
+test "known steps that agree where it matters are clean" {
+  expect examine(pipeline([("sort", "C"), ("cat", "?"), ("join", "C")])).verdict == :clean
+}
+
+test "a certain mismatch isn't also a doubt, and outranks one" {
+  found = examine(pipeline([("sort", "sv"), ("join", "C"), ("mystery", "C")]))
+  expect found.verdict == :mismatch
+  expect found.doubts == []
+}
+
+test "an unknown command may produce, preserve or depend on a convention" {
+  stages: List<(Text, Text)> = each(
+    [("mystery", "sv"), ("join", "C")],
+    [("sort", "sv"), ("mystery", "C")],
+    [("sort", "sv"), ("mystery", "C"), ("join", "C")],
+  )
+  found = examine(pipeline(stages))
+  expect found.verdict == :uncertain
+  expect found.doubts.any(trace => ends_of(trace) == (:order, 0, stages.size - 1))
+}
+
+test "an unknown command isn't harmless, even if it agrees or stands alone" {
+  expect examine(pipeline([("sort", "C"), ("mystery", "C"), ("join", "C")])).verdict == :uncertain
+  expect examine(job_of([process(1, "mystery", "C", [])])).verdict == :uncertain
+}
+
+test "a process that can't be read isn't harmless" {
+  hidden = Process { ..process(1, "cat", "?", []), trouble: "access is denied" }
+  expect examine(job_of([hidden])).verdict == :uncertain
+}
+
+test "settings that can't be compared leave a doubt" {
+  found = examine(pipeline([("sort", "?"), ("join", each("C", "?"))]))
+  expect found.verdict == :uncertain
+  expect routes_of(found.doubts) == [[0, 2, 1]]
+}
+
+test "a descriptor that may be idle leaves a doubt" {
+  found = examine(job_of([
+    process(1, "sort", "sv", [writes(1, 7)]),
+    process(2, "cat", "C", [reads(63, 7)]),
+    Process { ..process(3, "join", "C", [reads(63, 7)]), parent: 2 },
+  ]))
+  expect found.verdict == :uncertain
+  expect routes_of(found.doubts) == [[0, 3, 2]]
+}
+
+test "a writer that can't be seen matters only if a step depends on its data" {
+  first = process(1, "cat", "C", [reads(0, 7, each(:pipe, :socket)), writes(1, 8)])
+  found = examine(job_of([first, process(2, "join", "C", [reads(0, 8)])]))
+  expect found.verdict == :uncertain
+  expect routes_of(found.unseen_writers) == [[2, 0, 3, 1]]
+  expect examine(job_of([first, process(2, "wc", "C", [reads(0, 8)])])).verdict == :clean
+}
+
+test "an input file is noted" {
+  found = examine(job_of([process(1, "join", "C", [reads(3, 7, :file)])]))
+  expect found.verdict == :clean
+  expect routes_of(found.input_files) == [[1, 0]]
+}
