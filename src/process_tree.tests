@@ -1,0 +1,45 @@
+import system { FakeDisk }
+import ./fake_proc { put, stat_line }
+
+with Fs, Disk, FileInfo, FileControl = FakeDisk.new()
+
+fn add_processes() {
+  for (pid, parent) in [(1, 0), (20, 1), (100, 20), (9, 100), (21, 1), (22, 21)] {
+    put(pid, "stat", stat_line(pid, "sh", parent))
+  }
+
+  io.make_folders("/proc/sys")
+}
+
+test "a job is its roots and their descendants" {
+  add_processes()
+  expect members([20]) == [9, 20, 100]
+  expect members([22, 100, 9, 22]) == [9, 22, 100]
+}
+
+test "a root has to exist" {
+  add_processes()
+  expect members([20, 5]) fails NoSuchProcess { pid: 5 }
+}
+
+test "a process that ends during the listing is left out" {
+  add_processes()
+  io.remove("/proc/9/stat")
+  expect members([20]) == [20, 100]
+}
+
+test "a process that can't be placed may be in the job, and so may its children" {
+  add_processes()
+  if each(true, false) { Fs.denied = ["/proc/21/stat"] } else { put(21, "stat", "21 (sh) S") }
+  expect members([100]) == [9, 21, 22, 100]
+}
+
+test "a name can't pass for other fields" {
+  expect parse_status(stat_line(7, "a) Z 1 (\n", 3))
+    == Status { name: "a) Z 1 (\n", parent: 3, has_finished: false, started: 777 }
+}
+
+test "a zombie has finished only if its other threads have" {
+  expect parse_status(stat_line(7, "a", 3, state: "Z"))?.has_finished == true
+  expect parse_status(stat_line(7, "a", 3, state: "Z", threads: 2))?.has_finished == false
+}
