@@ -1,0 +1,180 @@
+// Reads what a running process was started with, and what it has open. Its pipes and files are
+// only looked at by stat, since opening a pipe could take its data or wake its writer.
+import file_details
+import io
+import system
+import tasks
+import unix { Metadata }
+import zone
+import ./commands
+import ./conventions { Choice, PerConvention }
+import ./environment
+import ./jobs { Descriptor, FileId, Kind, Process }
+import ./locales
+import ./process_tree { BadFormat, Status }
+import ./zones { Lookup }
+
+const attempts = 3
+const pause_between_attempts = 10ms
+
+// The flags of open(2).
+const access_mode = 0o3
+const read_only = 0
+const write_only = 1
+const read_write = 2
+const path_only = 0o10000000
+
+// The process was starting another program or exiting, so its parts may not belong together.
+data Changed {}
+
+// Returns none if the process has finished. One that can't be read is returned with its trouble.
+pub fn inspect(pid: Int) -> Process? {
+  var trouble = ""
+  for attempt in 0..attempts {
+    if attempt > 0 { _ = tasks.sleep(pause_between_attempts) }
+    return read_process(pid) catch e {
+      trouble = match e {
+        io.Error(error) => error.unquoted()
+        BadFormat(_) => "its files in /proc have an unexpected format"
+        Changed(_) => "it has no command line, or kept changing"
+      }
+
+      continue
+    }
+  }
+
+  status = process_tree.status_of(pid) catch _ { none }
+  Process {
+    pid,
+    parent: status?.parent else 0,
+    command: status?.name else "?",
+    arguments: [],
+    choices: unknown_choices(),
+    descriptors: [],
+    trouble,
+  }
+}
+
+// What an exec, or another process taking the same pid, would change.
+data Image { started: Int, command_line: List<u8>, environment: List<u8> }
+
+fn image_of(pid: Int, status: Status) -> Image {
+  Image {
+    started: status.started,
+    command_line: io.read("/proc/{pid}/cmdline"),
+    environment: io.read("/proc/{pid}/environ"),
+  }
+}
+
+fn running_status(pid: Int) -> Status? {
+  status = try process_tree.status_of(pid)
+  if status.has_finished { none } else { status }
+}
+
+fn read_process(pid: Int) -> Process? {
+  status = try running_status(pid)
+  image = image_of(pid, status)
+  descriptors = descriptors_of(pid)
+  choices = choices_of(pid, image.environment)
+  if image.command_line.is_empty() or image != image_of(pid, try running_status(pid)) {
+    fail Changed {}
+  }
+
+  command_line = image.command_line.strip_suffix([0]) else image.command_line[..]
+  words = command_line.split(0).map(word => system.decode_file_name(word))
+  Process {
+    pid,
+    parent: status.parent,
+    command: commands.file_name(words[0]),
+    arguments: copy words[1..],
+    choices: choices else unknown_choices(),
+    descriptors,
+    trouble: if choices is none { "it has overwritten its starting environment" } else { none },
+  }
+}
+
+fn unknown_choices() -> PerConvention<Choice> {
+  unknown = Choice { meaning: :unknown, origin: "?" }
+  PerConvention { order: unknown, encoding: unknown, timezone: unknown }
+}
+
+fn choices_of(pid: Int, contents: [u8]) -> PerConvention<Choice>? {
+  env = try environment.parse(contents)
+  PerConvention {
+    order: locales.sort_order(env),
+    encoding: locales.text_encoding(env),
+    timezone: zones.time_zone(env, name => zone_file(pid, name) catch _ { :unreadable }),
+  }
+}
+
+// Looks where the process itself would, from its own root or working folder.
+fn zone_file(pid: Int, name: Str) -> Lookup {
+  base = if name.starts_with("/") { "root" } else { "cwd/" }
+  path = system.any_path("/proc/{pid}/{base}{name}")
+  entry = file_details.metadata(path, follow: false) else return :missing
+
+  // A link would be followed from our root, and could lead to another file than the process sees.
+  if entry.kind == :link and not shares_our_root(pid) { return :unreadable }
+  target = file_details.metadata(path, follow: true) else return :missing
+
+  // TZ may name anything. Reading a pipe, or an empty-looking file such as /proc/kmsg, takes data.
+  if target.kind != :file or target.size == 0 { return :unreadable }
+  :found(io.read(path, max_bytes: zone.max_file_bytes))
+}
+
+fn shares_our_root(pid: Int) -> Bool {
+  theirs = file_details.metadata(system.any_path("/proc/{pid}/root"), follow: true)
+  ours = file_details.metadata("/", follow: true)
+  theirs is some(a) and ours is some(b) and a.is_same_file(b)
+}
+
+fn descriptors_of(pid: Int) -> List<Descriptor> {
+  numbers = io.list_names("/proc/{pid}/fd").filter_map(name => name.parse_digits(10))
+  numbers.sorted().filter_map(number => descriptor_of(pid, number))
+}
+
+// Returns none if it has been closed meanwhile, or isn't a pipe, a regular file or a socket.
+fn descriptor_of(pid: Int, number: Int) -> Descriptor? {
+  link = system.any_path("/proc/{pid}/fd/{number}")
+  target = try file_details.metadata(link, follow: true)
+  kind = try kind_of(target)
+  info = io.read("/proc/{pid}/fdinfo/{number}") catch io.Error { reason: :missing, .. } {
+    return none
+  }
+
+  flags = parse_flags(info) else fail BadFormat {}
+  if (flags & path_only) != 0 { return none }
+
+  // An unnamed pipe, a socket and a deleted file have no path.
+  name = match Disk.real_path(link) {
+    :ok(path) => path
+    :failed(_) => "{kind.name}:[{target.inode}]"
+  }
+
+  // If the number has been used again, the flags or the name may be another file's.
+  if not target.is_same_file(try file_details.metadata(link, follow: true)) { return none }
+  mode = flags & access_mode
+  Descriptor {
+    number,
+    file: FileId { device: target.device, inode: target.inode },
+    kind,
+    name,
+    can_read: mode == read_only or mode == read_write,
+    can_write: mode == write_only or mode == read_write,
+  }
+}
+
+fn kind_of(target: Metadata) -> Kind? {
+  match target.kind {
+    :pipe => :pipe
+    :file => :file
+    :socket => :socket
+    :folder | :link | :char_device | :block_device | :unknown => none
+  }
+}
+
+// Reads the flags from the contents of /proc/PID/fdinfo/N.
+fn parse_flags(info: [u8]) -> Int? {
+  line = try info.split('\n').first_where(line => line.starts_with("flags:"))
+  (try line.cut(':').1).trim().parse_digits(8)
+}

@@ -1,0 +1,98 @@
+import system { FakeDisk }
+import tzdata
+import ./conventions { Meaning }
+import ./fake_proc { add_process, open, put, stat_line }
+
+with Fs, Disk, FileInfo, FileControl = FakeDisk.new()
+
+fn inspected(pid: Int) -> Process { inspect(pid) else panic("the process is running") }
+
+fn zone_of(pid: Int) -> Meaning { inspected(pid).choices.timezone.meaning }
+
+fn save_tokyo(path: Path) {
+  io.save(path, tzdata.tzif("Asia/Tokyo") else panic("it's a zone"))
+}
+
+test "a process has a command, arguments and settings" {
+  add_process(7, 3, "/usr/bin/sort -k 2", "LANG=sv_SE.UTF-8 LC_CTYPE=C TZ=JST-9")
+  process = inspected(7)
+  expect (process.parent, process.command, process.trouble) == (3, "sort", none)
+  expect process.arguments == ["-k", "2"]
+  expect process.choices.order.origin == "LANG=sv_SE.UTF-8"
+  expect process.choices.encoding.origin == "LC_CTYPE=C"
+  expect process.choices.timezone.meaning == :exact("32400")
+}
+
+test "each pipe and file has the direction that it was opened for" {
+  add_process(7, 3, "sort")
+  file_details.make_pipe("/fifo", 0o600)
+  open(7, 0, "/fifo", "00")
+  open(7, 1, "/out", "0102001")
+  open(7, 2, "/dev/null", "01")
+  open(7, 3, "/proc", "0200000")
+  open(7, 4, "/out", "010000000")
+  open(7, 10, "/out", "02100002")
+  descriptors = inspected(7).descriptors
+  expect descriptors.map(d => "{d.number} {d.kind} {d.can_read} {d.can_write}")
+    == ["0 pipe true false", "1 file false true", "10 file true true"]
+
+  // The fake disk gives a wrong path for a named pipe, so a script checks that name.
+  expect descriptors[1..].all(descriptor => descriptor.name == "/out")
+}
+
+test "a descriptor that's closed meanwhile is left out" {
+  add_process(7, 3, "sort")
+  open(7, 1, "/out", "01")
+  io.remove("/proc/7/fdinfo/1")
+  expect inspected(7).descriptors == []
+  expect inspected(7).trouble is none
+}
+
+test "a process that has finished is left out" {
+  expect inspect(7) is none
+  put(7, "stat", stat_line(7, "sort", 3, state: "Z"))
+  expect inspect(7) is none
+}
+
+test "a process that can't be read is kept, with its trouble" {
+  add_process(7, 3, "sort")
+  open(7, 1, "/out", "01")
+  path = "/proc/7/{each("stat", "cmdline", "environ", "fd", "fdinfo/1")}"
+  Fs.denied = [path]
+  expect inspected(7).trouble == "{path}: access is denied"
+  expect inspected(7).choices == unknown_choices()
+}
+
+test "an overwritten environment isn't read as the C locale" {
+  add_process(7, 3, "postgres")
+  put(7, "environ", "\0\0\0")
+  expect inspected(7).trouble == "it has overwritten its starting environment"
+  expect inspected(7).choices == unknown_choices()
+}
+
+test "a process that starts another program meanwhile is read again" {
+  add_process(7, 3, "sort", "LC_ALL=C")
+  Fs.read.answer_next(:ok(stat_line(7, "env", 3).into_bytes()))
+  Fs.read.answer_next(:ok(copy "env\0LC_ALL=C\0sort\0".bytes))
+  expect (inspected(7).command, inspected(7).trouble) == ("sort", none)
+}
+
+test "zone files are found from the process's own root" {
+  add_process(7, 3, "date")
+  io.make_folders("/etc")
+  save_tokyo("/tokyo")
+  file_details.make_symlink("/tokyo", "/etc/localtime")
+  expect zone_of(7) == :exact("32400")
+
+  io.remove("/proc/7/root")
+  io.make_folders("/proc/7/root/etc")
+  expect zone_of(7) == :exact("0")
+  file_details.make_symlink("/tokyo", "/proc/7/root/etc/localtime")
+  expect zone_of(7) == :unknown
+}
+
+test "a TZ that names a pipe isn't read" {
+  file_details.make_pipe("/fifo", 0o600)
+  add_process(7, 3, "date", "TZ=/fifo")
+  expect zone_of(7) == :unknown
+}
