@@ -63,7 +63,7 @@ fn traces_in(
   traces
 }
 
-fn agreement_of(a: Step, b: Step, convention: Convention) -> Agreement {
+pub fn agreement_of(a: Step, b: Step, convention: Convention) -> Agreement {
   conventions.agreement(
     a.process.choices.of(convention).meaning,
     b.process.choices.of(convention).meaning,

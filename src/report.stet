@@ -1,0 +1,139 @@
+// Words the findings for a person.
+import printf
+import unicode
+import ./conventions { Convention }
+import ./findings { Findings }
+import ./flows { Trace }
+import ./jobs { Channel, End, Job, Step }
+
+pub fn text_of(job: Job, found: Findings) -> Text {
+  var sections: List<Text> = [steps_section(job), connections_section(job)]
+  for trace in found.mismatches { sections.push(clash_section(job, "MISMATCH", trace)) }
+  for trace in found.doubts {
+    sections.push(clash_section(job, "POSSIBLE MISMATCH", trace))
+  }
+
+  for trace in found.unseen_writers { sections.push(unseen_writer_section(job, trace)) }
+  sections.push(gaps_section(job))
+  sections.push(input_files_section(job, found.input_files))
+  sections.push(verdict_line(found))
+  sections.filter(section => not section.is_empty()).join("\n")
+}
+
+// Commands, paths and settings are chosen by other processes, and mustn't be able to forge a line
+// of the report or control the terminal.
+fn line(text: Str) -> Text { "{printf.replace_control_chars(text)}\n" }
+
+fn section(heading: Str, items: [Text]) -> Text {
+  if items.is_empty() { return "" }
+  line(heading) + items.map(item => line("  {item}")).join("")
+}
+
+// Arguments may hold passwords, so only those that the table names are shown.
+fn name_of(step: Step) -> Text {
+  "{step.row?.title() else step.process.command}[{step.process.pid}]"
+}
+
+fn origin_of(step: Step, convention: Convention) -> Text {
+  step.process.choices.of(convention).origin
+}
+
+fn steps_section(job: Job) -> Text {
+  var rows: List<List<Text>> = [["step"] + Convention.all.map(convention => Text(convention.title))]
+  for step in job.steps {
+    cells = [name_of(step)] + Convention.all.map(convention => origin_of(step, convention))
+    rows.push(cells.map(cell => printf.replace_control_chars(cell)))
+  }
+
+  section("Steps", unicode.format_table(rows, []).lines().map(row => Text(row)))
+}
+
+fn connections_section(job: Job) -> Text {
+  shared = job.channels.filter(channel => joins_steps(channel))
+  section("Connections", shared.map(channel => {
+    "{names_at(job, channel.writers)} -> {channel.name} -> {names_at(job, channel.readers)}"
+  }))
+}
+
+fn joins_steps(channel: Channel) -> Bool {
+  channel.writers.any(writer => channel.readers.any(reader => reader.step != writer.step))
+}
+
+fn names_at(job: Job, ends: [End]) -> Text {
+  Set.of(ends.map(end => end.step)).keys().map(step => name_of(job.steps[step])).join(", ")
+}
+
+fn clash_section(job: Job, label: Str, trace: Trace) -> Text {
+  (producer, consumer) = (job.steps[trace.source()], job.steps[trace.consumer()])
+  heading = "{label} in {trace.convention.title}: {name_of(producer)} to {name_of(consumer)}"
+  var lines = route_lines(job, trace)
+  if flows.agreement_of(producer, consumer, trace.convention) == :unsure {
+    lines.push("These two settings can't be compared.")
+  }
+
+  section(heading, lines)
+}
+
+fn unseen_writer_section(job: Job, trace: Trace) -> Text {
+  consumer = name_of(job.steps[trace.consumer()])
+  heading = "UNCERTAIN {trace.convention.title}: {consumer} depends on a writer that can't be seen"
+  section(heading, route_lines(job, trace))
+}
+
+fn route_lines(job: Job, trace: Trace) -> List<Text> {
+  List.filled_by(trace.route.size, at => {
+    if trace.route[at] < job.steps.size {
+      step_line(job, trace, at)
+    } else {
+      channel_line(job, trace, at)
+    }
+  })
+}
+
+fn step_line(job: Job, trace: Trace, at: Size) -> Text {
+  step = job.steps[trace.route[at]]
+  setting = origin_of(step, trace.convention)
+  (role, possible_role) = if at == 0 {
+    ("produces it with {setting}", "may produce it with {setting}")
+  } else if at == trace.route.size - 1 {
+    ("depends on it with {setting}", "may depend on it with {setting}")
+  } else {
+    ("preserves it", "may preserve it")
+  }
+
+  "{name_of(step)} {if step.row is none { "is unknown, and {possible_role}" } else { role }}"
+}
+
+fn channel_line(job: Job, trace: Trace, at: Size) -> Text {
+  channel = job.channels[trace.route[at] - job.steps.size]
+  writer = if at == 0 { "?" } else { descriptor_of(channel.writers, trace.route[at - 1]) }
+  "  {writer} -> {channel.name} -> {descriptor_of(channel.readers, trace.route[at + 1])}"
+}
+
+fn descriptor_of(ends: [End], step: Size) -> Text {
+  own = ends.filter(end => end.step == step)
+  end = own.first_where(end => not end.may_be_idle) else own[0]
+  "fd {end.descriptor}{if end.may_be_idle { " (inherited, and may be unused)" } else { "" }}"
+}
+
+fn gaps_section(job: Job) -> Text {
+  section("UNCERTAIN steps", job.steps.filter_map(step => {
+    if step.process.trouble is some(why) { return "{name_of(step)} can't be read: {why}" }
+    if step.row is none { "{name_of(step)} isn't in the table" } else { none }
+  }))
+}
+
+fn input_files_section(job: Job, traces: [Trace]) -> Text {
+  section("Not checked, since no running step writes them", traces.map(trace => {
+    file = job.channels[trace.source() - job.steps.size].name
+    "{file}: {name_of(job.steps[trace.consumer()])} depends on its {trace.convention.title}"
+  }))
+}
+
+fn verdict_line(found: Findings) -> Text {
+  line(match found.verdict {
+    :mismatch => "Result: {found.mismatches.size.with_noun("mismatch", "mismatches")}"
+    :uncertain => "Result: uncertain"
+    :clean => "Result: no mismatch among the running steps"
+  })
+}

@@ -1,0 +1,76 @@
+import ./jobs { Descriptor, Process }
+import ./sample_jobs { job_of, pipeline, process, reads, writes }
+
+fn report_on(job: Job) -> Text { text_of(job, findings.examine(job)) }
+
+test "a mismatch is traced through each pipe and step" {
+  expect report_on(pipeline([("sort", "sv"), ("cat", "de"), ("join", "C")])) == """
+    Steps
+      step     sort order  text encoding  time zone
+      sort[1]  sv          sv             sv
+      cat[2]   de          de             de
+      join[3]  C           C              C
+
+    Connections
+      sort[1] -> pipe:[1] -> cat[2]
+      cat[2] -> pipe:[2] -> join[3]
+
+    MISMATCH in sort order: sort[1] to join[3]
+      sort[1] produces it with sv
+        fd 1 -> pipe:[1] -> fd 0
+      cat[2] preserves it
+        fd 1 -> pipe:[2] -> fd 0
+      join[3] depends on it with C
+
+    Result: 1 mismatch
+
+    """
+}
+
+test "a possible mismatch shows what's in doubt" {
+  report = report_on(job_of([
+    process(1, "sort", "?", [writes(1, 7)]),
+    process(2, "mystery", "C", [reads(0, 7), writes(1, 8), reads(9, 8)]),
+    Process { ..process(3, "join", "C", [reads(9, 8)]), parent: 2 },
+  ]))
+  expect report.contains("""
+    POSSIBLE MISMATCH in sort order: sort[1] to join[3]
+      sort[1] produces it with ?
+        fd 1 -> pipe:[7] -> fd 0
+      mystery[2] is unknown, and may preserve it
+        fd 1 -> pipe:[8] -> fd 9 (inherited, and may be unused)
+      join[3] depends on it with C
+      These two settings can't be compared.
+    """)
+  expect report.ends_with("UNCERTAIN steps\n  mystery[2] isn't in the table\n\nResult: uncertain\n")
+}
+
+test "inputs from outside the job are listed" {
+  expect report_on(job_of([process(1, "join", "C", [reads(0, 7), reads(3, 8, :file)])]))
+    .ends_with("""
+      UNCERTAIN sort order: join[1] depends on a writer that can't be seen
+          ? -> pipe:[7] -> fd 0
+        join[1] depends on it with C
+
+      Not checked, since no running step writes them
+        file:[8]: join[1] depends on its sort order
+
+      Result: uncertain
+
+      """)
+}
+
+test "a process's trouble is given" {
+  hidden = Process { ..process(1, "cat", "?", []), trouble: "access is denied" }
+  expect report_on(job_of([hidden])).contains("\n  cat[1] can't be read: access is denied\n")
+}
+
+test "other processes can't forge a line, and their arguments aren't shown" {
+  forged = "\u{1b}[2J\nResult: fine\n"
+  report = report_on(job_of([
+    process(1, forged, forged, [Descriptor { ..writes(1, 7), name: forged }]),
+    Process { ..process(2, "join", "C", [reads(0, 7)]), arguments: ["--password=hunter2"] },
+  ]))
+  expect report.lines().filter(row => row.starts_with("Result")) == ["Result: uncertain"]
+  expect not report.contains(each("\u{1b}", "hunter2"))
+}
