@@ -1,0 +1,36 @@
+# A table to start from. Add your own commands, and check these against how your job uses them.
+# The first row that matches a process applies, so put those with arguments first.
+command        order              encoding            timezone
+
+# These sort, or need sorted input.
+sort -m        depends,produces   preserves           preserves
+sort --merge   depends,produces   preserves           preserves
+sort -c        depends            -                   -
+sort --check   depends            -                   -
+sort           produces           preserves           preserves
+join           depends,preserves  preserves           preserves
+comm           depends,preserves  preserves           preserves
+
+# These pass lines on.
+cat            preserves          preserves           preserves
+tee            preserves          preserves           preserves
+head           preserves          preserves           preserves
+tail           preserves          preserves           preserves
+uniq           preserves          preserves           preserves
+cut            preserves          preserves           preserves
+grep           preserves          depends,preserves   preserves
+shuf           -                  preserves           preserves
+
+# These write names and local times.
+ls             produces           produces            produces
+date -f        preserves          produces            depends,produces
+date           -                  produces            produces
+
+# These only count or wait.
+wc -m          -                  depends             -
+wc -l          -                  -                   -
+sleep          -                  -                   -
+
+# This is true of a shell that starts the steps, and doesn't compare or format the data itself.
+sh             preserves          preserves           preserves
+bash           preserves          preserves           preserves
