@@ -1,0 +1,171 @@
+#!/usr/bin/env python3
+"""Checks real processes, pipes and files with the built program, $PROGRAM."""
+import os
+import socket
+import subprocess
+import sys
+import time
+import unittest
+from concurrent.futures import ThreadPoolExecutor
+from subprocess import DEVNULL, PIPE
+
+PROGRAM = os.environ["PROGRAM"]
+TABLE = os.path.join(os.path.dirname(os.path.abspath(__file__)), "..", "commands.table")
+SWEDISH = "sv_SE.UTF-8"
+
+
+def check(*processes, table=TABLE):
+    pids = [str(process.pid) for process in processes]
+    run = subprocess.run([PROGRAM, "-t", table, *pids], capture_output=True, text=True, timeout=60)
+    assert run.stderr == "", run.stderr
+    return run.returncode, run.stdout
+
+
+def check_until(process, is_ready):
+    """Checks a job again and again, while its shell is starting the steps."""
+    deadline = time.monotonic() + 30
+    while True:
+        code, report = check(process)
+        if is_ready(report):
+            return code, report
+        assert time.monotonic() < deadline, report
+        time.sleep(0.05)
+
+
+class RealJobs(unittest.TestCase):
+    def start(self, command, stdin=DEVNULL, stdout=PIPE, executable=None, **variables):
+        words = command.split() if isinstance(command, str) else command
+        process = subprocess.Popen(
+            words, stdin=stdin, stdout=stdout, stderr=DEVNULL, executable=executable,
+            env={"PATH": os.environ["PATH"], **variables}, start_new_session=True)
+        self.addCleanup(self.stop, process)
+        return process
+
+    def stop(self, process):
+        if process.returncode is None:
+            os.killpg(process.pid, 9)
+        process.__exit__(None, None, None)
+
+    def stand_in(self, name, **options):
+        """Starts a process that holds its descriptors open, under another command's name."""
+        return self.start([name, "100"], executable="sleep", **options)
+
+    def idle_source(self):
+        return self.start("sleep 100")
+
+    def test_a_mismatch_is_traced_through_a_pipeline(self):
+        source = self.idle_source()
+        sort = self.start("sort", stdin=source.stdout, LANG=SWEDISH)
+        cat = self.start("cat", stdin=sort.stdout, LANG="de_DE.UTF-8")
+        join = self.start("join - /dev/null", stdin=cat.stdout, LANG=SWEDISH, LC_COLLATE="C")
+        code, report = check(source, sort, cat, join)
+        self.assertEqual(code, 1)
+        self.assertIn(
+            f"MISMATCH in sort order: sort[{sort.pid}] to join[{join.pid}]\n"
+            f"  sort[{sort.pid}] produces it with LANG={SWEDISH}\n"
+            f"    fd 1 -> pipe:[{os.fstat(sort.stdout.fileno()).st_ino}] -> fd 0\n"
+            f"  cat[{cat.pid}] preserves it\n"
+            f"    fd 1 -> pipe:[{os.fstat(cat.stdout.fileno()).st_ino}] -> fd 0\n"
+            f"  join[{join.pid}] depends on it with LC_COLLATE=C\n\nResult: 1 mismatch\n", report)
+
+    def test_each_verdict(self):
+        for consumer, variables, expected in [
+            ("join", {"LC_ALL": "", "LC_COLLATE": "", "LANG": "sv_SE.utf8"}, 0),
+            ("join", {"LC_ALL": "C", "LC_COLLATE": SWEDISH}, 1),
+            ("shuf", {"LC_ALL": "C"}, 0),
+            ("mystery", {"LANG": SWEDISH}, 3),
+        ]:
+            sort = self.stand_in("sort", LANG=SWEDISH)
+            code, report = check(sort, self.stand_in(consumer, stdin=sort.stdout, **variables))
+            self.assertEqual(code, expected, report)
+
+    def test_a_named_pipe(self):
+        os.mkfifo("fifo")
+        with open("fifo", "r+b", buffering=0) as fifo:
+            code, report = check(
+                self.stand_in("sort", stdout=fifo, LANG=SWEDISH), self.stand_in("join", stdin=fifo))
+        self.assertEqual(code, 1)
+        self.assertIn(f"fd 1 -> {os.path.realpath('fifo')} -> fd 0", report)
+
+    def test_a_file_is_shared_under_any_name_or_none(self):
+        with open("names", "w") as output:
+            sort = self.stand_in("sort", stdout=output, LANG=SWEDISH)
+        os.link("names", "alias")
+        with open("alias") as alias:
+            join = self.stand_in("join", stdin=alias)
+        self.assertEqual(check(sort, join)[0], 1)
+        os.remove("names")
+        os.remove("alias")
+        self.assertEqual(check(sort, join)[0], 1)
+        with open("names", "w+") as unrelated:
+            code, report = check(sort, self.stand_in("join", stdin=unrelated))
+        self.assertEqual(code, 0)
+        self.assertIn("Not checked", report)
+
+    def test_time_zones(self):
+        for produced, expected, code in [
+            ("JST-9", "UTC", 1), ("", "UTC0", 0), ("Nowhere/Else", "UTC", 3),
+            (":/etc/localtime", None, 0),
+        ]:
+            ls = self.stand_in("ls", TZ=produced)
+            variables = {} if expected is None else {"TZ": expected}
+            date = self.start("date -f -", stdin=ls.stdout, **variables)
+            self.assertEqual(check(ls, date)[0], code, produced)
+
+    def test_process_substitution(self):
+        job = self.start(["bash", "-c", f"""
+            join <(sleep 100 | LC_ALL={SWEDISH} sort) <(sleep 100 | LC_ALL=C sort); true"""])
+        code, report = check_until(
+            job, lambda text: " LC_ALL=C " in text and "\nMISMATCH" in text)
+        self.assertEqual(code, 1)
+        self.assertIn("Result: 1 mismatch\n", report)
+
+    def test_a_socket_hides_its_writer(self):
+        left, right = socket.socketpair()
+        with left, right:
+            code, report = check(
+                self.stand_in("sort", stdout=left), self.stand_in("join", stdin=right))
+        self.assertEqual(code, 3)
+        self.assertIn("depends on a writer that can't be seen", report)
+
+    def test_event_descriptors_are_no_connection(self):
+        script = "import select, time; e = select.epoll(); print(flush=True); time.sleep(100)"
+        pair = [self.start([sys.executable, "-c", script]) for _ in range(2)]
+        for process in pair:
+            process.stdout.readline()
+        self.assertNotIn("Connections", check(*pair)[1])
+
+    def test_checks_at_the_same_time_leave_the_data_alone(self):
+        cat = self.start("cat", stdin=PIPE)
+        cat.stdin.write(b"waiting in the pipe\n")
+        cat.stdin.flush()
+        sleeper = self.stand_in("join", stdin=cat.stdout)
+        with ThreadPoolExecutor(4) as pool:
+            self.assertEqual(len(set(pool.map(lambda _: check(cat, sleeper), range(8)))), 1)
+        cat.stdin.close()
+        self.assertEqual(cat.stdout.read(), b"waiting in the pipe\n")
+
+    def test_a_job_can_check_itself(self):
+        job = self.start(["sh", "-c", '"$0" -t "$1" $$; echo "exit $?"', PROGRAM, TABLE])
+        self.assertTrue(job.stdout.read().endswith(b"exit 0\n"))
+
+    def test_steps_may_come_and_go(self):
+        job = self.start(["sh", "-c", "for i in $(seq 20000); do echo a | sort | cat; done"],
+                         stdout=DEVNULL)
+        for _ in range(100):
+            code, report = check(job)
+            # Every step has the same settings, but a writer may be gone or still starting.
+            self.assertNotEqual(code, 1, report)
+            self.assertIn("\nResult: ", report)
+
+    def test_a_long_pipeline(self):
+        job = [self.stand_in("sort", LANG=SWEDISH)]
+        for name in ["cat"] * 500 + ["join"]:
+            job.append(self.stand_in(name, stdin=job[-1].stdout))
+            job[-2].stdout.close()
+        code, report = check(*job)
+        self.assertEqual(code, 1)
+        self.assertEqual(report.count(" preserves it\n"), 500)
+
+
+unittest.main()
