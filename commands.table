@@ -31,6 +31,7 @@ wc -m          -                  depends             -
 wc -l          -                  -                   -
 sleep          -                  -                   -
 
-# This is true of a shell that starts the steps, and doesn't compare or format the data itself.
-sh             preserves          preserves           preserves
-bash           preserves          preserves           preserves
+# A shell that only starts the steps holds their pipes open, but no data goes through it. A script
+# that reads or writes the data itself needs a row of its own, above these.
+sh             -                  -                   -
+bash           -                  -                   -

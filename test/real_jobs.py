@@ -120,6 +120,14 @@ class RealJobs(unittest.TestCase):
         self.assertEqual(code, 1)
         self.assertIn("Result: 1 mismatch\n", report)
 
+    def test_a_shell_carries_nothing_around_its_steps(self):
+        sort = self.stand_in("sort", LANG=SWEDISH)
+        shell = self.start(["sh", "-c", "sort; true"], stdin=sort.stdout)
+        join = self.stand_in("join", stdin=shell.stdout)
+        check_until(shell, lambda text: "sort[" in text)
+        code, report = check(sort, shell, join)
+        self.assertEqual(code, 0, report)
+
     def test_a_socket_hides_its_writer(self):
         left, right = socket.socketpair()
         with left, right:
