@@ -11,12 +11,54 @@ pub data Network {
 // The nodes that data visits, in order.
 pub type Route = List<Size>
 
+// Data can move from one node straight to the other.
+pub spec fn Network.feeds(self, from: Int, to: Int) -> Bool {
+  0 <= to < @feeders.size and any feeder in @feeders[to] { feeder == from }
+}
+
+pub spec fn Network.lets_through(self, node: Int) -> Bool {
+  0 <= node < @passes.size and @passes[node]
+}
+
+// A route may go through its goal on the way, since it could have ended there.
+pub spec fn Network.is_route(self, route: [Size], goal: Int) -> Bool {
+  route.size >= 1 and route[route.size - 1] == goal and every i in 1..route.size {
+    @feeds(route[i - 1], route[i]) and (route[i] == goal or @lets_through(route[i]))
+  }
+}
+
 // Returns a shortest route to `goal` from each other node that's wanted and has one.
 pub fn Network.routes_to(self, goal: Size, is_wanted: pure fn(Size) -> Bool) -> List<Route> {
+  claim every found in result {
+    @is_route(found, goal) and found[0] != goal and is_wanted(found[0])
+  }
+
+  claim every route: Route {
+    if @is_route(route, goal) and route[0] != goal and is_wanted(route[0]) {
+      any found in result { found[0] == route[0] }
+    }
+  }
+
   search = @search_from(goal)
+  prove every route: Route {
+    if @is_route(route, goal) { search.reached.has(route[0]) }
+  } by {
+    no_route_is_missed(self, search.next, route, goal, 0)
+  }
+
   var routes = List<Route>()
-  for start in search.reached {
-    if start != goal and is_wanted(start) { routes.push(search.route_from(start, goal)) }
+  for at, start in search.reached {
+    invariant every found in routes {
+      @is_route(found, goal) and found[0] != goal and is_wanted(found[0])
+    }
+
+    invariant every node in search.reached[..at] {
+      if node != goal and is_wanted(node) {
+        any found in routes { found[0] == node }
+      }
+    }
+
+    if start != goal and is_wanted(start) { routes.push(@route_from(search.next, start, goal)) }
   }
 
   routes
@@ -29,16 +71,68 @@ data Search {
   next: List<Size?>,
 }
 
+spec fn is_reached(next: [Size?], node: Int) -> Bool {
+  0 <= node < next.size and next[node] is not none
+}
+
+// Each node but the goal points to one that it feeds, and that a route may go on to.
+spec fn Network.points_onward(self, next: [Size?], goal: Int) -> Bool {
+  every node in 0..next.size {
+    if node != goal and next[node] is some(after) {
+      @feeds(node, after) and (after == goal or @lets_through(after))
+    }
+  }
+}
+
+// If a route may go on to this node, then all that feed it have been reached.
+spec fn Network.is_explored(self, next: [Size?], node: Int, goal: Int) -> Bool {
+  if 0 <= node < @feeders.size and (node == goal or @lets_through(node)) {
+    every feeder in @feeders[node] { is_reached(next, feeder) }
+  } else {
+    true
+  }
+}
+
+spec fn Network.is_exhausted(self, next: [Size?], goal: Int) -> Bool {
+  is_reached(next, goal) and every node in 0..next.size {
+    if next[node] is not none { @is_explored(next, node, goal) }
+  }
+}
+
 // Searches breadth first, against the flow of the data.
 fn Network.search_from(self, goal: Size) -> Search {
+  claim @points_onward(result.next, goal)
+  claim @is_exhausted(result.next, goal)
+  claim every node in 0..result.next.size {
+    if result.next[node] is not none { result.reached.has(node) }
+  }
+
   var reached: List<Size> = [goal]
   var next = List<Size?>.filled(@feeders.size, none)
   next[goal] = goal
   var done = 0
   while done < reached.size {
+    invariant 0 <= done <= reached.size and next.size == @feeders.size and is_reached(next, goal)
+    invariant @points_onward(next, goal)
+    invariant every other in 0..next.size {
+      if next[other] is not none { reached.has(other) }
+    }
+
+    invariant every i in 0..done { @is_explored(next, reached[i], goal) }
+
     node = reached[done]
     if node == goal or @passes[node] {
-      for feeder in @feeders[node] {
+      for at, feeder in @feeders[node] {
+        invariant done < reached.size and reached[done] == node
+        invariant next.size == @feeders.size and is_reached(next, goal)
+        invariant @points_onward(next, goal)
+        invariant every other in 0..next.size {
+          if next[other] is not none { reached.has(other) }
+        }
+
+        invariant every i in 0..done { @is_explored(next, reached[i], goal) }
+        invariant every i in 0..at { is_reached(next, @feeders[node][i]) }
+
         if next[feeder] is none {
           next[feeder] = node
           reached.push(feeder)
@@ -52,12 +146,29 @@ fn Network.search_from(self, goal: Size) -> Search {
   Search { reached, next }
 }
 
-fn Search.route_from(self, start: Size, goal: Size) -> Route {
+fn Network.route_from(self, next: [Size?], start: Size, goal: Size) -> Route {
+  proved require @points_onward(next, goal)
+  claim @is_route(result, goal) and result[0] == start
+
   var route: Route = [start], node = start
   while node != goal {
-    node = @next[node] else panic("a route only visits nodes that were reached")
+    invariant route.size >= 1 and route[0] == start and route[route.size - 1] == node
+    invariant every i in 1..route.size {
+      @feeds(route[i - 1], route[i]) and (route[i] == goal or @lets_through(route[i]))
+    }
+
+    node = next[node] else panic("a route only visits nodes that were reached")
     route.push(node)
   }
 
   route
+}
+
+// Goes back along the route from its goal.
+proof fn no_route_is_missed(network: Network, next: [Size?], route: [Size], goal: Int, at: Int) {
+  require network.is_exhausted(next, goal), at >= 0
+  claim if network.is_route(route, goal) and at < route.size { is_reached(next, route[at]) }
+  decreases route.size - at
+
+  if at + 1 < route.size { no_route_is_missed(network, next, route, goal, at + 1) }
 }
