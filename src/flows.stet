@@ -13,10 +13,79 @@ pub fn Trace.source(self) -> Size { @route[0] }
 pub fn Trace.consumer(self) -> Size { @route[@route.size - 1] }
 
 // What's known to happen, or all that can't be ruled out.
-type Outlook = certain | possible
+pub type Outlook = certain | possible
+
+spec fn has_end(ends: [End], step: Int, outlook: Outlook) -> Bool {
+  any end in ends {
+    end.step == step and (outlook == :possible or not end.may_be_idle)
+  }
+}
+
+// A step writes to one of the first `count` channels, or one of those is read by a step.
+spec fn sends(job: Job, outlook: Outlook, from: Int, to: Int, count: Int) -> Bool {
+  (written, taken) = (to - job.steps.size, from - job.steps.size)
+  limit = min(count, job.channels.size)
+  (0 <= written < limit and has_end(job.channels[written].writers, from, outlook))
+    or (0 <= taken < limit and has_end(job.channels[taken].readers, to, outlook))
+}
+
+spec fn preserves(job: Job, convention: Convention, outlook: Outlook, node: Int) -> Bool {
+  if 0 <= node < job.steps.size {
+    roles_of(job.steps[node], convention, outlook).preserves
+  } else {
+    0 <= node - job.steps.size < job.channels.size
+  }
+}
+
+// Data carries the convention along the route, from another node to a step that depends on it.
+pub spec fn carries(job: Job, convention: Convention, outlook: Outlook, route: [Size]) -> Bool {
+  if route.size == 0 { return false }
+  consumer = route[route.size - 1]
+  route[0] != consumer
+    and consumer < job.steps.size
+    and roles_of(job.steps[consumer], convention, outlook).depends
+    and every i in 1..route.size {
+      sends(job, outlook, route[i - 1], route[i], job.channels.size)
+        and (route[i] == consumer or preserves(job, convention, outlook, route[i]))
+    }
+}
+
+pub spec fn is_mismatch(job: Job, convention: Convention, route: [Size]) -> Bool {
+  carries(job, convention, :certain, route)
+    and route[0] < job.steps.size
+    and roles_of(job.steps[route[0]], convention, :certain).produces
+    and agreement_of(job.steps[route[0]], job.steps[route[route.size - 1]], convention)
+      == :different
+}
+
+pub spec fn may_be_mismatch(job: Job, convention: Convention, route: [Size]) -> Bool {
+  carries(job, convention, :possible, route)
+    and route[0] < job.steps.size
+    and roles_of(job.steps[route[0]], convention, :possible).produces
+    and agreement_of(job.steps[route[0]], job.steps[route[route.size - 1]], convention) != :same
+}
+
+// One of the traces is about this convention, and joins these two nodes.
+pub spec fn is_traced(traces: [Trace], convention: Convention, from: Int, to: Int) -> Bool {
+  any trace in traces {
+    trace.convention == convention
+      and trace.route.size > 0
+      and trace.route[0] == from
+      and trace.route[trace.route.size - 1] == to
+  }
+}
 
 // Traces each producer to each step that depends on the convention and has another setting.
 pub fn mismatches(job: Job) -> List<Trace> {
+  claim every trace in result { is_mismatch(job, trace.convention, trace.route) }
+  claim every convention: Convention {
+    every route: Route {
+      if is_mismatch(job, convention, route) {
+        is_traced(result, convention, route[0], route[route.size - 1])
+      }
+    }
+  }
+
   traces_in(job, :certain, (convention, node, consumer) => {
     node < job.steps.size
       and roles_of(job.steps[node], convention, :certain).produces
@@ -27,6 +96,15 @@ pub fn mismatches(job: Job) -> List<Trace> {
 // Traces the mismatches that can't be ruled out, including the certain ones. The others involve an
 // unknown command, a descriptor that may be idle, or settings that can't be compared.
 pub fn possible_mismatches(job: Job) -> List<Trace> {
+  claim every trace in result { may_be_mismatch(job, trace.convention, trace.route) }
+  claim every convention: Convention {
+    every route: Route {
+      if may_be_mismatch(job, convention, route) {
+        is_traced(result, convention, route[0], route[route.size - 1])
+      }
+    }
+  }
+
   traces_in(job, :possible, (convention, node, consumer) => {
     node < job.steps.size
       and roles_of(job.steps[node], convention, :possible).produces
@@ -50,14 +128,71 @@ fn traces_in(
   outlook: Outlook,
   is_source: pure fn(Convention, Size, Size) -> Bool,
 ) -> List<Trace> {
-  var traces = List<Trace>()
-  for convention in Convention.all {
-    network = network_of(job, convention, outlook)
-    for consumer in 0..job.steps.size {
-      if not roles_of(job.steps[consumer], convention, outlook).depends { continue }
-      found = network.routes_to(consumer, node => is_source(convention, node, consumer))
-      for route in take found { traces.push(Trace { convention, route }) }
+  claim every trace in result {
+    carries(job, trace.convention, outlook, trace.route)
+      and is_source(trace.convention, trace.source(), trace.consumer())
+  }
+
+  claim every convention: Convention {
+    every route: Route {
+      if carries(job, convention, outlook, route)
+          and is_source(convention, route[0], route[route.size - 1]) {
+        is_traced(result, convention, route[0], route[route.size - 1])
+      }
     }
+  }
+
+  traces_of(job, :order, outlook, is_source)
+    + traces_of(job, :encoding, outlook, is_source)
+    + traces_of(job, :timezone, outlook, is_source)
+}
+
+fn traces_of(
+  job: Job,
+  convention: Convention,
+  outlook: Outlook,
+  is_source: pure fn(Convention, Size, Size) -> Bool,
+) -> List<Trace> {
+  claim every trace in result {
+    trace.convention == convention
+      and carries(job, convention, outlook, trace.route)
+      and is_source(convention, trace.source(), trace.consumer())
+  }
+
+  claim every route: Route {
+    if carries(job, convention, outlook, route)
+        and is_source(convention, route[0], route[route.size - 1]) {
+      is_traced(result, convention, route[0], route[route.size - 1])
+    }
+  }
+
+  network = network_of(job, convention, outlook)
+  var traces = List<Trace>()
+  for consumer in 0..job.steps.size {
+    invariant every trace in traces {
+      trace.convention == convention
+        and carries(job, convention, outlook, trace.route)
+        and is_source(convention, trace.source(), trace.consumer())
+    }
+
+    invariant every route: Route {
+      if carries(job, convention, outlook, route)
+          and route[route.size - 1] < consumer
+          and is_source(convention, route[0], route[route.size - 1]) {
+        is_traced(traces, convention, route[0], route[route.size - 1])
+      }
+    }
+
+    if not roles_of(job.steps[consumer], convention, outlook).depends { continue }
+    found = network.routes_to(consumer, node => is_source(convention, node, consumer))
+    prove every route: Route {
+      if carries(job, convention, outlook, route) and route[route.size - 1] == consumer {
+        network.is_route(route, consumer)
+      }
+    }
+
+    prove every route in found { carries(job, convention, outlook, route) }
+    traces += found.map(route => Trace { convention, route })
   }
 
   traces
@@ -72,29 +207,58 @@ pub fn agreement_of(a: Step, b: Step, convention: Convention) -> Agreement {
 
 // An unknown command has no role for certain, and may have any.
 fn roles_of(step: Step, convention: Convention, outlook: Outlook) -> Roles {
+  claim if step.row is some(row) { result == row.roles.of(convention) }
+  claim if step.row is none and outlook == :possible {
+    result.produces and result.preserves and result.depends
+  }
+
+  claim if step.row is none and outlook == :certain { result == Roles {} }
+
   if step.row is some(row) { return row.roles.of(convention) }
   may = outlook == :possible
   Roles { produces: may, preserves: may, depends: may }
 }
 
-fn is_used(end: End, outlook: Outlook) -> Bool { outlook == :possible or not end.may_be_idle }
+fn steps_at(ends: [End], outlook: Outlook) -> List<Size> {
+  claim every step: Int {
+    result.any(each => each == step) == has_end(ends, step, outlook)
+  }
+
+  ends.filter(end => outlook == :possible or not end.may_be_idle).map(end => end.step)
+}
 
 fn network_of(job: Job, convention: Convention, outlook: Outlook) -> Network {
-  var feeders = List.filled(job.steps.size + job.channels.size, List<Size>())
-  for index, channel in job.channels {
-    node = job.steps.size + index
-    for end in channel.writers {
-      if is_used(end, outlook) { feeders[node].push(end.step) }
-    }
-
-    for end in channel.readers {
-      if is_used(end, outlook) { feeders[end.step].push(node) }
+  claim every from: Int {
+    every to: Int {
+      result.feeds(from, to) == sends(job, outlook, from, to, job.channels.size)
     }
   }
 
-  passes = List.filled_by(feeders.size, node => {
-    node >= job.steps.size or roles_of(job.steps[node], convention, outlook).preserves
+  claim every node: Int {
+    result.lets_through(node) == preserves(job, convention, outlook, node)
+  }
+
+  first = job.steps.size
+  passes = List.filled_by(first + job.channels.size, node => {
+    node >= first or roles_of(job.steps[node], convention, outlook).preserves
   })
 
-  Network { feeders, passes }
+  var network = Network { feeders: List.filled(passes.size, List<Size>()), passes }
+  spec unconnected = network
+  for index, channel in job.channels {
+    invariant network.passes == unconnected.passes
+    invariant every from: Int {
+      every to: Int {
+        network.feeds(from, to) == sends(job, outlook, from, to, index)
+      }
+    }
+
+    network.add_hub(
+      first + index,
+      steps_at(channel.writers, outlook),
+      steps_at(channel.readers, outlook),
+    )
+  }
+
+  network
 }

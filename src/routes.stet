@@ -27,6 +27,32 @@ pub spec fn Network.is_route(self, route: [Size], goal: Int) -> Bool {
   }
 }
 
+// Makes each of `senders` feed `hub`, and `hub` feed each of `receivers`.
+pub fn Network.add_hub(edit self, hub: Size, senders: [Size], receivers: [Size]) {
+  claim @passes == old @passes
+  claim every from: Int {
+    every to: Int {
+      @feeds(from, to)
+        == ((old self).feeds(from, to)
+          or (to == hub and senders.any(node => node == from))
+          or (from == hub and receivers.any(node => node == to)))
+    }
+  }
+
+  @feeders[hub].extend(senders)
+  spec before = self
+  for at, receiver in receivers {
+    invariant every from: Int {
+      every to: Int {
+        @feeds(from, to)
+          == (before.feeds(from, to) or (from == hub and receivers[..at].any(node => node == to)))
+      }
+    }
+
+    @feeders[receiver].push(hub)
+  }
+}
+
 // Returns a shortest route to `goal` from each other node that's wanted and has one.
 pub fn Network.routes_to(self, goal: Size, is_wanted: pure fn(Size) -> Bool) -> List<Route> {
   claim every found in result {
