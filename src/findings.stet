@@ -2,6 +2,7 @@
 import ./conventions { Convention }
 import ./flows { Trace }
 import ./jobs { Job, Step }
+import ./routes { Route }
 
 pub type Verdict = clean | mismatch | uncertain
 
@@ -17,6 +18,35 @@ pub data Findings {
 }
 
 pub fn examine(job: Job) -> Findings {
+  claim every trace in result.mismatches { flows.is_mismatch(job, trace.convention, trace.route) }
+  claim every convention: Convention {
+    every route: Route {
+      if flows.is_mismatch(job, convention, route) {
+        flows.is_traced(result.mismatches, convention, route[0], route[route.size - 1])
+      }
+    }
+  }
+
+  claim (result.verdict == :mismatch) == (result.mismatches.size > 0)
+
+  // Nobody is told that a job is clean while something in it is unknown, or could go wrong.
+  claim if result.verdict == :clean {
+    every step in job.steps { step.row is not none and step.process.trouble is none }
+  }
+
+  claim if result.verdict == :clean {
+    every convention: Convention {
+      every route: Route { not flows.may_be_mismatch(job, convention, route) }
+    }
+  }
+
+  // An uncertain verdict has a reason.
+  claim if result.verdict == :uncertain {
+    result.doubts.size > 0
+      or result.unseen_writers.size > 0
+      or any step in job.steps { step.row is none or step.process.trouble is not none }
+  }
+
   mismatches = flows.mismatches(job)
   certain = Set.of(mismatches.map(trace => ends_of(trace)))
   doubts = flows.possible_mismatches(job).filter(trace => not certain.has(ends_of(trace)))

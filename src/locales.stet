@@ -6,11 +6,19 @@ import ./environment { Environment }
 data Locale { name: Text, variable: Text? }
 
 pub fn sort_order(env: Environment) -> Choice {
+  claim every name: Text {
+    if is_in_force(name, env, "LC_COLLATE") { result.meaning == order_of(name) }
+  }
+
   locale = locale_for(env, "LC_COLLATE")
   Choice { meaning: order_of(locale.name), origin: locale.origin() }
 }
 
 pub fn text_encoding(env: Environment) -> Choice {
+  claim every name: Text {
+    if is_in_force(name, env, "LC_CTYPE") { result.meaning == encoding_of(name) }
+  }
+
   locale = locale_for(env, "LC_CTYPE")
   Choice { meaning: encoding_of(locale.name), origin: locale.origin() }
 }
