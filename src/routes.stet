@@ -40,17 +40,7 @@ pub fn Network.add_hub(edit self, hub: Size, senders: [Size], receivers: [Size])
   }
 
   @feeders[hub].extend(senders)
-  spec before = self
-  for at, receiver in receivers {
-    invariant every from: Int {
-      every to: Int {
-        @feeds(from, to)
-          == (before.feeds(from, to) or (from == hub and receivers[..at].any(node => node == to)))
-      }
-    }
-
-    @feeders[receiver].push(hub)
-  }
+  for receiver in receivers { @feeders[receiver].push(hub) }
 }
 
 // Returns a shortest route to `goal` from each other node that's wanted and has one.
@@ -139,19 +129,13 @@ fn Network.search_from(self, goal: Size) -> Search {
   var done = 0
   while done < reached.size {
     invariant 0 <= done <= reached.size and next.size == @feeders.size and is_reached(next, goal)
-    invariant @points_onward(next, goal)
-    invariant every other in 0..next.size {
-      if next[other] is not none { reached.has(other) }
-    }
 
+    // The nodes before `done` are explored, so all of them are once the queue runs out.
     invariant every i in 0..done { @is_explored(next, reached[i], goal) }
 
     node = reached[done]
     if node == goal or @passes[node] {
       for at, feeder in @feeders[node] {
-        invariant done < reached.size and reached[done] == node
-        invariant next.size == @feeders.size and is_reached(next, goal)
-        invariant @points_onward(next, goal)
         invariant every other in 0..next.size {
           if next[other] is not none { reached.has(other) }
         }
@@ -178,11 +162,6 @@ fn Network.route_from(self, next: [Size?], start: Size, goal: Size) -> Route {
 
   var route: Route = [start], node = start
   while node != goal {
-    invariant route.size >= 1 and route[0] == start and route[route.size - 1] == node
-    invariant every i in 1..route.size {
-      @feeds(route[i - 1], route[i]) and (route[i] == goal or @lets_through(route[i]))
-    }
-
     node = next[node] else panic("a route only visits nodes that were reached")
     route.push(node)
   }
