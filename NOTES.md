@@ -20,3 +20,31 @@
    convention.
 5. A job with an unknown command, or a process that can't be read, is never called clean.
 6. Checking a job doesn't disturb it. Nothing is written, signaled or read from its pipes.
+
+## Other rules
+- C, POSIX and C.UTF-8 have the same sort order. Other locales have the same one if their language,
+  territory and modifier are the same, whatever their codesets. `@euro` is ignored.
+- Encodings are compared by codeset, ignoring case and punctuation. C is ASCII, which differs from
+  UTF-8. A locale that names no codeset, or is given as a path, is only known to agree with itself.
+- Without TZ, the zone is the process's /etc/localtime, or UTC if there's none. An empty TZ is UTC.
+  A name is looked up under TZDIR or /usr/share/zoneinfo, and otherwise read as a POSIX rule.
+- Two zones agree if their offsets are the same from 1970 to 2100. A TZ that means nothing is only
+  known to agree with itself.
+- A zone is unknown if its file can't be read or counts leap seconds, or if it's a link and the
+  process has another root than ours. Settings that can't be compared only matter where a mismatch
+  would.
+- Pipes and regular files are connections, and are identified by device and inode. Terminals and
+  other devices are ignored. A socket's writer is never seen.
+- A descriptor that's open both ways is read and written, except that 0 is only read, and 1 and 2
+  are only written.
+- A descriptor above 2 that a step's parent in the job also has, under the same number, may be
+  unused, unless an argument names it as in /dev/fd/63. It can only give a possible mismatch.
+- An unknown command may produce, preserve and depend on everything. It can only give a possible
+  mismatch.
+- Each producer and consumer get one trace for each convention, along a shortest route.
+- A certain mismatch exits with 1, even if something else is uncertain. The report shows both.
+- A process that has overwritten its environment counts as one that can't be read. So does one whose
+  parent can't be found out, since it may belong to the job. Zombies and this program are left out.
+- A row that an earlier one hides is an error.
+- The report shows no arguments but those in the table, and no variables but the ones that chose a
+  setting. It replaces control characters.
