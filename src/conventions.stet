@@ -10,6 +10,10 @@ pub table Convention | title: Str {
 pub data PerConvention<T> { order: T, encoding: T, timezone: T }
 
 pub fn PerConvention.of(self, convention: Convention) -> read T {
+  claim if convention == :order { identical(result, @order) }
+  claim if convention == :encoding { identical(result, @encoding) }
+  claim if convention == :timezone { identical(result, @timezone) }
+
   match convention {
     :order => @order
     :encoding => @encoding

@@ -199,6 +199,11 @@ fn traces_of(
 }
 
 pub fn agreement_of(a: Step, b: Step, convention: Convention) -> Agreement {
+  spec given = a.process.choices.of(convention).meaning
+  spec wanted = b.process.choices.of(convention).meaning
+  claim (result == :same) == (given == wanted and given != :unknown)
+  claim (result == :different) == (given is :exact(_) and wanted is :exact(_) and given != wanted)
+
   conventions.agreement(
     a.process.choices.of(convention).meaning,
     b.process.choices.of(convention).meaning,
