@@ -1,15 +1,5 @@
 # Notes
 
-## Open questions
-- **Should an input file make the result uncertain?** A step may depend on the order of a file that
-  no running step writes. Nearly every job has such files, so for now they're listed as "not
-  checked", and leave the result alone. A pipe or a socket whose writer can't be seen does make it
-  uncertain.
-- **Should a locale that isn't installed count as C?** Most programs fall back to C then. The spec
-  says to go by the starting environment, so the locale counts as what its name says.
-- **Is an unknown command that shares no data harmless?** The spec says "never", so even that makes
-  the result uncertain. The job's shell needs a row in the table too.
-
 ## Rules that must always hold
 1. A step's locale comes from LC_ALL, or else the category's own variable, or else LANG, or else is
    C. An empty variable is ignored.
@@ -22,6 +12,11 @@
 6. Checking a job doesn't disturb it. Nothing is written, signaled or read from its pipes.
 
 ## Other rules
+- A file that a step depends on, and that no running step writes, is listed as "not checked" and
+  leaves the result alone. A pipe or a socket whose writer can't be seen makes it uncertain.
+- A locale counts as what its name says, even if it isn't installed.
+- An unknown command makes the result uncertain even if it shares no data, so the job's shell needs
+  a row in the table too.
 - C, POSIX and C.UTF-8 have the same sort order. Other locales have the same one if their language,
   territory and modifier are the same, whatever their codesets. `@euro` is ignored.
 - Encodings are compared by codeset, ignoring case and punctuation. C is ASCII, which differs from
