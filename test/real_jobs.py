@@ -1,6 +1,8 @@
 #!/usr/bin/env python3
 """Checks real processes, pipes and files with the built program, $PROGRAM."""
+import glob
 import os
+import re
 import socket
 import subprocess
 import sys
@@ -12,6 +14,8 @@ from subprocess import DEVNULL, PIPE
 PROGRAM = os.environ["PROGRAM"]
 TABLE = os.path.join(os.path.dirname(os.path.abspath(__file__)), "..", "commands.table")
 SWEDISH = "sv_SE.UTF-8"
+EN = "LC_ALL=en_US.UTF-8"
+C = "LC_ALL=C"
 
 
 def check(*processes, table=TABLE):
@@ -30,6 +34,36 @@ def check_until(process, is_ready):
             return code, report
         assert time.monotonic() < deadline, report
         time.sleep(0.05)
+
+
+def states_in(session):
+    states = {}
+    for path in glob.glob("/proc/[0-9]*/stat"):
+        try:
+            with open(path, "rb") as stat:
+                fields = stat.read().rpartition(b")")[2].split()
+        except (FileNotFoundError, ProcessLookupError):
+            continue
+        if int(fields[3]) == session:
+            states[path] = fields[0]
+    return states
+
+
+def wait_until_idle(job):
+    """Waits until a shell has started all of its steps, and they're all waiting."""
+    deadline, before = time.monotonic() + 30, None
+    while True:
+        now = states_in(job.pid)
+        if now == before and set(now.values()) == {b"S"}:
+            return
+        assert time.monotonic() < deadline, now
+        before = now
+        time.sleep(0.05)
+
+
+def findings_in(report):
+    """The headings of the mismatches and doubts, without their pids."""
+    return re.findall(r"^(?:MISMATCH|POSSIBLE|UNCERTAIN).*", re.sub(r"\[\d+\]", "", report), re.M)
 
 
 class RealJobs(unittest.TestCase):
@@ -52,6 +86,13 @@ class RealJobs(unittest.TestCase):
 
     def idle_source(self):
         return self.start("sleep 100")
+
+    def check_script(self, shell, script, stdin=DEVNULL, table=TABLE):
+        with open("ref", "w") as ref:
+            ref.write("a\nb\n")
+        job = self.start([shell, "-c", script], stdin=stdin)
+        wait_until_idle(job)
+        return check(job, table=table)
 
     def test_a_mismatch_is_traced_through_a_pipeline(self):
         source = self.idle_source()
@@ -126,6 +167,34 @@ class RealJobs(unittest.TestCase):
         join = self.stand_in("join", stdin=shell.stdout)
         check_until(shell, lambda text: "sort[" in text)
         code, report = check(sort, shell, join)
+        self.assertEqual(code, 0, report)
+
+    def test_a_shell_loop_may_pass_a_difference_on(self):
+        steps = f'sleep 100 | {EN} sort | while read l; do echo "$l"; done'
+        for shell in ["sh", "bash"]:
+            code, report = self.check_script(shell, f"{steps} | {C} join - ref")
+            self.assertEqual(
+                (code, findings_in(report)), (3, ["POSSIBLE MISMATCH in sort order: sort to join"]))
+            self.assertRegex(report, rf"-> fd 0\n  {shell}\[\d+\] may preserve it\n    fd 1 ->")
+            code, report = self.check_script(shell, f"{steps} | {EN} join - ref")
+            self.assertEqual(code, 0, report)
+
+    def test_a_shell_loop_may_pass_on_what_its_own_children_write(self):
+        code, report = self.check_script("bash", f"""
+            while read l; do echo "$l"; sleep 100; done < <(echo a; sleep 100 | {EN} sort) |
+              {C} join - ref""")
+        self.assertEqual(
+            (code, findings_in(report)), (3, ["POSSIBLE MISMATCH in sort order: sort to join"]))
+
+    def test_a_shell_passes_nothing_on_from_its_other_inputs(self):
+        for first, expected in [(EN, (1, ["MISMATCH in sort order: sort to join"])), (C, (0, []))]:
+            code, report = self.check_script(
+                "bash", f"{C} join <(sleep 100 | {first} sort) <(sleep 100 | {C} sort); true")
+            self.assertEqual((code, findings_in(report)), expected)
+
+    def test_a_shell_passes_nothing_on_from_outside_the_job(self):
+        code, report = self.check_script(
+            "sh", f"(sleep 100 | {C} sort; true) | {C} join - ref", stdin=PIPE)
         self.assertEqual(code, 0, report)
 
     def test_a_socket_hides_its_writer(self):
