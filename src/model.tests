@@ -1,11 +1,11 @@
 // A slow and plain version of the rules, which pushes data forward through a small job until
 // nothing changes. It shares no code with the real one, which searches backward.
-import ./commands { Roles, Row, Table }
-import ./conventions { PerConvention }
+import ./commands { Roles, Row }
+import ./conventions { Convention, PerConvention }
 import ./findings
 import ./flows { Trace }
 import ./jobs { Descriptor, Process }
-import ./sample_jobs { process, reads, writes }
+import ./sample_jobs { process, reads, supplied_table, writes }
 
 type Pipe = a | b | c | d
 
@@ -15,68 +15,111 @@ table Setting | text: Str {
   unreadable  | "?"
 }
 
-// The roles are none for an unknown command.
-data Stage { roles: Roles?, setting: Setting, inputs: [Pipe; 2], output: Pipe, log: Pipe? }
+type Shell = sh | bash | dash | ksh
+
+// A shell gets its row from the supplied table.
+type Command = unknown | listed(Roles) | shell(Shell)
+
+data Stage {
+  command: Command,
+  setting: Setting,
+  stdin: Pipe,
+  other_input: Pipe,
+  output: Pipe,
+  log: Pipe?,
+}
+
 type Stages = List<Stage> where it.size <= 7
 
 fn Stage.has(self, role: fn(Roles) -> Bool, if_unknown: Bool) -> Bool {
-  if @roles is some(roles) { role(roles) } else { if_unknown }
+  match @command {
+    :unknown => if_unknown
+    :listed(roles) => role(roles)
+    :shell(_) => false
+  }
 }
 
-fn Stage.feeds(self, other: Stage) -> Bool {
-  other.inputs.any(pipe => pipe == @output or @log == pipe)
+fn Stage.reads_any(self, pipes: [Pipe]) -> Bool { pipes.has(@stdin) or pipes.has(@other_input) }
+
+fn Stage.outputs(self) -> List<Pipe> { Pipe.all.filter(pipe => pipe == @output or @log == pipe) }
+
+// The pipes that data in `first` reaches, or with `may`, all that it may reach.
+fn pipes_reached(stages: [Stage], first: [Pipe], may: Bool) -> List<Pipe> {
+  var reached = copy first
+  for _ in stages {
+    for stage in stages {
+      is_fed_by_another = stages.count(each => each.outputs().has(stage.stdin))
+        > stage.outputs().count(pipe => pipe == stage.stdin)
+      passes = if stage.command is :shell(_) {
+        may and is_fed_by_another and reached.has(stage.stdin)
+      } else {
+        stage.has(roles => roles.preserves, may) and stage.reads_any(reached)
+      }
+
+      if passes { reached.extend(stage.outputs()) }
+    }
+  }
+
+  reached
 }
 
 // The pairs of a producer and a consumer that its data reaches.
-fn pairs_in(stages: [Stage], if_unknown: Bool) -> Set<(Int, Int)> {
-  var arrived = Set<(Int, Int)>()
-  for _ in stages {
-    for from, sender in stages {
-      for to, receiver in stages {
-        if not sender.feeds(receiver) { continue }
-        if sender.has(roles => roles.produces, if_unknown) { arrived.add((from, to)) }
-        if not sender.has(roles => roles.preserves, if_unknown) { continue }
-        for origin in 0..stages.size {
-          if arrived.has((origin, from)) { arrived.add((origin, to)) }
-        }
+fn pairs_in(stages: [Stage], may: Bool) -> Set<(Int, Int)> {
+  var pairs = Set<(Int, Int)>()
+  for from, producer in stages {
+    if not producer.has(roles => roles.produces, may) { continue }
+    reached = pipes_reached(stages, producer.outputs(), may)
+    for to, consumer in stages {
+      if from != to and consumer.has(roles => roles.depends, may) and consumer.reads_any(reached) {
+        pairs.add((from, to))
       }
     }
   }
 
-  arrived.retain(((from, to)) => from != to and stages[to].has(roles => roles.depends, if_unknown))
-  arrived
+  pairs
 }
 
-// Each stage gets a command of its own, whose roles are about sort order alone.
-fn examine(stages: [Stage]) -> findings.Findings {
-  var rows = List<Row>(), processes = List<Process>()
+fn depends_on_unseen_writer(stages: [Stage]) -> Bool {
+  outside = Pipe.all.filter(pipe => not stages.any(stage => stage.outputs().has(pipe)))
+  reached = pipes_reached(stages, outside, may: true)
+  stages.any(stage => stage.has(roles => roles.depends, false) and stage.reads_any(reached))
+}
+
+// Each listed stage gets a command of its own, whose roles are about this convention alone.
+fn examine(stages: [Stage], convention: Convention) -> findings.Findings {
+  var known = supplied_table(), processes = List<Process>()
   for index, stage in stages {
-    command = "stage{index}"
-    if stage.roles is some(order) {
-      roles = PerConvention { order, encoding: Roles {}, timezone: Roles {} }
-      rows.push(Row { line_number: index, command, arguments: [], roles })
+    command = if stage.command is :shell(shell) { Text(shell.name) } else { "stage{index}" }
+    if stage.command is :listed(listed) {
+      roles = PerConvention {
+        order: if convention == :order { listed } else { Roles {} },
+        encoding: if convention == :encoding { listed } else { Roles {} },
+        timezone: if convention == :timezone { listed } else { Roles {} },
+      }
+
+      known.rows.push(Row { line_number: index, command, arguments: [], roles })
     }
 
-    var open: List<Descriptor> = [writes(1, Int(stage.output))]
+    var open: List<Descriptor> = [reads(0, Int(stage.stdin)), writes(1, Int(stage.output))]
     if stage.log is some(pipe) { open.push(writes(2, Int(pipe))) }
-    for at, pipe in stage.inputs { open.push(reads(3 + at, Int(pipe))) }
+    open.push(reads(3, Int(stage.other_input)))
     processes.push(process(index + 1, command, stage.setting.text, open))
   }
 
-  findings.examine(jobs.connect(processes, Table { rows }))
+  findings.examine(jobs.connect(processes, known))
 }
 
-fn pairs_of(traces: [Trace]) -> List<(Int, Int)> {
+fn pairs_of(traces: [Trace], convention: Convention) -> List<(Int, Int)> {
   traces
-    .filter(trace => trace.convention == :order)
+    .filter(trace => trace.convention == convention)
     .map(trace => (Int(trace.source()), Int(trace.consumer())))
     .sorted()
 }
 
-test "mismatches and doubts are those of the model" (stages: Stages) {
+fn compare_with_model(stages: [Stage], convention: Convention) {
   var mismatches = List<(Int, Int)>(), doubts = List<(Int, Int)>()
-  certain = pairs_in(stages, if_unknown: false)
-  for (from, to) in pairs_in(stages, if_unknown: true) {
+  certain = pairs_in(stages, may: false)
+  for (from, to) in pairs_in(stages, may: true) {
     (given, wanted) = (stages[from].setting, stages[to].setting)
     are_known = given != :unreadable and wanted != :unreadable
     if are_known and given == wanted { continue }
@@ -87,11 +130,52 @@ test "mismatches and doubts are those of the model" (stages: Stages) {
     }
   }
 
-  found = examine(stages)
-  expect pairs_of(found.mismatches) == mismatches.sorted()
-  expect pairs_of(found.doubts) == doubts.sorted()
+  found = examine(stages, convention)
+  expect pairs_of(found.mismatches, convention) == mismatches.sorted()
+  expect pairs_of(found.doubts, convention) == doubts.sorted()
+  expect found.unseen_writers.is_empty() == not depends_on_unseen_writer(stages)
   expect (found.verdict == :mismatch) == not mismatches.is_empty()
-  if not doubts.is_empty() or stages.any(stage => stage.roles is none) {
-    expect found.verdict != :clean
+  expect (found.verdict == :clean)
+    == (mismatches.is_empty()
+      and doubts.is_empty()
+      and not depends_on_unseen_writer(stages)
+      and stages.all(stage => stage.command != :unknown))
+}
+
+test "the findings are those of the model" (stages: Stages, convention: Convention) {
+  compare_with_model(stages, convention)
+}
+
+// Few of the jobs above have a route that needs a shell, so these have only shells in the middle.
+data Wiring { shell: Shell, setting: Setting, stdin: Pipe, other_input: Pipe, output: Pipe }
+type Wirings = List<Wiring> where it.size <= 4
+
+test "so are those of shells between a producer and a consumer" (
+  wirings: Wirings,
+  wanted: Setting,
+  convention: Convention,
+) {
+  producer = Stage {
+    command: :listed(Roles { produces: true }),
+    setting: :first,
+    stdin: :d,
+    other_input: :d,
+    output: :a,
+    log: none,
   }
+
+  consumer = Stage {
+    command: :listed(Roles { depends: true }),
+    setting: wanted,
+    stdin: :b,
+    other_input: :b,
+    output: :d,
+    log: none,
+  }
+
+  shells = wirings.map(Wiring { shell, setting, stdin, other_input, output } => {
+    Stage { command: :shell(shell), setting, stdin, other_input, output, log: none }
+  })
+
+  compare_with_model([producer, consumer] + shells, convention)
 }

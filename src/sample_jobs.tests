@@ -1,5 +1,5 @@
 // Helpers for building jobs in tests.
-import ./commands
+import ./commands { Table }
 import ./conventions { Choice, Meaning, PerConvention }
 import ./jobs { Descriptor, FileId, Job, Kind, Process }
 
@@ -14,6 +14,11 @@ pub const sample_table = """
   date     -                 produces   produces
   load     -                 depends    depends
   """
+
+const supplied_bytes: [u8] = embed "../commands.table"
+
+// The table that comes with the program.
+pub fn supplied_table() -> Table { commands.parse(supplied_bytes.utf8_lossy()) }
 
 pub fn reads(number: Int, inode: Int, kind: Kind = :pipe) -> Descriptor {
   file = FileId { device: 1, inode }
