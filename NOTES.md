@@ -10,6 +10,9 @@
    convention.
 5. A job with an unknown command, or a process that can't be read, is never called clean.
 6. Checking a job doesn't disturb it. Nothing is written, signaled or read from its pipes.
+7. A job is never called clean if a difference may pass through a shell's standard input, from
+   another step to one that depends on it.
+8. A route that's only possible never gives a certain mismatch.
 
 ## Other rules
 - A file that a step depends on, and that no running step writes, is listed as "not checked" and
@@ -36,6 +39,9 @@
   unused, unless an argument names it as in /dev/fd/63. It can only give a possible mismatch.
 - An unknown command may produce, preserve and depend on everything. It can only give a possible
   mismatch.
+- A shell's standard input counts once another step has it open for writing, even by a descriptor
+  that may be unused. If that step passes on an input file, or data whose writer can't be seen, the
+  shell may pass it on too.
 - Each producer and consumer get one trace for each convention, along a shortest route.
 - A certain mismatch exits with 1, even if something else is uncertain. The report shows both.
 - A process that has overwritten its environment counts as one that can't be read. So does one whose

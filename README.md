@@ -41,15 +41,31 @@ name, any arguments that it must have, and a cell for each convention. `#` start
     sort -m          depends,produces  preserves  preserves
     sort             produces          preserves  preserves
     python3 load.py  -                 depends    depends
+    sh               relays            relays     relays
 
 - `produces`: its output follows its own setting.
 - `preserves`: its output keeps what its input had.
 - `depends`: it assumes that its input follows its own setting.
+- `relays`: its output may keep what another step of the job writes to its standard input. Its other
+  inputs carry nothing, and its own setting plays no part. This word stands alone in its cell.
 - `-`: it neither cares about the convention nor passes it on.
 
 The first row that matches applies. An argument matches a whole word, or the last part of a path,
 so `load.py` matches `/opt/job/load.py`, but `-m` doesn't match `-mu`. A script goes by its
 interpreter's name.
+
+### Shells
+
+Nobody can see from outside whether a shell passes data on or only starts other steps, so the
+supplied table says that sh, bash, dash and ksh relay. A mismatch that needs a route through one is
+a POSSIBLE MISMATCH, whose trace says that the shell "may preserve it". Where the producer and the
+consumer agree, the job stays clean. The rule has limits:
+- A shell that only starts a step, as in `sh -c 'sort; true'`, is doubted too. If you know what a
+  script does, give it a row above the shell's, such as `sh nightly.sh - - -`.
+- It misses a shell that reads another descriptor, as with `read -u 3`, `read l <&3` or `$(...)`, or
+  whose standard input is redirected elsewhere just then.
+- It misses what reaches a shell straight from outside the job, or from a step that has finished.
+- It misses what a shell sorts, compares or formats by itself, as with `*` or `[[ a < b ]]`.
 
 ## What it can't see
 

@@ -31,7 +31,9 @@ wc -m          -                  depends             -
 wc -l          -                  -                   -
 sleep          -                  -                   -
 
-# A shell that only starts the steps holds their pipes open, but no data goes through it. A script
-# that reads or writes the data itself needs a row of its own, above these.
-sh             -                  -                   -
-bash           -                  -                   -
+# Nobody can see whether a shell passes its standard input on, or only starts other steps. If you
+# know what a script does, give it a row of its own, above these.
+sh             relays             relays              relays
+bash           relays             relays              relays
+dash           relays             relays              relays
+ksh            relays             relays              relays

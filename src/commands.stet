@@ -6,7 +6,10 @@ pub data Roles {
   produces: Bool = false,   // Its output follows its own setting.
   preserves: Bool = false,  // Its output keeps what its input had.
   depends: Bool = false,    // It assumes that its input follows its own setting.
-}
+  // Its output may keep what another step writes to its standard input. Its other inputs are
+  // ignored.
+  relays: Bool = false,
+} where not (relays and (produces or preserves or depends))
 
 pub data Row {
   line_number: Int,
@@ -23,6 +26,7 @@ pub type Problem =
   | too_few_columns
   | path_as_command
   | bad_role(Text)
+  | relays_not_alone
   | hidden_by(line_number: Int)
 
 pub data BadTable { line_number: Int, problem: Problem }
@@ -35,6 +39,7 @@ pub fn Problem.message(self) -> Text {
     :too_few_columns => "expected a command, and its roles for order, encoding and timezone"
     :path_as_command => "expected a command's name, without its folder"
     :bad_role(word) => "expected produces, preserves, depends or a lone -, but found \"{word}\""
+    :relays_not_alone => "expected relays to be alone in its cell"
     :hidden_by(line_number) => "this row can never apply, since line {line_number} matches first"
   }
 }
@@ -89,11 +94,13 @@ fn parse_row(line_number: Int, words: [Text]) -> Row {
 fn parse_roles(cell: Str) -> Roles {
   var roles = Roles {}
   if cell == "-" { return roles }
+  if cell == "relays" { return Roles { relays: true } }
   for word in cell.split(',') {
     match word {
       "produces" => roles.produces = true
       "preserves" => roles.preserves = true
       "depends" => roles.depends = true
+      "relays" => fail Problem.relays_not_alone
       else => fail Problem.bad_role(word)
     }
   }

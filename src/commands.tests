@@ -60,6 +60,14 @@ test "a mistake in a row is refused, with its line" {
   ) fails BadTable { line_number: 3, problem: :bad_role(_) }
 }
 
+test "relays stands alone in its cell" {
+  expect parse("{header}\nsh relays - -").rows[0].roles.order == Roles { relays: true }
+  expect parse("{header}\nsh {each("relays,depends", "produces,relays")} - -") fails BadTable {
+    line_number: 2,
+    problem: :relays_not_alone,
+  }
+}
+
 test "a row that an earlier one hides is refused" {
   expect parse(
     "{header}\nsort produces - -\n{each("sort", "sort -m")} depends - -"

@@ -1,7 +1,7 @@
 // Follows each convention through a job, to find where a difference in it matters.
 import ./commands { Roles }
 import ./conventions { Agreement, Convention }
-import ./jobs { End, Job, Step }
+import ./jobs { Channel, End, Job, Step }
 import ./routes { Network, Route }
 
 // A route alternates between steps and channels, and ends at a step. The steps are its first
@@ -21,17 +21,48 @@ spec fn has_end(ends: [End], step: Int, outlook: Outlook) -> Bool {
   }
 }
 
-// A step writes to one of the first `count` channels, or one of those is read by a step.
-spec fn sends(job: Job, outlook: Outlook, from: Int, to: Int, count: Int) -> Bool {
+spec fn relays(job: Job, convention: Convention, step: Int) -> Bool {
+  0 <= step < job.steps.size
+    and job.steps[step].row is some(row)
+    and row.roles.of(convention).relays
+}
+
+// The step reads the channel. If it only relays, that must be its standard input, and another step
+// must write to it.
+spec fn takes_in(
+  job: Job,
+  convention: Convention,
+  outlook: Outlook,
+  channel: Channel,
+  step: Int,
+) -> Bool {
+  if relays(job, convention, step) {
+    outlook == :possible
+      and any end in channel.readers { end.step == step and end.descriptor == 0 }
+      and any end in channel.writers { end.step != step }
+  } else {
+    has_end(channel.readers, step, outlook)
+  }
+}
+
+// A step writes to one of the first `count` channels, or takes in one of those.
+spec fn sends(
+  job: Job,
+  convention: Convention,
+  outlook: Outlook,
+  from: Int,
+  to: Int,
+  count: Int,
+) -> Bool {
   (written, taken) = (to - job.steps.size, from - job.steps.size)
   limit = min(count, job.channels.size)
   (0 <= written < limit and has_end(job.channels[written].writers, from, outlook))
-    or (0 <= taken < limit and has_end(job.channels[taken].readers, to, outlook))
+    or (0 <= taken < limit and takes_in(job, convention, outlook, job.channels[taken], to))
 }
 
 spec fn preserves(job: Job, convention: Convention, outlook: Outlook, node: Int) -> Bool {
   if 0 <= node < job.steps.size {
-    roles_of(job.steps[node], convention, outlook).preserves
+    roles_of(job.steps[node], convention, outlook).preserves or relays(job, convention, node)
   } else {
     0 <= node - job.steps.size < job.channels.size
   }
@@ -45,7 +76,7 @@ pub spec fn carries(job: Job, convention: Convention, outlook: Outlook, route: [
     and consumer < job.steps.size
     and roles_of(job.steps[consumer], convention, outlook).depends
     and every i in 1..route.size {
-      sends(job, outlook, route[i - 1], route[i], job.channels.size)
+      sends(job, convention, outlook, route[i - 1], route[i], job.channels.size)
         and (route[i] == consumer or preserves(job, convention, outlook, route[i]))
     }
 }
@@ -94,7 +125,8 @@ pub fn mismatches(job: Job) -> List<Trace> {
 }
 
 // Traces the mismatches that can't be ruled out, including the certain ones. The others involve an
-// unknown command, a descriptor that may be idle, or settings that can't be compared.
+// unknown command, a step that relays, a descriptor that may be idle, or settings that can't be
+// compared.
 pub fn possible_mismatches(job: Job) -> List<Trace> {
   claim every trace in result { may_be_mismatch(job, trace.convention, trace.route) }
   claim every convention: Convention {
@@ -214,7 +246,7 @@ pub fn agreement_of(a: Step, b: Step, convention: Convention) -> Agreement {
 fn roles_of(step: Step, convention: Convention, outlook: Outlook) -> Roles {
   claim if step.row is some(row) { result == row.roles.of(convention) }
   claim if step.row is none and outlook == :possible {
-    result.produces and result.preserves and result.depends
+    result == Roles { produces: true, preserves: true, depends: true }
   }
 
   claim if step.row is none and outlook == :certain { result == Roles {} }
@@ -232,10 +264,34 @@ fn steps_at(ends: [End], outlook: Outlook) -> List<Size> {
   ends.filter(end => outlook == :possible or not end.may_be_idle).map(end => end.step)
 }
 
+// A step that relays may or may not pass on what another step writes to its standard input.
+fn receivers_of(
+  job: Job,
+  convention: Convention,
+  outlook: Outlook,
+  channel: Channel,
+) -> List<Size> {
+  claim every step: Int {
+    result.any(each => each == step) == takes_in(job, convention, outlook, channel, step)
+  }
+
+  ends = channel.readers.filter(end => {
+    if roles_of(job.steps[end.step], convention, outlook).relays {
+      outlook == :possible
+        and end.descriptor == 0
+        and channel.writers.any(writer => writer.step != end.step)
+    } else {
+      outlook == :possible or not end.may_be_idle
+    }
+  })
+
+  ends.map(end => end.step)
+}
+
 fn network_of(job: Job, convention: Convention, outlook: Outlook) -> Network {
   claim every from: Int {
     every to: Int {
-      result.feeds(from, to) == sends(job, outlook, from, to, job.channels.size)
+      result.feeds(from, to) == sends(job, convention, outlook, from, to, job.channels.size)
     }
   }
 
@@ -245,7 +301,9 @@ fn network_of(job: Job, convention: Convention, outlook: Outlook) -> Network {
 
   first = job.steps.size
   passes = List.filled_by(first + job.channels.size, node => {
-    node >= first or roles_of(job.steps[node], convention, outlook).preserves
+    if node >= first { return true }
+    roles = roles_of(job.steps[node], convention, outlook)
+    roles.preserves or roles.relays
   })
 
   var network = Network { feeders: List.filled(passes.size, List<Size>()), passes }
@@ -254,14 +312,14 @@ fn network_of(job: Job, convention: Convention, outlook: Outlook) -> Network {
     invariant network.passes == unconnected.passes
     invariant every from: Int {
       every to: Int {
-        network.feeds(from, to) == sends(job, outlook, from, to, index)
+        network.feeds(from, to) == sends(job, convention, outlook, from, to, index)
       }
     }
 
     network.add_hub(
       first + index,
       steps_at(channel.writers, outlook),
-      steps_at(channel.readers, outlook),
+      receivers_of(job, convention, outlook, channel),
     )
   }
 

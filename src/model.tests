@@ -50,7 +50,7 @@ fn pipes_reached(stages: [Stage], first: [Pipe], may: Bool) -> List<Pipe> {
     for stage in stages {
       is_fed_by_another = stages.count(each => each.outputs().has(stage.stdin))
         > stage.outputs().count(pipe => pipe == stage.stdin)
-      passes = if stage.command is :shell(_) {
+      passes = if stage.command is :shell(_) or stage.has(roles => roles.relays, false) {
         may and is_fed_by_another and reached.has(stage.stdin)
       } else {
         stage.has(roles => roles.preserves, may) and stage.reads_any(reached)

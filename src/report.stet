@@ -98,7 +98,8 @@ fn step_line(job: Job, trace: Trace, at: Size) -> Text {
   } else if at == trace.route.size - 1 {
     ("depends on it with {setting}", "may depend on it with {setting}")
   } else {
-    ("preserves it", "may preserve it")
+    relays = step.row is some(row) and row.roles.of(trace.convention).relays
+    (if relays { "may preserve it" } else { "preserves it" }, "may preserve it")
   }
 
   "{name_of(step)} {if step.row is none { "is unknown, and {possible_role}" } else { role }}"

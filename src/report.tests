@@ -45,6 +45,20 @@ test "a possible mismatch shows what's in doubt" {
   expect report.ends_with("UNCERTAIN steps\n  mystery[2] isn't in the table\n\nResult: uncertain\n")
 }
 
+test "a shell may preserve a convention, and isn't unknown" {
+  expect report_on(pipeline([("sort", "sv"), ("bash", "?"), ("join", "C")])).ends_with("""
+    POSSIBLE MISMATCH in sort order: sort[1] to join[3]
+      sort[1] produces it with sv
+        fd 1 -> pipe:[1] -> fd 0
+      bash[2] may preserve it
+        fd 1 -> pipe:[2] -> fd 0
+      join[3] depends on it with C
+
+    Result: uncertain
+
+    """)
+}
+
 test "inputs from outside the job are listed" {
   expect report_on(job_of([process(1, "join", "C", [reads(0, 7), reads(3, 8, :file)])]))
     .ends_with("""

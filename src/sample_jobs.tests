@@ -13,6 +13,7 @@ pub const sample_table = """
   wc       -                 -          -
   date     -                 produces   produces
   load     -                 depends    depends
+  bash     relays            relays     relays
   """
 
 const supplied_bytes: [u8] = embed "../commands.table"

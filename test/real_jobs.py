@@ -61,6 +61,13 @@ def wait_until_idle(job):
         time.sleep(0.05)
 
 
+def table_with(first_row):
+    """Writes the supplied table with one more row, and returns its name."""
+    with open(TABLE) as supplied, open("table", "w") as table:
+        table.write(re.sub(r"(?m)^command .*", rf"\g<0>\n{first_row}", supplied.read()))
+    return "table"
+
+
 def findings_in(report):
     """The headings of the mismatches and doubts, without their pids."""
     return re.findall(r"^(?:MISMATCH|POSSIBLE|UNCERTAIN).*", re.sub(r"\[\d+\]", "", report), re.M)
@@ -161,13 +168,23 @@ class RealJobs(unittest.TestCase):
         self.assertEqual(code, 1)
         self.assertIn("Result: 1 mismatch\n", report)
 
-    def test_a_shell_carries_nothing_around_its_steps(self):
+    def test_a_shell_that_only_starts_a_step_may_still_pass_a_difference_on(self):
         sort = self.stand_in("sort", LANG=SWEDISH)
         shell = self.start(["sh", "-c", "sort; true"], stdin=sort.stdout)
         join = self.stand_in("join", stdin=shell.stdout)
         check_until(shell, lambda text: "sort[" in text)
         code, report = check(sort, shell, join)
-        self.assertEqual(code, 0, report)
+        self.assertEqual(
+            (code, findings_in(report)), (3, ["POSSIBLE MISMATCH in sort order: sort to join"]))
+
+    def test_a_row_for_a_script_has_the_last_word(self):
+        with open("loop.sh", "w") as script:
+            script.write('while read l; do echo "$l"; done')
+        for cell, expected in [("-", 0), ("preserves", 1)]:
+            code, report = self.check_script(
+                "sh", f"sleep 100 | {EN} sort | sh ./loop.sh | {C} join - ref",
+                table=table_with(f"sh loop.sh {cell} - -"))
+            self.assertEqual(code, expected, report)
 
     def test_a_shell_loop_may_pass_a_difference_on(self):
         steps = f'sleep 100 | {EN} sort | while read l; do echo "$l"; done'
