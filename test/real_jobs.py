@@ -214,6 +214,40 @@ class RealJobs(unittest.TestCase):
             "sh", f"(sleep 100 | {C} sort; true) | {C} join - ref", stdin=PIPE)
         self.assertEqual(code, 0, report)
 
+    def test_an_option_counts_however_it_is_written(self):
+        for step in ["sort -m -u - ref", "sort -mu - ref", "sort -cu", "sort -C",
+                     "sort --check=quiet"]:
+            code, report = self.check_script("sh", f"sleep 100 | {EN} sort | {C} {step}")
+            self.assertEqual(code, 1, report)
+            self.assertRegex(report, r"\nMISMATCH in sort order: (.*\n)+Result: 1 mismatch\n")
+        for step in ["date --file=-", "date -f-"]:
+            code, report = self.check_script(
+                "sh", f"sleep 100 | TZ=Asia/Tokyo date -f - | TZ=UTC {step}")
+            self.assertEqual(code, 1, report)
+            self.assertRegex(report, r"\nMISMATCH in time zone: (.*\n)+Result: 1 mismatch\n")
+
+    def test_counting_characters_depends_on_the_encoding(self):
+        code, report = self.check_script("sh", f"sleep 100 | {EN} date -f - | {C} wc -l --chars")
+        self.assertEqual(
+            (code, findings_in(report)), (1, ["MISMATCH in text encoding: date -f to wc --chars"]))
+
+    def test_a_letter_that_may_be_an_option_is_uncertain_until_a_row_settles_it(self):
+        script = f"sleep 100 | {EN} sort | {C} sort -um - ref"
+        code, report = self.check_script("sh", script)
+        self.assertEqual(
+            (code, findings_in(report)),
+            (3, ["POSSIBLE MISMATCH in sort order: sort to sort", "UNCERTAIN steps"]))
+        self.assertRegex(report, r"\n  sort\[\d+\] may match sort -m,")
+        code, report = self.check_script(
+            "sh", script, table=table_with("sort -um depends,produces preserves preserves"))
+        self.assertEqual(
+            (code, findings_in(report)), (1, ["MISMATCH in sort order: sort to sort -um"]))
+
+    def test_a_letter_in_a_number_is_no_option(self):
+        code, report = self.check_script(
+            "sh", f"sleep 100 | {EN} sort | {C} sort -S512m | {C} join - ref")
+        self.assertEqual(code, 0, report)
+
     def test_a_socket_hides_its_writer(self):
         left, right = socket.socketpair()
         with left, right:
