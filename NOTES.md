@@ -1,5 +1,10 @@
 # Notes
 
+## Open questions
+- **Should a table still load if the wider matching of options hides one of its rows?** `sort -mu`
+  or `sort -um` below `sort -m` can never apply. For now that's an error like any other hidden row,
+  since the row would otherwise be ignored without a word. Moving it up mends the table.
+
 ## Rules that must always hold
 1. A step's locale comes from LC_ALL, or else the category's own variable, or else LANG, or else is
    C. An empty variable is ignored.
@@ -13,6 +18,7 @@
 7. A job is never called clean if a difference may pass through a shell's standard input, from
    another step to one that depends on it.
 8. A route that's only possible never gives a certain mismatch.
+9. A step that may match a row is never quietly given the roles of a later row.
 
 ## Other rules
 - A file that a step depends on, and that no running step writes, is listed as "not checked" and
@@ -46,6 +52,9 @@
 - A certain mismatch exits with 1, even if something else is uncertain. The report shows both.
 - A process that has overwritten its environment counts as one that can't be read. So does one whose
   parent can't be found out, since it may belong to the job. Zombies and this program are left out.
-- A row that an earlier one hides is an error.
+- A row is an error if an earlier one hides it, by matching its words or by being one that they may
+  match.
+- A step may match a row if each of the row's arguments matches or may match. The report names only
+  the first such row.
 - The report shows no arguments but those in the table, and no variables but the ones that chose a
   setting. It replaces control characters.

@@ -51,8 +51,25 @@ name, any arguments that it must have, and a cell for each convention. `#` start
 - `-`: it neither cares about the convention nor passes it on.
 
 The first row that matches applies. An argument matches a whole word, or the last part of a path,
-so `load.py` matches `/opt/job/load.py`, but `-m` doesn't match `-mu`. A script goes by its
-interpreter's name.
+so `load.py` matches `/opt/job/load.py`. A script goes by its interpreter's name.
+
+### Options
+
+- A long option also matches with `=` and a value, so `--check` matches `--check=quiet`.
+- A one-letter option also matches a word that begins with it, so `-m` matches `-mu`.
+- If the letter comes later in a word with one dash, after letters alone, it may be an option
+  (`-um`) or part of a value (`-tm`). If that row would be the first to apply, the step counts as an
+  unknown command, and the report says which row it may match. To settle it, put a row that names
+  the whole word, such as `sort -um`, above that one.
+- After anything but a letter, as in `-S512m`, the letter is no option.
+
+The program doesn't know each command's options, so these rules have limits:
+- A shortened long option, such as `--mer` for `--merge`, isn't recognized, and the step gets a
+  later row. Each spelling needs a row of its own, as `-m` and `--merge` have.
+- Letters are A to Z and a to z. A row's `-1` or `-um` only matches that whole word, and an option
+  that's bundled after a digit, as in `-1m`, is missed.
+- A word that only looks like an option is taken for one, such as a file after `--`, the value in
+  `grep -e -mine`, or `-maxdepth` for a row with `-m`.
 
 ### Shells
 

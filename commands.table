@@ -6,6 +6,7 @@ command        order              encoding            timezone
 sort -m        depends,produces   preserves           preserves
 sort --merge   depends,produces   preserves           preserves
 sort -c        depends            -                   -
+sort -C        depends            -                   -
 sort --check   depends            -                   -
 sort           produces           preserves           preserves
 join           depends,preserves  preserves           preserves
@@ -24,11 +25,14 @@ shuf           -                  preserves           preserves
 # These write names and local times.
 ls             produces           produces            produces
 date -f        preserves          produces            depends,produces
+date --file    preserves          produces            depends,produces
 date           -                  produces            produces
 
 # These only count or wait.
 wc -m          -                  depends             -
+wc --chars     -                  depends             -
 wc -l          -                  -                   -
+wc --lines     -                  -                   -
 sleep          -                  -                   -
 
 # Nobody can see whether a shell passes its standard input on, or only starts other steps. If you

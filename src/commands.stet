@@ -21,6 +21,12 @@ pub data Row {
 
 pub data Table { rows: List<Row> }
 
+// What the table says of a command line. Unless it's listed, it counts as an unknown command.
+pub type Listing =
+  | listed(Row)
+  | doubtful(Row)  // It may match this row, or may not.
+  | unlisted
+
 pub type Problem =
   | no_header
   | too_few_columns
@@ -28,10 +34,12 @@ pub type Problem =
   | bad_role(Text)
   | relays_not_alone
   | hidden_by(line_number: Int)
+  | doubted_by(line_number: Int)
 
 pub data BadTable { line_number: Int, problem: Problem }
 
 const header = "command order encoding timezone"
+const letters = ascii_set_where(c => c.is_letter())
 
 pub fn Problem.message(self) -> Text {
   match self {
@@ -41,6 +49,7 @@ pub fn Problem.message(self) -> Text {
     :bad_role(word) => "expected produces, preserves, depends or a lone -, but found \"{word}\""
     :relays_not_alone => "expected relays to be alone in its cell"
     :hidden_by(line_number) => "this row can never apply, since line {line_number} matches first"
+    :doubted_by(line_number) => "this row can never apply, since line {line_number} may match first"
   }
 }
 
@@ -57,11 +66,11 @@ pub fn parse(text: Str) -> Table {
     }
 
     row = parse_row(line_number, words) catch problem { fail BadTable { line_number, problem } }
-    if commands.row_for(row.command, row.arguments) is some(earlier) {
-      fail BadTable { line_number, problem: :hidden_by(earlier.line_number) }
+    match commands.look_up(row.command, row.arguments) {
+      :listed(earlier) => fail BadTable { line_number, problem: :hidden_by(earlier.line_number) }
+      :doubtful(earlier) => fail BadTable { line_number, problem: :doubted_by(earlier.line_number) }
+      :unlisted => commands.rows.push(row)
     }
-
-    commands.rows.push(row)
   }
 
   if not has_header { fail BadTable { line_number: 1, problem: :no_header } }
@@ -108,15 +117,40 @@ fn parse_roles(cell: Str) -> Roles {
   roles
 }
 
-// Returns the first row that applies, or none if the command is unknown.
-pub fn Table.row_for(self, command: Str, arguments: [Text]) -> Row? {
-  @rows.first_where(row => row.applies_to(command, arguments))
+// The first row that may match decides, so a doubt about it is never settled by a later one.
+pub fn Table.look_up(self, command: Str, arguments: [Text]) -> Listing {
+  row = @rows.first_where(row => row.fits(command, arguments, may_match)) else return :unlisted
+  if row.fits(command, arguments, matches) { :listed(row) } else { :doubtful(row) }
 }
 
-fn Row.applies_to(self, command: Str, arguments: [Text]) -> Bool {
-  @command == command and @arguments.all(wanted => {
-    arguments.any(given => given == wanted or file_name(given) == wanted)
-  })
+fn Row.fits(self, command: Str, arguments: [Text], rule: pure fn(Str, Str) -> Bool) -> Bool {
+  @command == command and @arguments.all(wanted => arguments.any(given => rule(wanted, given)))
+}
+
+fn matches(wanted: Str, given: Str) -> Bool {
+  given == wanted
+    or file_name(given) == wanted
+    or (is_long_option(wanted) and given.cut('=').0 == wanted)
+    or (is_letter_option(wanted) and given.starts_with(wanted))
+}
+
+// The m is an option in `sort -um` and a value in `sort -tm`, and the table can't tell which.
+fn may_match(wanted: Str, given: Str) -> Bool {
+  matches(wanted, given) or (is_letter_option(wanted) and letters_after_dash(given).has(wanted[1]))
+}
+
+fn is_long_option(word: Str) -> Bool { word.size > 2 and word.starts_with("--") }
+
+fn is_letter_option(word: Str) -> Bool { word.size == 2 and word[0] == '-' and word[1].is_letter() }
+
+// This is "uS" for -uS512m, and nothing for a word that has no dash or two.
+fn letters_after_dash(word: Str) -> [u8] {
+  rest = word.bytes.strip_prefix("-") else return []
+  rest[..rest.skip(0, letters)]
+}
+
+pub fn Listing.row(self) -> read Row? {
+  if self is :listed(row) { row } else { none }
 }
 
 pub fn Row.title(self) -> Text { ([@command] + @arguments).join(" ") }

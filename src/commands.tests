@@ -8,7 +8,7 @@ const sample = """
   """
 
 fn title_for(command: Str, arguments: [Text]) -> Text? {
-  parse(sample).row_for(command, arguments)?.title()
+  parse(sample).look_up(command, arguments).row()?.title()
 }
 
 test "a row has roles for each convention" {
@@ -35,6 +35,52 @@ test "the first row whose arguments are all there applies" {
 test "a command with no row that applies is unknown" {
   expect title_for("python3", ["unload.py"]) is none
   expect title_for(each("sor", "sorted", "Sort", ""), []) is none
+}
+
+// Looks up a command in a table that has a row with the `wanted` arguments, and then one with none.
+fn fit_of(wanted: Str, given: Str) -> Str {
+  known = parse("{header}\nx {wanted} - - -\nx - - -")
+  match known.look_up("x", given.words().map(word => Text(word))) {
+    :listed(row) => if row.line_number == 2 { "yes" } else { "no" }
+    :doubtful(row) => if row.line_number == 2 { "maybe" } else { "wrong row" }
+    :unlisted => "unlisted"
+  }
+}
+
+test "a long option also matches with a value" {
+  expect fit_of("--check", each("--check", "--check=quiet", "--check=", "--check=a=b")) == "yes"
+  expect fit_of("--check", each("--checked", "--che", "-check", "--x=--check", "-c")) == "no"
+  expect fit_of("--define=a", "--define=a=b") == "no"
+  expect fit_of("--", "--=a") == "no"
+  expect fit_of("key", "key=a") == "no"
+}
+
+test "a one-letter option also matches a word that begins with it" {
+  expect fit_of("-m", each("-m", "-mu", "-m-", "-m5", "-m/tmp/x", "-mé", "-um -m")) == "yes"
+  expect fit_of("-m", each("-M", "m", "um", "--m", "--um", "/tmp/-mu", "-", "-u m")) == "no"
+}
+
+test "a letter that comes after other letters may be an option" {
+  expect fit_of("-m", each("-um", "-tm", "-uRmk1", "-um-", "-umS1m")) == "maybe"
+  expect fit_of("-m", each("-S512m", "-uS5m", "-T/tmp", "-t,m", "-u-m", "-1m", "-ém")) == "no"
+}
+
+test "other words of a row are matched whole" {
+  expect fit_of("-um", "-um") == "yes"
+  expect fit_of("-um", each("-umr", "-rum", "-mu", "-u -m")) == "no"
+  expect fit_of("-1", each("-12", "-n1")) == "no"
+}
+
+test "a row is only in doubt if all of its arguments may be there" {
+  expect fit_of("-m -u", "-mr -ur") == "yes"
+  expect fit_of("-m -u", each("-mu", "-rum")) == "maybe"
+  expect fit_of("-m -u", "-rm") == "no"
+}
+
+test "a doubt is settled by a row above, and never by one below" {
+  known = parse("{header}\nsort -um - - -\nsort -m - - -\nsort -c - - -")
+  expect known.look_up("sort", ["-um"]) == :listed(known.rows[0])
+  expect known.look_up("sort", [each("-cm", "-rum")]) == :doubtful(known.rows[1])
 }
 
 test "the header is required" {
@@ -72,6 +118,17 @@ test "a row that an earlier one hides is refused" {
   expect parse(
     "{header}\nsort produces - -\n{each("sort", "sort -m")} depends - -"
   ) fails BadTable { line_number: 3, problem: :hidden_by(2) }
+}
+
+test "so is one that only spells an earlier row's option in another way" {
+  rows = "{header}\nsort -m - - -\nsort --check - - -"
+  expect parse("{rows}\nsort -mu - - -") fails BadTable { line_number: 4, problem: :hidden_by(2) }
+  expect parse("{rows}\nsort --check=quiet - - -") fails BadTable {
+    line_number: 4,
+    problem: :hidden_by(3),
+  }
+
+  expect parse("{rows}\nsort -um - - -") fails BadTable { line_number: 4, problem: :doubted_by(2) }
 }
 
 test "any text is parsed or refused" (text: Text) {

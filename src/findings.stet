@@ -31,7 +31,7 @@ pub fn examine(job: Job) -> Findings {
 
   // Nobody is told that a job is clean while something in it is unknown, or could go wrong.
   claim if result.verdict == :clean {
-    every step in job.steps { step.row is not none and step.process.trouble is none }
+    every step in job.steps { step.listing is :listed(_) and step.process.trouble is none }
   }
 
   claim if result.verdict == :clean {
@@ -42,9 +42,9 @@ pub fn examine(job: Job) -> Findings {
 
   // An uncertain verdict has a reason.
   claim if result.verdict == :uncertain {
-    result.doubts.size > 0
-      or result.unseen_writers.size > 0
-      or any step in job.steps { step.row is none or step.process.trouble is not none }
+    result.doubts.size > 0 or result.unseen_writers.size > 0 or any step in job.steps {
+      step.listing is not :listed(_) or step.process.trouble is not none
+    }
   }
 
   mismatches = flows.mismatches(job)
@@ -66,7 +66,7 @@ pub fn examine(job: Job) -> Findings {
   Findings { verdict, mismatches, doubts, unseen_writers, input_files }
 }
 
-fn is_understood(step: Step) -> Bool { step.row is not none and step.process.trouble is none }
+fn is_understood(step: Step) -> Bool { step.listing is :listed(_) and step.process.trouble is none }
 
 fn ends_of(trace: Trace) -> (Convention, Size, Size) {
   (trace.convention, trace.source(), trace.consumer())

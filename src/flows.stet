@@ -23,7 +23,7 @@ spec fn has_end(ends: [End], step: Int, outlook: Outlook) -> Bool {
 
 spec fn relays(job: Job, convention: Convention, step: Int) -> Bool {
   0 <= step < job.steps.size
-    and job.steps[step].row is some(row)
+    and job.steps[step].listing is :listed(row)
     and row.roles.of(convention).relays
 }
 
@@ -244,14 +244,14 @@ pub fn agreement_of(a: Step, b: Step, convention: Convention) -> Agreement {
 
 // An unknown command has no role for certain, and may have any.
 fn roles_of(step: Step, convention: Convention, outlook: Outlook) -> Roles {
-  claim if step.row is some(row) { result == row.roles.of(convention) }
-  claim if step.row is none and outlook == :possible {
+  claim if step.listing is :listed(row) { result == row.roles.of(convention) }
+  claim if step.listing is not :listed(_) and outlook == :possible {
     result == Roles { produces: true, preserves: true, depends: true }
   }
 
-  claim if step.row is none and outlook == :certain { result == Roles {} }
+  claim if step.listing is not :listed(_) and outlook == :certain { result == Roles {} }
 
-  if step.row is some(row) { return row.roles.of(convention) }
+  if step.listing is :listed(row) { return row.roles.of(convention) }
   may = outlook == :possible
   Roles { produces: may, preserves: may, depends: may }
 }

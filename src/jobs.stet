@@ -1,5 +1,5 @@
 // Joins a job's processes to each other by the pipes and files that they have open.
-import ./commands { Row, Table }
+import ./commands { Listing, Table }
 import ./conventions { Choice, PerConvention }
 
 pub type Kind = pipe | file | socket
@@ -27,8 +27,7 @@ pub data Process {
   trouble: Text? = none,
 }
 
-// The row is none if the command is unknown.
-pub data Step { process: Process, row: Row? }
+pub data Step { process: Process, listing: Listing }
 
 // Where a step reads or writes a channel.
 pub data End {
@@ -67,7 +66,7 @@ pub fn connect(processes: [Process], known: Table) -> Job {
   }
 
   steps = processes.map(process => {
-    Step { process, row: known.row_for(process.command, process.arguments) }
+    Step { process, listing: known.look_up(process.command, process.arguments) }
   })
 
   Job { steps, channels: channels.values() }

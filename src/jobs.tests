@@ -11,7 +11,7 @@ test "a pipe joins its writer to its reader" {
     readers: [End { step: 1, descriptor: 0, may_be_idle: false }],
   }
 
-  expect job.steps.map(step => step.row?.title()) == [some("sort"), none]
+  expect job.steps.map(step => step.listing.row()?.title()) == [some("sort"), none]
 }
 
 test "a file is the same by its device and inode, and not by its name" {

@@ -31,7 +31,7 @@ fn section(heading: Str, items: [Text]) -> Text {
 
 // Arguments may hold passwords, so only those that the table names are shown.
 fn name_of(step: Step) -> Text {
-  "{step.row?.title() else step.process.command}[{step.process.pid}]"
+  "{step.listing.row()?.title() else step.process.command}[{step.process.pid}]"
 }
 
 fn origin_of(step: Step, convention: Convention) -> Text {
@@ -98,11 +98,11 @@ fn step_line(job: Job, trace: Trace, at: Size) -> Text {
   } else if at == trace.route.size - 1 {
     ("depends on it with {setting}", "may depend on it with {setting}")
   } else {
-    relays = step.row is some(row) and row.roles.of(trace.convention).relays
-    (if relays { "may preserve it" } else { "preserves it" }, "may preserve it")
+    ("preserves it", "may preserve it")
   }
 
-  "{name_of(step)} {if step.row is none { "is unknown, and {possible_role}" } else { role }}"
+  :listed(row) = step.listing else return "{name_of(step)} is unknown, and {possible_role}"
+  "{name_of(step)} {if row.roles.of(trace.convention).relays { possible_role } else { role }}"
 }
 
 fn channel_line(job: Job, trace: Trace, at: Size) -> Text {
@@ -118,10 +118,21 @@ fn descriptor_of(ends: [End], step: Size) -> Text {
 }
 
 fn gaps_section(job: Job) -> Text {
-  section("UNCERTAIN steps", job.steps.filter_map(step => {
-    if step.process.trouble is some(why) { return "{name_of(step)} can't be read: {why}" }
-    if step.row is none { "{name_of(step)} isn't in the table" } else { none }
+  section("UNCERTAIN steps", job.steps.flat_map(step => {
+    gaps_in(step).map(gap => "{name_of(step)} {gap}")
   }))
+}
+
+fn gaps_in(step: Step) -> List<Text> {
+  var gaps = List<Text>()
+  if step.process.trouble is some(why) { gaps.push("can't be read: {why}") }
+  match step.listing {
+    :listed(_) => {}
+    :doubtful(row) => gaps.push("may match {row.title()}, on line {row.line_number} of the table")
+    :unlisted => if gaps.is_empty() { gaps.push("isn't in the table") }
+  }
+
+  gaps
 }
 
 fn input_files_section(job: Job, traces: [Trace]) -> Text {

@@ -1,5 +1,5 @@
 import ./jobs { Descriptor, Process }
-import ./sample_jobs { job_of, pipeline, process, reads, writes }
+import ./sample_jobs { job_of, pipeline, process, reads, supplied_table, writes }
 
 fn report_on(job: Job) -> Text { text_of(job, findings.examine(job)) }
 
@@ -77,6 +77,27 @@ test "inputs from outside the job are listed" {
 test "a process's trouble is given" {
   hidden = Process { ..process(1, "cat", "?", []), trouble: "access is denied" }
   expect report_on(job_of([hidden])).contains("\n  cat[1] can't be read: access is denied\n")
+}
+
+test "a step that may match a row is unknown, and only the row's words are shown" {
+  merge = Process { ..process(2, "sort", "C", [reads(0, 7)]), arguments: ["-um"] }
+  steps = [process(1, "sort", "sv", [writes(1, 7)]), merge]
+  expect report_on(jobs.connect(steps, supplied_table())).ends_with("""
+    POSSIBLE MISMATCH in sort order: sort[1] to sort[2]
+      sort[1] produces it with sv
+        fd 1 -> pipe:[7] -> fd 0
+      sort[2] is unknown, and may depend on it with C
+
+    UNCERTAIN steps
+      sort[2] may match sort -m, on line {supplied_table().rows[0].line_number} of the table
+
+    Result: uncertain
+
+    """)
+
+  report = report_on(jobs.connect([Process { ..merge, trouble: "it changed" }], supplied_table()))
+  expect report.contains("sort[2] can't be read: it changed\n  sort[2] may match sort -m,")
+  expect not report.contains("-um")
 }
 
 test "other processes can't forge a line, and their arguments aren't shown" {

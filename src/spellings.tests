@@ -51,7 +51,7 @@ fn words_of(options: [(Option, Spelling)]) -> List<Text> {
 
 // It's none if the command counts as unknown.
 fn roles_for(command: Str, options: [(Option, Spelling)]) -> PerConvention<Roles>? {
-  supplied_table().row_for(command, words_of(options))?.roles
+  supplied_table().look_up(command, words_of(options)).row()?.roles
 }
 
 test "a command gets the roles of its plainest spelling, or else is unknown" (drawn: Options) {
@@ -63,7 +63,9 @@ test "a command gets the roles of its plainest spelling, or else is unknown" (dr
       spelling == :bundled or (option, spelling) == (:separator, :short_attached)
     })
 
-    expect plainest is not none
+    // The table has no row for a wc that counts neither characters nor lines.
+    expect (plainest is none)
+      == (command == "wc" and options.all(((option, _)) => option == :words))
     expect roles == plainest or (is_ambiguous and roles is none)
   }
 }
