@@ -12,7 +12,7 @@
    their settings differ, the report says so.
 3. No false alarm: a mismatch is flagged only if data carries the convention that way.
 4. Each trace is a real route, from the producer to the consumer, through steps that preserve the
-   convention.
+   convention, or for a possible mismatch, that may.
 5. A job with an unknown command, or a process that can't be read, is never called clean.
 6. Checking a job doesn't disturb it. Nothing is written, signaled or read from its pipes.
 7. A job is never called clean if a difference may pass through a shell's standard input, from

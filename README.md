@@ -101,10 +101,14 @@ Proved:
   that preserve the convention.
 - Given the same, the verdict is never clean if a command has no row, a process is marked as
   unreadable, or a mismatch between two steps can't be ruled out.
+- Given the same, a difference that may pass through a step that relays is among those that can't be
+  ruled out, and no certain mismatch has such a step or an unknown command on its route.
+- A command only gets a row's roles if it matches that row and can't match any above it. Which words
+  match, or may, is only tested.
 - The program changes no file. Its limits also keep it from running programs or using the network.
 
-Only tested: reading /proc and the table, matching rows, joining processes by their descriptors,
-deciding what locale names and time zones mean, noticing writers that can't be seen, the report's
-words, the exit codes, and that a job's data is left in its pipes. The tests use a made-up /proc,
-real processes, and a plain model of the rules on generated jobs. A process that belongs to another
-user or is in a container is only simulated.
+Only tested: reading /proc and the table, the supplied table's rows, joining processes by their
+descriptors, deciding what locale names and time zones mean, noticing writers that can't be seen,
+the report's words, the exit codes, and that a job's data is left in its pipes. The tests use a
+made-up /proc, real processes, a plain model of the rules on generated jobs, and generated spellings
+of options. A process that belongs to another user or is in a container is only simulated.

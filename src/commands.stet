@@ -117,8 +117,26 @@ fn parse_roles(cell: Str) -> Roles {
   roles
 }
 
+// The command can't match any of the first `count` rows.
+spec fn Table.rules_out(self, count: Int, command: Str, arguments: [Text]) -> Bool {
+  every at in 0..min(count, @rows.size) { not @rows[at].fits(command, arguments, may_match) }
+}
+
 // The first row that may match decides, so a doubt about it is never settled by a later one.
 pub fn Table.look_up(self, command: Str, arguments: [Text]) -> Listing {
+  // A command gets a row's roles just if it matches that row, and can't match any above it.
+  claim (result is :listed(_)) == any at in 0..@rows.size {
+    @rows[at].fits(command, arguments, matches) and @rules_out(at, command, arguments)
+  }
+
+  claim if result is :listed(row) {
+    any at in 0..@rows.size {
+      @rows[at] == row
+        and row.fits(command, arguments, matches)
+        and @rules_out(at, command, arguments)
+    }
+  }
+
   row = @rows.first_where(row => row.fits(command, arguments, may_match)) else return :unlisted
   if row.fits(command, arguments, matches) { :listed(row) } else { :doubtful(row) }
 }

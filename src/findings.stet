@@ -29,6 +29,15 @@ pub fn examine(job: Job) -> Findings {
 
   claim (result.verdict == :mismatch) == (result.mismatches.size > 0)
 
+  // Nobody is told of a certain mismatch on the word of a shell or an unknown command.
+  claim every trace in result.mismatches {
+    every node in trace.route {
+      if node < job.steps.size {
+        job.steps[node].listing is :listed(row) and not row.roles.of(trace.convention).relays
+      }
+    }
+  }
+
   // Nobody is told that a job is clean while something in it is unknown, or could go wrong.
   claim if result.verdict == :clean {
     every step in job.steps { step.listing is :listed(_) and step.process.trouble is none }

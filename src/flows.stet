@@ -96,6 +96,40 @@ pub spec fn may_be_mismatch(job: Job, convention: Convention, route: [Size]) -> 
     and agreement_of(job.steps[route[0]], job.steps[route[route.size - 1]], convention) != :same
 }
 
+// Checks the definitions above against the harm that a shell can do. If it's between a producer and
+// a consumer that differ, that's a possible mismatch, so the job is never called clean.
+pub proof fn a_shell_hides_no_difference(
+  job: Job,
+  convention: Convention,
+  into: Size,
+  out_of: Size,
+  producer: Size,
+  shell: Size,
+  consumer: Size,
+) {
+  require into < job.channels.size, out_of < job.channels.size
+  require producer < job.steps.size,
+    shell < job.steps.size,
+    consumer < job.steps.size,
+    producer != consumer
+  require job.steps[producer].listing is :listed(row) and row.roles.of(convention).produces
+  require job.steps[shell].listing is :listed(row) and row.roles.of(convention).relays
+  require job.steps[consumer].listing is :listed(row) and row.roles.of(convention).depends
+  require any end in job.channels[into].writers { end.step == producer }
+  require any end in job.channels[into].readers { end.step == shell and end.descriptor == 0 }
+  require any end in job.channels[out_of].writers { end.step == shell }
+  require any end in job.channels[out_of].readers { end.step == consumer }
+  require job.steps[producer].process.choices.of(convention).meaning
+    != job.steps[consumer].process.choices.of(convention).meaning
+  claim may_be_mismatch(job, convention, [
+    producer,
+    job.steps.size + into,
+    shell,
+    job.steps.size + out_of,
+    consumer,
+  ])
+}
+
 // One of the traces is about this convention, and joins these two nodes.
 pub spec fn is_traced(traces: [Trace], convention: Convention, from: Int, to: Int) -> Bool {
   any trace in traces {
