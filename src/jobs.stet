@@ -37,11 +37,111 @@ pub data End {
   may_be_idle: Bool,
 }
 
-pub data Channel { name: Text, kind: Kind, writers: List<End> = [], readers: List<End> = [] }
+pub data Channel {
+  file: FileId,
+  name: Text,
+  kind: Kind,
+  writers: List<End> = [],
+  readers: List<End> = [],
+}
 
 pub data Job { steps: List<Step>, channels: List<Channel> }
 
+pub type Direction = reads | writes
+
+pub spec fn Channel.ends(self, direction: Direction) -> [End] {
+  if direction == :reads { @readers } else { @writers }
+}
+
+// One that's open both ways is read and written, except that 0 is only read, and 1 and 2 are only
+// written. Nothing is ever seen to write to a socket.
+pub spec fn Descriptor.goes(self, direction: Direction) -> Bool {
+  is_two_way = @can_read and @can_write
+  match direction {
+    :reads => if is_two_way { @number != 1 and @number != 2 } else { @can_read }
+    :writes => @kind != :socket and if is_two_way { @number != 0 } else { @can_write }
+  }
+}
+
+spec fn holds(processes: [Process], pid: Int, number: Int, file: FileId) -> Bool {
+  any process in processes {
+    process.pid == pid
+      and any held in process.descriptors { held.number == number and held.file == file }
+  }
+}
+
+// It's above 2, the process's parent has it too, and no argument names it.
+pub spec fn may_be_unused(processes: [Process], process: Process, descriptor: Descriptor) -> Bool {
+  descriptor.number > 2
+    and holds(processes, process.parent, descriptor.number, descriptor.file)
+    and every word in process.arguments { not word.ends_with("/fd/{descriptor.number}") }
+}
+
+// The end stands for this descriptor of its step.
+spec fn End.is_for(self, processes: [Process], descriptor: Descriptor) -> Bool {
+  @step < processes.size
+    and @descriptor == descriptor.number
+    and @may_be_idle == may_be_unused(processes, processes[@step], descriptor)
+}
+
+// The descriptor has an end in its file's channel, for each way that it goes.
+spec fn Channel.includes(self, processes: [Process], step: Int, descriptor: Descriptor) -> Bool {
+  @file == descriptor.file and every direction: Direction {
+    if descriptor.goes(direction) {
+      any end in @ends(direction) { end.step == step and end.is_for(processes, descriptor) }
+    }
+  }
+}
+
+// Each end stands for a descriptor that has the channel's file open in that direction, and the
+// channel's name and kind are those of a descriptor for that file.
+spec fn Channel.is_real(self, processes: [Process]) -> Bool {
+  (any process in processes {
+    any descriptor in process.descriptors {
+      descriptor.file == @file and descriptor.name == @name and descriptor.kind == @kind
+    }
+  })
+    and every direction: Direction {
+      every end in @ends(direction) {
+        end.step < processes.size and any descriptor in processes[end.step].descriptors {
+          descriptor.file == @file
+            and descriptor.goes(direction)
+            and end.is_for(processes, descriptor)
+        }
+      }
+    }
+}
+
 pub fn connect(processes: [Process], known: Table) -> Job {
+  // Each process is one step, with the row for its own command line.
+  claim result.steps.size == processes.size
+  claim every at, step in result.steps {
+    step.process == processes[at]
+      and step.listing == known.look_up(processes[at].command, processes[at].arguments)
+  }
+
+  // No descriptor is lost, none is made up, and no file is split over two channels.
+  claim every step, process in processes {
+    every descriptor in process.descriptors {
+      any channel in result.channels { channel.includes(processes, step, descriptor) }
+    }
+  }
+
+  claim every channel in result.channels { channel.is_real(processes) }
+  claim every at, channel in result.channels {
+    every earlier in 0..at { result.channels[earlier].file != channel.file }
+  }
+
+  steps = processes.map(process => {
+    Step { process, listing: known.look_up(process.command, process.arguments) }
+  })
+
+  Job { steps, channels: channels_of(processes).values() }
+}
+
+fn held_by(processes: [Process]) -> Set<(Int, Int, FileId)> {
+  claim every key: (Int, Int, FileId) { result.has(key) == holds(processes, key.0, key.1, key.2) }
+
   var held = Set<(Int, Int, FileId)>()
   for process in processes {
     for descriptor in process.descriptors {
@@ -49,27 +149,72 @@ pub fn connect(processes: [Process], known: Table) -> Job {
     }
   }
 
+  held
+}
+
+spec fn is_connected(
+  channels: Map<FileId, Channel>,
+  processes: [Process],
+  step: Int,
+  descriptor: Descriptor,
+) -> Bool {
+  channels.get(descriptor.file) is some(channel) and channel.includes(processes, step, descriptor)
+}
+
+fn channels_of(processes: [Process]) -> Map<FileId, Channel> {
+  claim every file, channel in result { channel.file == file and channel.is_real(processes) }
+  claim every step, process in processes {
+    every descriptor in process.descriptors { is_connected(result, processes, step, descriptor) }
+  }
+
+  held = held_by(processes)
   var channels = Map<FileId, Channel>()
   for step, process in processes {
-    for descriptor in process.descriptors {
+    invariant every file, channel in channels {
+      channel.file == file and channel.is_real(processes)
+    }
+
+    invariant every earlier in 0..step {
+      every descriptor in processes[earlier].descriptors {
+        is_connected(channels, processes, earlier, descriptor)
+      }
+    }
+
+    for at, descriptor in process.descriptors {
+      invariant every file, channel in channels {
+        channel.file == file and channel.is_real(processes)
+      }
+
+      invariant every earlier in 0..step {
+        every other in processes[earlier].descriptors {
+          is_connected(channels, processes, earlier, other)
+        }
+      }
+
+      invariant every earlier in 0..at {
+        is_connected(channels, processes, step, process.descriptors[earlier])
+      }
+
       is_inherited = held.has((process.parent, descriptor.number, descriptor.file))
       may_be_idle = is_inherited and not process.was_told_of(descriptor)
       end = End { step, descriptor: descriptor.number, may_be_idle }
+      prove end.is_for(processes, descriptor)
       edit channel = channels.get_or_insert(descriptor.file, Channel {
+        file: descriptor.file,
         name: descriptor.name,
         kind: descriptor.kind,
       })
 
       if descriptor.is_input() { channel.readers.push(end) }
       if descriptor.is_output() { channel.writers.push(end) }
+      prove descriptor.goes(:reads) == descriptor.is_input()
+      prove descriptor.goes(:writes) == descriptor.is_output()
+      prove channel.includes(processes, step, descriptor)
+      prove channel.is_real(processes)
     }
   }
 
-  steps = processes.map(process => {
-    Step { process, listing: known.look_up(process.command, process.arguments) }
-  })
-
-  Job { steps, channels: channels.values() }
+  channels
 }
 
 // A standard stream has its usual direction, even if it was opened for both.

@@ -5,6 +5,7 @@ fn steps_of(ends: [End]) -> List<Size> { ends.map(end => end.step) }
 test "a pipe joins its writer to its reader" {
   job = pipeline([("sort", "C"), ("mystery", "C")])
   expect job.channels[0] == Channel {
+    file: FileId { device: 1, inode: 1 },
     name: "pipe:[1]",
     kind: :pipe,
     writers: [End { step: 0, descriptor: 1, may_be_idle: false }],
@@ -62,5 +63,12 @@ test "an inherited descriptor may be idle, unless it's standard or an argument n
 test "a writer that may be idle doesn't account for what's read" {
   idle = End { step: 0, descriptor: 5, may_be_idle: true }
   reader = End { step: 1, descriptor: 0, may_be_idle: false }
-  expect Channel { name: "", kind: :pipe, writers: [idle], readers: [reader] }.is_fed_from_outside()
+  file = FileId { device: 1, inode: 7 }
+  expect Channel {
+    file,
+    name: "",
+    kind: :pipe,
+    writers: [idle],
+    readers: [reader],
+  }.is_fed_from_outside()
 }
