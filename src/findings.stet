@@ -17,12 +17,46 @@ pub data Findings {
   input_files: List<Trace>,
 }
 
+// The route is from a pipe or a socket whose writer can't be seen.
+spec fn has_unseen_writer(job: Job, convention: Convention, route: [Size]) -> Bool {
+  flows.is_outside_input(job, convention, route)
+    and job.channels[route[0] - job.steps.size].kind is :pipe | :socket
+}
+
+// The route is from a file that no running step writes.
+spec fn is_input_file(job: Job, convention: Convention, route: [Size]) -> Bool {
+  flows.is_outside_input(job, convention, route)
+    and job.channels[route[0] - job.steps.size].kind == :file
+}
+
 pub fn examine(job: Job) -> Findings {
   claim every trace in result.mismatches { flows.is_mismatch(job, trace.convention, trace.route) }
   claim every convention: Convention {
     every route: Route {
       if flows.is_mismatch(job, convention, route) {
         flows.is_traced(result.mismatches, convention, route[0], route[route.size - 1])
+      }
+    }
+  }
+
+  // What comes from outside the job is all listed, under the right heading.
+  claim every trace in result.unseen_writers {
+    has_unseen_writer(job, trace.convention, trace.route)
+  }
+
+  claim every trace in result.input_files { is_input_file(job, trace.convention, trace.route) }
+  claim every convention: Convention {
+    every route: Route {
+      if has_unseen_writer(job, convention, route) {
+        flows.is_traced(result.unseen_writers, convention, route[0], route[route.size - 1])
+      }
+    }
+  }
+
+  claim every convention: Convention {
+    every route: Route {
+      if is_input_file(job, convention, route) {
+        flows.is_traced(result.input_files, convention, route[0], route[route.size - 1])
       }
     }
   }
@@ -46,6 +80,12 @@ pub fn examine(job: Job) -> Findings {
   claim if result.verdict == :clean {
     every convention: Convention {
       every route: Route { not flows.may_be_mismatch(job, convention, route) }
+    }
+  }
+
+  claim if result.verdict == :clean {
+    every convention: Convention {
+      every route: Route { not has_unseen_writer(job, convention, route) }
     }
   }
 

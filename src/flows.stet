@@ -96,6 +96,15 @@ pub spec fn may_be_mismatch(job: Job, convention: Convention, route: [Size]) -> 
     and agreement_of(job.steps[route[0]], job.steps[route[route.size - 1]], convention) != :same
 }
 
+// The route begins at a channel that no step is known to write, and ends at a step that's known to
+// depend on the convention.
+pub spec fn is_outside_input(job: Job, convention: Convention, route: [Size]) -> Bool {
+  carries(job, convention, :possible, route)
+    and 0 <= route[0] - job.steps.size < job.channels.size
+    and job.channels[route[0] - job.steps.size].lacks_writer()
+    and roles_of(job.steps[route[route.size - 1]], convention, :certain).depends
+}
+
 // Checks the definitions above against the harm that a shell can do. If it's between a producer and
 // a consumer that differ, that's a possible mismatch, so the job is never called clean.
 pub proof fn a_shell_hides_no_difference(
@@ -180,6 +189,25 @@ pub fn possible_mismatches(job: Job) -> List<Trace> {
 
 // Traces each channel that's fed from outside the job to each step that's known to depend on it.
 pub fn outside_inputs(job: Job) -> List<Trace> {
+  claim every trace in result { is_outside_input(job, trace.convention, trace.route) }
+  claim every convention: Convention {
+    every route: Route {
+      if is_outside_input(job, convention, route) {
+        is_traced(result, convention, route[0], route[route.size - 1])
+      }
+    }
+  }
+
+  prove every convention: Convention {
+    every route: Route {
+      if carries(job, convention, :possible, route) {
+        route.size > 1
+          and sends(job, convention, :possible, route[0], route[1], job.channels.size)
+          and route[0] - job.steps.size < job.channels.size
+      }
+    }
+  }
+
   is_outside = job.channels.map(channel => channel.is_fed_from_outside())
   traces_in(job, :possible, (convention, node, consumer) => {
     node >= job.steps.size

@@ -46,6 +46,10 @@ pub data Channel {
 }
 
 pub data Job { steps: List<Step>, channels: List<Channel> }
+  where every channel in channels {
+    channel.writers.all(end => end.step < steps.size)
+      and channel.readers.all(end => end.step < steps.size)
+  }
 
 pub type Direction = reads | writes
 
@@ -230,8 +234,17 @@ fn Process.was_told_of(self, descriptor: Descriptor) -> Bool {
   descriptor.number <= 2 or @arguments.any(word => word.ends_with("/fd/{descriptor.number}"))
 }
 
+// Some reader has no writer but itself, or ones that may be idle.
+pub spec fn Channel.lacks_writer(self) -> Bool {
+  any reader in @readers {
+    not any writer in @writers { not writer.may_be_idle and writer != reader }
+  }
+}
+
 // Whether it's read, though nothing in the job is known to write to it. A descriptor that's open
 // for both doesn't account for what it reads.
 pub fn Channel.is_fed_from_outside(self) -> Bool {
+  claim result == @lacks_writer()
+
   @readers.any(reader => @writers.all(writer => writer == reader or writer.may_be_idle))
 }
