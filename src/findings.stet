@@ -39,6 +39,26 @@ pub fn examine(job: Job) -> Findings {
     }
   }
 
+  // Each mismatch that can't be ruled out is a doubt, unless it's among the certain ones.
+  claim every trace in result.doubts {
+    flows.may_be_mismatch(job, trace.convention, trace.route)
+      and not flows.is_traced(
+        result.mismatches,
+        trace.convention,
+        trace.route[0],
+        trace.route[trace.route.size - 1],
+      )
+  }
+
+  claim every convention: Convention {
+    every route: Route {
+      if flows.may_be_mismatch(job, convention, route) {
+        flows.is_traced(result.mismatches, convention, route[0], route[route.size - 1])
+          or flows.is_traced(result.doubts, convention, route[0], route[route.size - 1])
+      }
+    }
+  }
+
   // What comes from outside the job is all listed, under the right heading.
   claim every trace in result.unseen_writers {
     has_unseen_writer(job, trace.convention, trace.route)
