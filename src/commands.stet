@@ -117,24 +117,77 @@ fn parse_roles(cell: Str) -> Roles {
   roles
 }
 
-// The command can't match any of the first `count` rows.
-spec fn Table.rules_out(self, count: Int, command: Str, arguments: [Text]) -> Bool {
-  every at in 0..min(count, @rows.size) { not @rows[at].fits(command, arguments, may_match) }
+// The README's rules for matching, byte by byte. They share nothing with the code that they check.
+spec fn is_a_to_z(byte: u8) -> Bool { 'a' <= byte <= 'z' or 'A' <= byte <= 'Z' }
+
+// As load.py is in /opt/job/load.py.
+spec fn is_last_part(wanted: [u8], given: [u8]) -> Bool {
+  start = given.size - wanted.size
+  start > 0 and given[start - 1] == '/' and given[start..] == wanted and not wanted.has('/')
+}
+
+// As --check is in --check=quiet.
+spec fn is_given_a_value(wanted: [u8], given: [u8]) -> Bool {
+  2 < wanted.size < given.size
+    and wanted[0] == '-'
+    and wanted[1] == '-'
+    and not wanted.has('=')
+    and given[..wanted.size] == wanted
+    and given[wanted.size] == '='
+}
+
+// As -m is at 1 in -mu, and at 2 in -um. Only letters come between it and the dash.
+spec fn is_letter_at(wanted: [u8], given: [u8], at: Int) -> Bool {
+  wanted.size == 2
+    and wanted[0] == '-'
+    and 1 <= at < given.size
+    and given[0] == '-'
+    and given[at] == wanted[1]
+    and every i in 1..=at { is_a_to_z(given[i]) }
+}
+
+spec fn is_spelled(wanted: [u8], given: [u8]) -> Bool {
+  given == wanted
+    or is_last_part(wanted, given)
+    or is_given_a_value(wanted, given)
+    or is_letter_at(wanted, given, 1)
+}
+
+spec fn may_be_spelled(wanted: [u8], given: [u8]) -> Bool {
+  is_spelled(wanted, given) or any at in 2..given.size { is_letter_at(wanted, given, at) }
+}
+
+spec fn Row.applies(self, command: Str, arguments: [Text]) -> Bool {
+  @command == command and every wanted in @arguments {
+    any given in arguments { is_spelled(wanted.bytes, given.bytes) }
+  }
+}
+
+spec fn Row.may_apply(self, command: Str, arguments: [Text]) -> Bool {
+  @command == command and every wanted in @arguments {
+    any given in arguments { may_be_spelled(wanted.bytes, given.bytes) }
+  }
+}
+
+// The row may apply, and none above it can.
+spec fn Table.comes_first(self, row: Row, command: Str, arguments: [Text]) -> Bool {
+  row.may_apply(command, arguments) and any at in 0..@rows.size {
+    @rows[at] == row and every above in 0..at { not @rows[above].may_apply(command, arguments) }
+  }
 }
 
 // The first row that may match decides, so a doubt about it is never settled by a later one.
 pub fn Table.look_up(self, command: Str, arguments: [Text]) -> Listing {
-  // A command gets a row's roles just if it matches that row, and can't match any above it.
-  claim (result is :listed(_)) == any at in 0..@rows.size {
-    @rows[at].fits(command, arguments, matches) and @rules_out(at, command, arguments)
+  claim match result {
+    :listed(row) => @comes_first(row, command, arguments) and row.applies(command, arguments)
+    :doubtful(row) => @comes_first(row, command, arguments) and not row.applies(command, arguments)
+    :unlisted => every row in @rows { not row.may_apply(command, arguments) }
   }
 
-  claim if result is :listed(row) {
-    any at in 0..@rows.size {
-      @rows[at] == row
-        and row.fits(command, arguments, matches)
-        and @rules_out(at, command, arguments)
-    }
+  // So a command gets a row's roles just if it matches that row, and can't match any above it.
+  claim (result is :listed(_)) == any at in 0..@rows.size {
+    @rows[at].applies(command, arguments)
+      and every above in 0..at { not @rows[above].may_apply(command, arguments) }
   }
 
   row = @rows.first_where(row => row.fits(command, arguments, may_match)) else return :unlisted
@@ -146,6 +199,8 @@ fn Row.fits(self, command: Str, arguments: [Text], rule: pure fn(Str, Str) -> Bo
 }
 
 fn matches(wanted: Str, given: Str) -> Bool {
+  claim result == is_spelled(wanted.bytes, given.bytes)
+
   given == wanted
     or file_name(given) == wanted
     or (is_long_option(wanted) and given.cut('=').0 == wanted)
@@ -154,6 +209,8 @@ fn matches(wanted: Str, given: Str) -> Bool {
 
 // The m is an option in `sort -um` and a value in `sort -tm`, and the table can't tell which.
 fn may_match(wanted: Str, given: Str) -> Bool {
+  claim result == may_be_spelled(wanted.bytes, given.bytes)
+
   matches(wanted, given) or (is_letter_option(wanted) and letters_after_dash(given).has(wanted[1]))
 }
 
