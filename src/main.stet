@@ -1,5 +1,6 @@
 // neighbors --table FILE PID...
 import cli
+import file_details
 import io
 import system
 import unix
@@ -48,7 +49,35 @@ fn report_error(message: Str) -> u8 {
 }
 
 fn main() -> u8 {
+  // A check doesn't disturb the job. It changes no file, signals no process, and leaves its own
+  // standard input alone, since that may be one of the job's pipes.
   claim never uses files except [files.read]
+  claim never uses programs
+  claim never uses network
+  claim never uses Stdin
+
+  // Of these, only the first two open a file. So besides the table, it only reads what the kernel
+  // says of a process, and what it has just seen to be a regular file that isn't empty.
+  claim never uses files except [
+    io.read,
+    io.read_text,
+    io.list_names,
+    io.exists,
+    file_details.metadata,
+    Disk.real_path,
+  ]
+
+  claim before io.read_text(path, _) {
+    any cli.read<Options>(_, _, _, _, _) returned options { path == options.commands.path() }
+  }
+
+  claim before io.read(path, _) {
+    describes_a_process(path)
+      or (last file_details.metadata(seen, _) returned some(target)
+        and seen == path
+        and target.kind == :file
+        and target.size != 0)
+  }
 
   options = cli.read<Options>("neighbors") catch e { return cli.report(e) }
   table_file = options.commands.path()
@@ -68,3 +97,19 @@ fn main() -> u8 {
 
   exit_code(found.verdict)
 }
+
+// The files in which the kernel describes a process. Reading one takes nothing from it.
+spec fn describes_a_process(path: Path) -> Bool {
+  any pid: Int {
+    path == stat_path(pid)
+      or path == cmdline_path(pid)
+      or path == environ_path(pid)
+      or any number: Int { path == fdinfo_path(pid, number) }
+  }
+}
+
+// A claim can't write out a Path. The code mustn't use these, or it could change what's allowed.
+fn stat_path(pid: Int) -> Path { "/proc/{pid}/stat" }
+fn cmdline_path(pid: Int) -> Path { "/proc/{pid}/cmdline" }
+fn environ_path(pid: Int) -> Path { "/proc/{pid}/environ" }
+fn fdinfo_path(pid: Int, number: Int) -> Path { "/proc/{pid}/fdinfo/{number}" }

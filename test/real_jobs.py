@@ -1,5 +1,6 @@
 #!/usr/bin/env python3
 """Checks real processes, pipes and files with the built program, $PROGRAM."""
+import ctypes
 import glob
 import os
 import re
@@ -71,6 +72,14 @@ def table_with(first_row):
 def findings_in(report):
     """The headings of the mismatches and doubts, without their pids."""
     return re.findall(r"^(?:MISMATCH|POSSIBLE|UNCERTAIN).*", re.sub(r"\[\d+\]", "", report), re.M)
+
+
+def watch(folder):
+    """Returns a file from which to read what has happened to the folder's files since now."""
+    libc, all_events = ctypes.CDLL(None), 0xfff
+    events = open(libc.inotify_init1(os.O_NONBLOCK | os.O_CLOEXEC), "rb", buffering=0)
+    assert libc.inotify_add_watch(events.fileno(), folder.encode(), all_events) >= 0
+    return events
 
 
 class RealJobs(unittest.TestCase):
@@ -272,6 +281,36 @@ class RealJobs(unittest.TestCase):
             self.assertEqual(len(set(pool.map(lambda _: check(cat, sleeper), range(8)))), 1)
         cat.stdin.close()
         self.assertEqual(cat.stdout.read(), b"waiting in the pipe\n")
+
+    def test_a_check_opens_none_of_the_jobs_files(self):
+        os.mkdir("watched")
+        os.mkfifo("watched/fifo")
+        with open("watched/fifo", "r+b", buffering=0) as fifo, open("watched/out", "w") as out:
+            fifo.write(b"waiting in the pipe\n")
+            print("a row", file=out, flush=True)
+            job = [self.stand_in("sort", stdout=fifo, LANG=SWEDISH, TZ="/proc/self/fd/0"),
+                   self.stand_in("join", stdin=fifo, stdout=out, TZ=os.path.abspath(fifo.name))]
+            with watch("watched") as events:
+                run = subprocess.run([PROGRAM, "-t", TABLE, *(str(step.pid) for step in job)],
+                                     stdin=fifo, stdout=DEVNULL, timeout=60)
+                self.assertEqual(run.returncode, 1)
+                self.assertIsNone(events.read(4096))
+
+                # The watch would have seen it.
+                open(f"/proc/{job[1].pid}/fd/0", "rb").close()
+                self.assertIn(b"fifo", events.read(4096))
+            self.assertEqual(fifo.read(4096), b"waiting in the pipe\n")
+
+    def test_a_check_sends_no_signal(self):
+        step = self.start([sys.executable, "-c", """if True:
+            import signal, sys
+            signal.pthread_sigmask(signal.SIG_BLOCK, signal.valid_signals())
+            print(flush=True)
+            sys.stdin.read()
+            print(len(signal.sigpending()))"""], stdin=PIPE)
+        step.stdout.readline()
+        self.assertIn(f"[{step.pid}]", check(step)[1])
+        self.assertEqual(step.communicate(timeout=60)[0], b"0\n")
 
     def test_a_job_can_check_itself(self):
         job = self.start(["sh", "-c", '"$0" -t "$1" $$; echo "exit $?"', PROGRAM, TABLE])
