@@ -79,6 +79,18 @@ fn main() -> u8 {
         and target.size != 0)
   }
 
+  // Unless it stops at the command line or an error, it prints the report on the job that it read,
+  // and nothing else. The exit code is the README's for that job's verdict.
+  claim result == 2 or cli.read<Options> failed _ or any read_job returned job {
+    found = findings.examine(job)
+    io.printed() == report.text_of(job, found).bytes
+      and (result == 0) == (found.verdict == :clean)
+      and (result == 1) == (found.verdict == :mismatch)
+      and (result == 3) == (found.verdict == :uncertain)
+  }
+
+  claim result != 2 or cli.read<Options> failed _ or read_job failed _ or io.write_stdout failed _
+
   options = cli.read<Options>("neighbors") catch e { return cli.report(e) }
   table_file = options.commands.path()
   job = read_job(table_file, options.pids.map(pid => Int(pid))) catch e {

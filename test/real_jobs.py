@@ -136,6 +136,13 @@ class RealJobs(unittest.TestCase):
             code, report = check(sort, self.stand_in(consumer, stdin=sort.stdout, **variables))
             self.assertEqual(code, expected, report)
 
+    def test_a_report_that_is_lost_gives_no_verdict(self):
+        with open("/dev/full", "w") as full:
+            run = subprocess.run([PROGRAM, "-t", TABLE, str(self.idle_source().pid)],
+                                 stdout=full, stderr=PIPE, text=True, timeout=60)
+        self.assertEqual(run.returncode, 2)
+        self.assertIn("neighbors: the report is incomplete: ", run.stderr)
+
     def test_a_named_pipe(self):
         os.mkfifo("fifo")
         with open("fifo", "r+b", buffering=0) as fifo:
