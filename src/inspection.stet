@@ -27,8 +27,38 @@ const path_only = 0o10000000
 // The process was starting another program or exiting, so its parts may not belong together.
 data Changed {}
 
+// Returns those of the processes that haven't finished.
+pub fn inspect_all(pids: [Int]) -> List<Process> {
+  claim every pid in pids {
+    result.any(process => process.pid == pid) or inspect(pid) returned none
+  }
+
+  var processes = List<Process>()
+  for at, pid in pids {
+    invariant every done in pids[..at] {
+      processes.any(process => process.pid == done) or inspect(done) returned none
+    }
+
+    if inspect(pid) is some(process) { processes.push(process) }
+  }
+
+  processes
+}
+
 // Returns none if the process has finished. One that can't be read is returned with its trouble.
 pub fn inspect(pid: Int) -> Process? {
+  // A process is only left out if the kernel has just said that it's gone, or has finished.
+  claim result is not none
+    or (last process_tree.status_of(asked) returned status
+      and asked == pid
+      and (status?.has_finished else true))
+  claim if result is some(process) { process.pid == pid }
+
+  // One that has no trouble was read in full.
+  claim result is none
+    or result?.trouble is not none
+    or (last read_process(asked) returned whole and asked == pid and whole == result)
+
   var trouble = ""
   for attempt in 0..attempts {
     if attempt > 0 { _ = tasks.sleep(pause_between_attempts) }

@@ -63,6 +63,12 @@ test "a process that can't be read is kept, with its trouble" {
   expect inspected(7).choices == unknown_choices()
 }
 
+test "so is one whose files in /proc make no sense" {
+  add_process(7, 3, "sort")
+  open(7, 1, "/out", each("", "9"))
+  expect inspected(7).trouble == "its files in /proc have an unexpected format"
+}
+
 test "an overwritten environment isn't read as the C locale" {
   add_process(7, 3, "postgres")
   put(7, "environ", "\0\0\0")

@@ -34,12 +34,21 @@ table exit_code(verdict: Verdict) -> u8 {
 data NothingRunning {}
 
 fn read_job(table_file: Path, roots: [Int]) -> Job {
+  // Each member of the job is a step, unless it's this program or has finished.
+  claim fails or any process_tree.members(asked) returned members {
+    asked == roots and every pid in members {
+      result.steps.any(step => step.process.pid == pid)
+        or any unix.Process.pid() returned own { own == pid }
+        or inspection.inspect(pid) returned none
+    }
+  }
+
   known = commands.parse(io.read_text(table_file))
 
   // The job may have started this program, which isn't one of its steps.
   own_pid = unix.Process.pid()
   pids = process_tree.members(roots).filter(pid => pid != own_pid)
-  processes = pids.filter_map(pid => inspection.inspect(pid))
+  processes = inspection.inspect_all(pids)
   if processes.is_empty() { fail NothingRunning {} }
   jobs.connect(processes, known)
 }
