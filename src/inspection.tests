@@ -23,6 +23,35 @@ test "a process has a command, arguments and settings" {
   expect process.choices.timezone.meaning == :exact("32400")
 }
 
+type Variable = lc_all | lc_collate | lc_ctype | lang | language | lc_all_saved
+
+table Value | text: Str {
+  empty     | ""
+  swedish   | "sv_SE.UTF-8"
+  german    | "de_DE.latin1"
+  posix     | "POSIX"
+  odd       | "LC_ALL=C"
+}
+
+// What setlocale would choose. Like getenv, it only sees the first entry with each name.
+fn origin_in(entries: [(Variable, Value)], category: Variable) -> Text {
+  for wanted in [Variable.lc_all, category, :lang] {
+    (_, value) = entries.first_where(((name, _)) => name == wanted) else continue
+    if value != :empty { return "{wanted.name.upper_ascii()}={value.text}" }
+  }
+
+  "C (default)"
+}
+
+test "the locale variables take precedence, in whatever order and however often they come" (
+  entries: List<(Variable, Value)>,
+) {
+  contents = entries.map(((name, value)) => "{name.name.upper_ascii()}={value.text}\0").join("")
+  choices = choices_of(7, contents) else panic("it's an environment")
+  expect choices.order.origin == origin_in(entries, :lc_collate)
+  expect choices.encoding.origin == origin_in(entries, :lc_ctype)
+}
+
 test "each pipe and file has the direction that it was opened for" {
   add_process(7, 3, "sort")
   file_details.make_pipe("/fifo", 0o600)
@@ -94,6 +123,22 @@ test "zone files are found from the process's own root" {
   io.make_folders("/proc/7/root/etc")
   expect zone_of(7) == :exact("0")
   file_details.make_symlink("/tokyo", "/proc/7/root/etc/localtime")
+  expect zone_of(7) == :unknown
+}
+
+test "a relative TZDIR starts at the process's own working folder" {
+  add_process(7, 3, "date", "TZ=Home TZDIR=zones")
+  io.make_folders("/proc/7/cwd/zones")
+  save_tokyo("/proc/7/cwd/zones/Home")
+  expect zone_of(7) == :exact("32400")
+}
+
+test "a zone file that can't be read isn't taken for a missing one" {
+  add_process(7, 3, "date")
+  io.remove("/proc/7/root")
+  io.make_folders("/proc/7/root/etc")
+  save_tokyo("/proc/7/root/etc/localtime")
+  Fs.denied = ["/proc/7/root/etc/localtime"]
   expect zone_of(7) == :unknown
 }
 

@@ -1,7 +1,10 @@
 // These tests run the real main on a simulated machine, with a made-up /proc.
 import server/scenarios { CommandResult, run_command, write_file }
+import ./conventions { Choice }
+import ./drawn_jobs { DrawnJob, processes_of }
+import ./jobs { Process }
 import ./fake_proc { add_process, open, put, stat_line }
-import ./sample_jobs { sample_table }
+import ./sample_jobs { job_of, sample_table }
 
 // Process 500 sorts into a file, which its child 501 reads.
 fn with_job(consumer: Str, variables: Str, scene: fn()) {
@@ -69,5 +72,64 @@ test "an error exits with 2" with scenarios {
     for usage in ["", "500", "-t table", "-t table 0", "-t table x"] {
       expect run_command(usage).exit_code == 2
     }
+  })
+}
+
+// Gives a drawn setting a real value. One that's unknown can't be compared with any other step's.
+fn variable_for(choice: Choice, pid: Int, first: Str, second: Str) -> Text {
+  value = match choice.meaning {
+    :exact(key) => Text(if key == "first" { first } else { second })
+    else => "/nowhere/{pid}"
+  }
+
+  "{choice.origin.cut('=').0}={value}"
+}
+
+fn lay_out(process: Process) {
+  (pid, choices) = (process.pid, process.choices)
+  variables = [
+    variable_for(choices.order, pid, "sv_SE.UTF-8", "de_DE.UTF-8"),
+    variable_for(choices.encoding, pid, "sv_SE.UTF-8", "sv_SE.latin1"),
+    variable_for(choices.timezone, pid, "JST-9", "UTC"),
+  ]
+
+  add_process(pid, process.parent, "/bin/{process.command} secret", variables.join(" "))
+  for descriptor in process.descriptors {
+    path = system.any_path(descriptor.name)
+    if descriptor.kind == :pipe and not io.exists(path) { file_details.make_pipe(path, 0o600) }
+    flags = if not descriptor.can_write { "00" } else if descriptor.can_read { "02" } else { "01" }
+    open(pid, descriptor.number, path, flags)
+  }
+}
+
+fn headings_in(text: Str) -> List<Text> {
+  text.lines().filter(line => not line.starts_with(" ")).map(line => Text(line))
+}
+
+test "a job that's read from /proc has the findings and the exit code of its processes" (
+  drawn: DrawnJob,
+) with scenarios {
+  // The fake disk has no sockets, so a script checks those.
+  processes = processes_of(drawn).map(process => {
+    Process { ..process, descriptors: process.descriptors.filter(each => each.kind != :socket) }
+  })
+
+  job = job_of(processes)
+  expected = report.text_of(job, findings.examine(job))
+  code = if expected.contains("\nMISMATCH") {
+    1
+  } else if expected.contains("\nPOSSIBLE") or expected.contains("\nUNCERTAIN") {
+    3
+  } else {
+    0
+  }
+
+  scenarios.run(main, autostart: false, files: [("table", sample_table)], () => {
+    for process in processes { lay_out(process) }
+    add_process(499, 1, "bystander")
+    roots = processes.filter(process => process.parent == 1).map(process => "{process.pid}")
+    result = run_command("-t table {roots.join(" ")}")
+    expect headings_in(result.stdout) == headings_in(expected)
+    expect (result.exit_code, result.stderr) == (code, "")
   })
 }

@@ -17,6 +17,21 @@ test "a job is its roots and their descendants" {
   expect members([22, 100, 9, 22]) == [9, 22, 100]
 }
 
+// Pids are used again, so a parent's may be above its child's, and a torn listing may show a cycle.
+type SmallPid = Int where 1 <= it <= 8
+
+test "so it is in any tree" (parents: [SmallPid; 8], root: SmallPid, other_root: SmallPid) {
+  var expected = List<Int>()
+  for pid in 1..=8 {
+    put(pid, "stat", stat_line(pid, "sh", parents[pid - 1]))
+    var line: List<Int> = [pid]
+    for _ in 0..8 { line.push(parents[line[line.size - 1] - 1]) }
+    if line.has(root) or line.has(other_root) { expected.push(pid) }
+  }
+
+  expect members([root, other_root]) == expected
+}
+
 test "a root has to exist" {
   add_processes()
   expect members([20, 5]) fails NoSuchProcess { pid: 5 }
