@@ -165,6 +165,12 @@ fn descriptors_of(pid: Int) -> List<Descriptor> {
 
 // Returns none if it has been closed meanwhile, or isn't a pipe, a regular file or a socket.
 fn descriptor_of(pid: Int, number: Int) -> Descriptor? {
+  // Its file is known by both device and inode, as they were at the last look.
+  claim fails
+    or result is none
+    or (last file_details.metadata(_, _) returned some(seen)
+      and result?.file == FileId { device: seen.device, inode: seen.inode })
+
   link = system.any_path("/proc/{pid}/fd/{number}")
   target = try file_details.metadata(link, follow: true)
   kind = try kind_of(target)

@@ -23,6 +23,12 @@ test "a process has a command, arguments and settings" {
   expect process.choices.timezone.meaning == :exact("32400")
 }
 
+test "every argument is kept, even an empty one" (arguments: List<Value>) {
+  add_process(7, 3, "sort")
+  put(7, "cmdline", "sort\0" + arguments.map(word => "{word.text}\0").join(""))
+  expect inspected(7).arguments == arguments.map(word => Text(word.text))
+}
+
 type Variable = lc_all | lc_collate | lc_ctype | lang | language | lc_all_saved
 
 table Value | text: Str {
@@ -96,6 +102,11 @@ test "so is one whose files in /proc make no sense" {
   add_process(7, 3, "sort")
   open(7, 1, "/out", each("", "9"))
   expect inspected(7).trouble == "its files in /proc have an unexpected format"
+}
+
+test "so is one that has no command line" {
+  add_process(7, 3, "")
+  expect inspected(7).trouble == "it has no command line, or kept changing"
 }
 
 test "an overwritten environment isn't read as the C locale" {

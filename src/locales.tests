@@ -44,6 +44,17 @@ test "encodings are compared by what they mean" {
   expect agreement(encoding_of("C.UTF-8"), encoding_of(each("C", "de_DE.ISO-8859-1"))) == :different
 }
 
+test "a codeset's other names mean that codeset" {
+  expect encoding_of(each("en_US.US-ASCII", "en_US.ANSI_X3.4-1968")) == encoding_of("POSIX")
+  expect encoding_of(each("de_DE.latin1", "de_DE.8859-1")) == encoding_of("de_DE.ISO-8859-1")
+  expect encoding_of(each("de_DE.latin9", "de_DE.8859-15")) == encoding_of("de_DE.ISO-8859-15")
+  expect agreement(encoding_of("de_DE.latin1"), encoding_of("de_DE.latin9")) == :different
+}
+
+test "a path says nothing of its encoding" {
+  expect agreement(encoding_of("/opt/locales/mine.UTF-8"), encoding_of("C.UTF-8")) == :unsure
+}
+
 test "a locale that names no codeset is only known to agree with itself" {
   expect agreement(encoding_of("en_US"), encoding_of("en_US")) == :same
   expect agreement(encoding_of("en_US"), encoding_of(each("en_US.UTF-8", "C", "de_DE"))) == :unsure
