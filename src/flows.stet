@@ -198,16 +198,6 @@ pub fn outside_inputs(job: Job) -> List<Trace> {
     }
   }
 
-  prove every convention: Convention {
-    every route: Route {
-      if carries(job, convention, :possible, route) {
-        route.size > 1
-          and sends(job, convention, :possible, route[0], route[1], job.channels.size)
-          and route[0] - job.steps.size < job.channels.size
-      }
-    }
-  }
-
   is_outside = job.channels.map(channel => channel.is_fed_from_outside())
   traces_in(job, :possible, (convention, node, consumer) => {
     node >= job.steps.size
@@ -369,9 +359,7 @@ fn network_of(job: Job, convention: Convention, outlook: Outlook) -> Network {
   })
 
   var network = Network { feeders: List.filled(passes.size, List<Size>()), passes }
-  spec unconnected = network
   for index, channel in job.channels {
-    invariant network.passes == unconnected.passes
     invariant every from: Int {
       every to: Int {
         network.feeds(from, to) == sends(job, convention, outlook, from, to, index)

@@ -1,6 +1,6 @@
 // What must never happen to someone who trusts a verdict. These claims start from the processes and
-// their descriptors, and use none of the definitions in jobs.stet and flows.stet, so they check
-// those definitions as well as the code.
+// their descriptors, and say nothing of channels or routes. So they check the definitions in
+// jobs.stet and flows.stet, as well as the code.
 import ./commands { Listing, Roles, Table }
 import ./conventions { Convention }
 import ./findings
@@ -84,6 +84,13 @@ pub proof fn a_hidden_writer_is_never_clean(
   if jobs.connect(processes, known) returns job {
     prove any channel in job.channels { channel.file == input.file }
     at = job.channels.find_where(channel => channel.file == input.file) else return
+
+    // A writer would have to be one of the descriptors that were ruled out above.
+    prove every process in processes {
+      every other in process.descriptors { other.file != input.file or not other.goes(:writes) }
+    }
+
+    prove job.channels[at].ends(:writes).first() is none
     prove job.channels[at].writers.is_empty()
     prove any end in job.channels[at].readers { end.step == consumer }
     route: Route = [job.steps.size + at, consumer]

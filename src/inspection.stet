@@ -34,11 +34,7 @@ pub fn inspect_all(pids: [Int]) -> List<Process> {
   }
 
   var processes = List<Process>()
-  for at, pid in pids {
-    invariant every done in pids[..at] {
-      processes.any(process => process.pid == done) or inspect(done) returned none
-    }
-
+  for pid in pids {
     if inspect(pid) is some(process) { processes.push(process) }
   }
 

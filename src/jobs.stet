@@ -174,16 +174,6 @@ fn channels_of(processes: [Process]) -> Map<FileId, Channel> {
   held = held_by(processes)
   var channels = Map<FileId, Channel>()
   for step, process in processes {
-    invariant every file, channel in channels {
-      channel.file == file and channel.is_real(processes)
-    }
-
-    invariant every earlier in 0..step {
-      every descriptor in processes[earlier].descriptors {
-        is_connected(channels, processes, earlier, descriptor)
-      }
-    }
-
     for at, descriptor in process.descriptors {
       invariant every file, channel in channels {
         channel.file == file and channel.is_real(processes)

@@ -128,8 +128,6 @@ fn Network.search_from(self, goal: Size) -> Search {
   next[goal] = goal
   var done = 0
   while done < reached.size {
-    invariant 0 <= done <= reached.size and next.size == @feeders.size and is_reached(next, goal)
-
     // The nodes before `done` are explored, so all of them are once the queue runs out.
     invariant every i in 0..done { @is_explored(next, reached[i], goal) }
 
