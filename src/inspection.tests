@@ -83,6 +83,16 @@ test "a descriptor that's closed meanwhile is left out" {
   expect inspected(7).trouble is none
 }
 
+test "so is one whose number is given to another file meanwhile" {
+  add_process(7, 3, "sort")
+  open(7, 3, "/before", "00")
+  open(7, 1, "/after", "01")
+  before = file_details.metadata("/before", follow: true) else panic("it was just made")
+  FileInfo.stat.answer_next(:ok(before))
+  expect descriptor_of(7, 1) is none
+  expect descriptor_of(7, 1)?.name == "/after"
+}
+
 test "a process that has finished is left out" {
   expect inspect(7) is none
   put(7, "stat", stat_line(7, "sort", 3, state: "Z"))
