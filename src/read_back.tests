@@ -80,8 +80,8 @@ fn check_route(job: Job, trace: Trace, lines: [Text]) {
 
 fn check_clash(job: Job, label: Str, trace: Trace, section: [Text]) {
   ends = [trace.route[0], trace.route[trace.route.size - 1]]
-  expect section[0]
-    == "{label} in {title_of(trace.convention)}: {label_at(job, ends[0])} to {label_at(job, ends[1])}"
+  between = ends.map(end => label_at(job, end)).join(" to ")
+  expect section[0] == "{label} in {title_of(trace.convention)}: {between}"
   if ends.any(end => job.steps[end].process.choices.of(trace.convention).meaning == :unknown) {
     expect section[section.size - 1] == "  These two settings can't be compared."
     check_route(job, trace, section[1..section.size - 1])
@@ -122,7 +122,8 @@ test "the report has every finding, with the right steps and descriptors, and no
 
   expect next(edit sections)[2..].map(row => row.words().list().join(" "))
     == processes.map(each => {
-      "{label_of(each)} {Convention.all.map(convention => each.choices.of(convention).origin).join(" ")}"
+      origins = Convention.all.map(convention => each.choices.of(convention).origin)
+      "{label_of(each)} {origins.join(" ")}"
     })
 
   check_list(edit sections, "Connections", connections_in(processes))
