@@ -33,6 +33,10 @@ pub fn inspect_all(pids: [Int]) -> List<Process> {
     result.any(process => process.pid == pid) or inspect(pid) returned none
   }
 
+  claim every process in result {
+    any inspect(_) returned inspected { inspected == process }
+  }
+
   var processes = List<Process>()
   for pid in pids {
     if inspect(pid) is some(process) { processes.push(process) }

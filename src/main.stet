@@ -43,6 +43,11 @@ fn read_job(table_file: Path, roots: [Int]) -> Job {
     }
   }
 
+  // Each step is just as it was inspected, so none loses its trouble on the way.
+  claim fails or every step in result.steps {
+    any inspection.inspect(_) returned inspected { inspected == step.process }
+  }
+
   known = commands.parse(io.read_text(table_file))
 
   // The job may have started this program, which isn't one of its steps.
