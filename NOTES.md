@@ -4,6 +4,9 @@
 - **Should a table still load if the wider matching of options hides one of its rows?** `sort -mu`
   or `sort -um` below `sort -m` can never apply. For now that's an error like any other hidden row,
   since the row would otherwise be ignored without a word. Moving it up mends the table.
+- **Should the report shorten a name that a process gave itself?** One that has put its arguments in
+  its title, as in `worker --key=abc`, has them shown as its name. For now the name is left alone,
+  since a title can't be told from a path with spaces in it.
 
 ## Rules that must always hold
 1. A step's locale comes from LC_ALL, or else the category's own variable, or else LANG, or else is
@@ -57,4 +60,4 @@
 - A step may match a row if each of the row's arguments matches or may match. The report names only
   the first such row.
 - The report shows no arguments but those in the table, and no variables but the ones that chose a
-  setting. It replaces control characters.
+  setting. It replaces control characters. A name that a process gave itself is shown as it is.

@@ -89,26 +89,53 @@ consumer agree, the job stays clean. The rule has limits:
 It takes one look at the job. So it misses steps that have finished or haven't started, files that
 aren't open just then, writers outside the job, and settings that a program changes after it starts.
 A file that a step depends on and no running step writes is listed as "not checked". An open
-descriptor is taken to carry data, and a step's roles apply to all of its inputs and outputs.
+descriptor is taken to carry data, and a step's roles apply to all of its inputs and outputs. A
+process goes by the name that it gives itself, so a title that it has put there is shown too.
 
 ## What's proved, and what's tested
 
-Proved:
+Proved, given what was read from /proc and the table:
 - The locale for sorting, and the one for encoding, come from LC_ALL, then LC_COLLATE or LC_CTYPE,
   then LANG, and otherwise are C. Empty variables are ignored.
-- Given the steps, their rows, their settings and their connections, every mismatch is found, and
-  nothing else is called one. Each has a real route from its producer to its consumer, through steps
-  that preserve the convention.
-- Given the same, the verdict is never clean if a command has no row, a process is marked as
-  unreadable, or a mismatch between two steps can't be ruled out.
-- Given the same, a difference that may pass through a step that relays is among those that can't be
-  ruled out, and no certain mismatch has such a step or an unknown command on its route.
-- A command only gets a row's roles if it matches that row and can't match any above it. Which words
-  match, or may, is only tested.
-- The program changes no file. Its limits also keep it from running programs or using the network.
+- A command gets a row's roles just if it matches that row and can't match any above it, by the
+  rules for words and options above. If the first row that it may match is in doubt, it's unknown.
+- Each process is one step, with the row for its own command line. Steps are connected just where
+  they have the same file open, and no descriptor is lost or made up. Its direction, and whether it
+  may be unused, follow the rules in NOTES.md.
+- Every mismatch is found, and nothing else is called one. Each has a real route from its producer
+  to its consumer, through steps that preserve the convention. None has a step that relays, an
+  unknown command or a descriptor that may be unused on its route.
+- Every other mismatch that can't be ruled out is found as a possible one, with a route that data
+  may take, and nothing else is. That includes a difference that may pass through a shell, or any
+  step that relays.
+- Every pipe or socket whose writer can't be seen, and every file that no running step writes, is
+  found if its data may reach a step that's known to depend on it, and not otherwise.
+- The verdict is clean just if there's no mismatch, certain or possible, no such pipe or socket, no
+  unknown command and no process that's marked as unreadable.
 
-Only tested: reading /proc and the table, the supplied table's rows, joining processes by their
-descriptors, deciding what locale names and time zones mean, noticing writers that can't be seen,
-the report's words, the exit codes, and that a job's data is left in its pipes. The tests use a
-made-up /proc, real processes, a plain model of the rules on generated jobs, and generated spellings
-of options. A process that belongs to another user or is in a container is only simulated.
+Proved of the whole program:
+- A process that's found to be in the job is a step, unless it's this program or its status says
+  that it's gone or has finished. If every try at reading it fails, it's marked as unreadable.
+- Unless it stops at the command line or exits with 2, it prints just the report on the job that it
+  read, and exits with the code for that job's verdict. The report's words are only tested.
+- It changes no file, sends no signal, runs no program, and doesn't use the network or its standard
+  input. The only files that it reads are the table that you name; a process's `stat`, `cmdline`,
+  `environ` and `fdinfo` in /proc; and what it has just seen to be a regular file that isn't empty,
+  which is how it reads zone files. It could be misled if a zone file were swapped for a pipe
+  between that look and the read.
+
+The proofs are about runs that end, and don't rule out a crash. Indexes and sums that the compiler
+can't prove safe are checked at run time.
+
+Only tested:
+- Finding the job's processes, and making sense of their files in /proc, including their variables
+  and the kind and direction of each descriptor.
+- Reading the table, and the supplied table's rows.
+- What locale names and time zones mean.
+- That each producer and consumer get just one trace, along a shortest route.
+- That the report prints every finding, with the right steps, settings and descriptors.
+
+The tests use a made-up /proc, real processes that are watched for opened files and signals, and a
+plain model of the rules. They generate jobs, process trees, environments and spellings of options,
+and read the reports on generated jobs back line by line. A process that belongs to another user or
+is in a container is only simulated.
