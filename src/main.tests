@@ -56,6 +56,14 @@ test "an uncertain result exits with 3" with scenarios {
   })
 }
 
+test "one language in two codesets isn't taken for one sort order" with scenarios {
+  with_job("join", "LANG={each("sv_SE.ISO-8859-1", "sv_SE")}", () => {
+    result = run_command("-t table 500")
+    expect result.exit_code == 3
+    expect result.stdout.contains("\nPOSSIBLE MISMATCH in sort order: sort[500] to join[501]\n")
+  })
+}
+
 fn error_of(message: Str) -> CommandResult {
   CommandResult { exit_code: 2, stderr: "neighbors: {message}\n" }
 }
