@@ -37,6 +37,32 @@ test "sort orders are compared by what they mean" {
   expect agreement(order_of("/opt/locales/C.mine"), order_of("C")) == :unsure
 }
 
+// Names on one line read the same bytes as the same letters, and have the same rules for them.
+const sorting_alike: List<List<Text>> = [
+  ["C", "POSIX", "C.UTF-8"],
+  ["de_DE"],
+  ["de_DE@euro"],
+  ["de_DE.UTF-8", "de_DE.utf8", "de_DE.UTF-8@euro"],
+  ["de_DE.ISO-8859-1", "de_DE.latin1"],
+  ["de_DE.ISO-8859-15", "de_DE.iso885915@euro"],
+  ["ja_JP"],
+  ["ja_JP.UTF-8"],
+  ["ja_JP.EUC-JP", "ja_JP.eucjp"],
+]
+
+test "two locales only agree on order if they sort the same bytes alike" {
+  (first, second) = (each(sorting_alike), each(sorting_alike))
+  for given in first {
+    for wanted in second {
+      found = agreement(order_of(given), order_of(wanted))
+      expect (found == :same) == (first == second)
+
+      // Within one language, a step that converts the text would make them agree.
+      expect (found == :different) == (first != second and given[0] != wanted[0])
+    }
+  }
+}
+
 test "encodings are compared by what they mean" {
   expect agreement(encoding_of("en_US.UTF-8"), encoding_of(each("C.utf8", "sr_RS.utf-8@latin")))
     == :same
