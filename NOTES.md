@@ -30,7 +30,8 @@
 - An unknown command makes the result uncertain even if it shares no data, so the job's shell needs
   a row in the table too.
 - C, POSIX and C.UTF-8 have the same sort order. Other locales have the same one if their language,
-  territory and modifier are the same, whatever their codesets. `@euro` is ignored.
+  territory, modifier and codeset are the same. If only their codesets differ, or may, they can't be
+  compared, since a step in between may convert the text. `@euro` only picks a default codeset.
 - Encodings are compared by codeset, ignoring case and punctuation. C is ASCII, which differs from
   UTF-8. A locale that names no codeset, or is given as a path, is only known to agree with itself.
 - Without TZ, the zone is the process's /etc/localtime, or UTC if there's none. An empty TZ is UTC.

@@ -25,7 +25,18 @@ pub fn PerConvention.of(self, convention: Convention) -> read T {
 pub type Meaning =
   | exact(Text)   // Two of these behave alike just when their keys are equal.
   | opaque(Text)  // Only the name is known, and another name may mean the same.
+  // A language's sort order, for text in one codeset. Whether it agrees with that language's order
+  // in another codeset depends on whether the text is converted on the way.
+  | collation(key: Text, codeset: Text)
   | unknown
+
+// Two settings are known to differ just if both have a key, and the keys differ.
+pub spec fn Meaning.key(self) -> Text? {
+  match self {
+    :exact(key) | :collation(key, _) => key
+    :opaque(_) | :unknown => none
+  }
+}
 
 pub data Choice {
   meaning: Meaning,
@@ -37,11 +48,11 @@ pub type Agreement = same | different | unsure
 
 pub fn agreement(a: Meaning, b: Meaning) -> Agreement {
   claim (result == :same) == (a == b and a != :unknown)
-  claim (result == :different) == (a is :exact(_) and b is :exact(_) and a != b)
+  claim (result == :different) == (a.key() is some(x) and b.key() is some(y) and x != y)
 
+  if a == b and a != :unknown { return :same }
   match (a, b) {
-    (:exact(x), :exact(y)) => if x == y { :same } else { :different }
-    (:opaque(x), :opaque(y)) if x == y => :same
+    (:exact(x) | :collation(x, _), :exact(y) | :collation(y, _)) if x != y => :different
     else => :unsure
   }
 }

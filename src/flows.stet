@@ -286,7 +286,7 @@ pub fn agreement_of(a: Step, b: Step, convention: Convention) -> Agreement {
   spec given = a.process.choices.of(convention).meaning
   spec wanted = b.process.choices.of(convention).meaning
   claim (result == :same) == (given == wanted and given != :unknown)
-  claim (result == :different) == (given is :exact(_) and wanted is :exact(_) and given != wanted)
+  claim (result == :different) == (given.key() is some(x) and wanted.key() is some(y) and x != y)
 
   conventions.agreement(
     a.process.choices.of(convention).meaning,

@@ -35,8 +35,8 @@ pub proof fn neighbors_that_disagree_are_named(
   require processes[producer].descriptors.has(output), processes[consumer].descriptors.has(input)
   require output.number == 1 and output.can_write and output.kind != :socket
   require input.number == 0 and input.can_read and input.file == output.file
-  require processes[producer].choices.of(convention).meaning is :exact(given)
-    and processes[consumer].choices.of(convention).meaning is :exact(wanted)
+  require processes[producer].choices.of(convention).meaning.key() is some(given)
+    and processes[consumer].choices.of(convention).meaning.key() is some(wanted)
     and given != wanted
 
   claim if jobs.connect(processes, known) returns job and findings.examine(job) returns found {

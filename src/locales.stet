@@ -71,13 +71,16 @@ fn parts_of(name: Str) -> NameParts? {
 
 fn NameParts.is_c(self) -> Bool { @language is "C" | "POSIX" }
 
-// The codeset is left out, since a difference in it is a matter of encoding. C.UTF-8 sorts by code
-// point, which for UTF-8 is the order of the bytes, as in C.
+// C.UTF-8 sorts by code point, which for UTF-8 is the order of the bytes, as in C. Any other locale
+// sorts letters, and its codeset says which letters the bytes are.
 fn order_of(name: Str) -> Meaning {
   parts = parts_of(name) else return :opaque(name)
   if parts.is_c() { return :exact("C") }
-  if parts.modifier is "" | "euro" { return :exact(parts.language) }
-  :exact("{parts.language}@{parts.modifier}")
+  modifier = if parts.modifier is "" | "euro" { "" } else { "@{parts.modifier}" }
+
+  // A default codeset isn't known, so it goes by its locale's name.
+  codeset = if parts.codeset.is_empty() { Text(name) } else { canonical_codeset(parts.codeset) }
+  :collation("{parts.language}{modifier}", codeset)
 }
 
 fn encoding_of(name: Str) -> Meaning {

@@ -11,7 +11,7 @@ test "LC_ALL overrides the category, which overrides LANG" {
   expect sort_order(env_of(variables)).origin == "LANG=de_DE.UTF-8"
   variables.push(("LC_COLLATE", "sv_SE.UTF-8"))
   expect sort_order(env_of(variables))
-    == Choice { meaning: :exact("sv_SE"), origin: "LC_COLLATE=sv_SE.UTF-8" }
+    == Choice { meaning: :collation("sv_SE", "utf8"), origin: "LC_COLLATE=sv_SE.UTF-8" }
   variables.push(("LC_ALL", "POSIX"))
   expect sort_order(env_of(variables)) == Choice { meaning: :exact("C"), origin: "LC_ALL=POSIX" }
 }
@@ -31,7 +31,7 @@ test "a category's variable affects only that category" {
 
 test "sort orders are compared by what they mean" {
   expect agreement(order_of("C"), order_of(each("POSIX", "C.UTF-8", "C.utf8"))) == :same
-  expect agreement(order_of("de_DE"), order_of(each("de_DE.UTF-8", "de_DE@euro"))) == :same
+  expect agreement(order_of("de_DE"), order_of(each("de_DE.UTF-8", "de_DE@euro"))) == :unsure
   expect agreement(order_of("en_US.UTF-8"), order_of(each("C.UTF-8", "sv_SE.UTF-8"))) == :different
   expect agreement(order_of("sr_RS"), order_of("sr_RS@latin")) == :different
   expect agreement(order_of("/opt/locales/C.mine"), order_of("C")) == :unsure
