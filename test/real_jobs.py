@@ -202,6 +202,19 @@ class RealJobs(unittest.TestCase):
                 table=table_with(f"sh loop.sh {cell} - -"))
             self.assertEqual(code, expected, report)
 
+    def test_a_shell_whose_command_ends_with_a_script_is_not_taken_for_that_script(self):
+        with open("last.sh", "w") as last:
+            last.write(f"{C} join - ref")
+        script = f'sleep 100 | {EN} sort | while read l; do echo "$l"; done | sh ./last.sh'
+        possible = "POSSIBLE MISMATCH in sort order: sort to join"
+        code, report = self.check_script("sh", script, table=table_with("sh last.sh - - -"))
+        self.assertEqual(code, 3)
+        self.assertIn(possible, findings_in(report))
+        self.assertRegex(report, r"\n  sh\[\d+\] may match sh last.sh,")
+        code, report = self.check_script(
+            "sh", script, table=table_with("sh -c relays relays relays\nsh last.sh - - -"))
+        self.assertEqual((code, findings_in(report)), (3, [possible]))
+
     def test_a_shell_loop_may_pass_a_difference_on(self):
         steps = f'sleep 100 | {EN} sort | while read l; do echo "$l"; done'
         for shell in ["sh", "bash"]:
