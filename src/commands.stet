@@ -126,6 +126,11 @@ spec fn is_last_part(wanted: [u8], given: [u8]) -> Bool {
   start > 0 and given[start - 1] == '/' and given[start..] == wanted and not wanted.has('/')
 }
 
+// As in `sort | ./load.py`, which may be a shell's command and no path at all.
+spec fn has_operator(given: [u8]) -> Bool {
+  any byte in given { byte is '|' | ';' | '&' | '\n' }
+}
+
 // As --check is in --check=quiet.
 spec fn is_given_a_value(wanted: [u8], given: [u8]) -> Bool {
   2 < wanted.size < given.size
@@ -148,13 +153,15 @@ spec fn is_letter_at(wanted: [u8], given: [u8], at: Int) -> Bool {
 
 spec fn is_spelled(wanted: [u8], given: [u8]) -> Bool {
   given == wanted
-    or is_last_part(wanted, given)
+    or (is_last_part(wanted, given) and not has_operator(given))
     or is_given_a_value(wanted, given)
     or is_letter_at(wanted, given, 1)
 }
 
 spec fn may_be_spelled(wanted: [u8], given: [u8]) -> Bool {
-  is_spelled(wanted, given) or any at in 2..given.size { is_letter_at(wanted, given, at) }
+  is_spelled(wanted, given)
+    or is_last_part(wanted, given)
+    or any at in 2..given.size { is_letter_at(wanted, given, at) }
 }
 
 spec fn Row.applies(self, command: Str, arguments: [Text]) -> Bool {
