@@ -53,6 +53,10 @@ name, any arguments that it must have, and a cell for each convention. `#` start
 The first row that matches applies. An argument matches a whole word, or the last part of a path,
 so `load.py` matches `/opt/job/load.py`. A script goes by its interpreter's name.
 
+A word with `|`, `;`, `&` or a line break may be a command and not a path, as in
+`sh -c 'sort | ./nightly.sh'`. That shell only may match the row `sh nightly.sh`, so it counts as an
+unknown command. To settle it, put a row such as `sh -c relays relays relays` above that one.
+
 ### Options
 
 - A long option also matches with `=` and a value, so `--check` matches `--check=quiet`.

@@ -40,6 +40,7 @@ pub data BadTable { line_number: Int, problem: Problem }
 
 const header = "command order encoding timezone"
 const letters = ascii_set_where(c => c.is_letter())
+const shell_operators = ascii_set("|;&\n")
 
 pub fn Problem.message(self) -> Text {
   match self {
@@ -209,16 +210,19 @@ fn matches(wanted: Str, given: Str) -> Bool {
   claim result == is_spelled(wanted.bytes, given.bytes)
 
   given == wanted
-    or file_name(given) == wanted
+    or (file_name(given) == wanted and given.bytes.find_in(shell_operators) is none)
     or (is_long_option(wanted) and given.cut('=').0 == wanted)
     or (is_letter_option(wanted) and given.starts_with(wanted))
 }
 
-// The m is an option in `sort -um` and a value in `sort -tm`, and the table can't tell which.
+// The m is an option in `sort -um` and a value in `sort -tm`, and the table can't tell which. Nor
+// can it tell the path `R&D/load.py` from the command `sort|./load.py`.
 fn may_match(wanted: Str, given: Str) -> Bool {
   claim result == may_be_spelled(wanted.bytes, given.bytes)
 
-  matches(wanted, given) or (is_letter_option(wanted) and letters_after_dash(given).has(wanted[1]))
+  matches(wanted, given)
+    or file_name(given) == wanted
+    or (is_letter_option(wanted) and letters_after_dash(given).has(wanted[1]))
 }
 
 fn is_long_option(word: Str) -> Bool { word.size > 2 and word.starts_with("--") }

@@ -65,6 +65,13 @@ test "a letter that comes after other letters may be an option" {
   expect fit_of("-m", each("-S512m", "-uS5m", "-T/tmp", "-t,m", "-u-m", "-1m", "-ém")) == "no"
 }
 
+test "a name at the end of what may be a shell's command only may match" {
+  expect fit_of("load.py", "a{each("|", ";", "&", "&&")}./load.py") == "maybe"
+  expect parse(sample).look_up("python3", ["a\n./load.py"]) is :doubtful(_)
+  expect title_for("python3", ["/opt/my job/load.py"]) == "python3 load.py"
+  expect fit_of("/R&D/load.py", "/R&D/load.py") == "yes"
+}
+
 test "other words of a row are matched whole" {
   expect fit_of("-um", "-um") == "yes"
   expect fit_of("-um", each("-umr", "-rum", "-mu", "-u -m")) == "no"
