@@ -113,6 +113,10 @@ test "a mistake in a row is refused, with its line" {
   ) fails BadTable { line_number: 3, problem: :bad_role(_) }
 }
 
+test "a space in a cell doesn't turn its first role into an argument" {
+  expect parse("{header}\nsort -m depends, produces - -") fails BadTable { line_number: 2, .. }
+}
+
 test "relays stands alone in its cell" {
   expect parse("{header}\nsh relays - -").rows[0].roles.order == Roles { relays: true }
   expect parse("{header}\nsh {each("relays,depends", "produces,relays")} - -") fails BadTable {
