@@ -117,6 +117,33 @@ test "a space in a cell doesn't turn its first role into an argument" {
   expect parse("{header}\nsort -m depends, produces - -") fails BadTable { line_number: 2, .. }
 }
 
+type Role = produces | preserves | depends
+
+table Separator | text: Str {
+  comma         | ","
+  space_after   | ", "
+  space_before  | " ,"
+  spaces_around | " , "
+  space         | " "
+}
+
+type LaterRoles = List<(Separator, Role)> where it.size <= 2
+data Cell { first: Role, later: LaterRoles }
+
+test "however its cells are spaced, a row is refused or applies to its command" (cells: [Cell; 3]) {
+  written = cells.map(cell => {
+    Text(cell.first.name)
+      + cell.later.map(((between, role)) => "{between.text}{role.name}").join("")
+  })
+
+  known = parse("{header}\nsort -m {written.join(" ")}") catch _ {
+    expect written.any(cell => cell.has(' '))
+    return
+  }
+
+  expect known.look_up("sort", ["-m"]) is :listed(_)
+}
+
 test "relays stands alone in its cell" {
   expect parse("{header}\nsh relays - -").rows[0].roles.order == Roles { relays: true }
   expect parse("{header}\nsh {each("relays,depends", "produces,relays")} - -") fails BadTable {
