@@ -50,6 +50,9 @@ name, any arguments that it must have, and a cell for each convention. `#` start
   inputs carry nothing, and its own setting plays no part. This word stands alone in its cell.
 - `-`: it neither cares about the convention nor passes it on.
 
+A cell has no spaces, and a row that has a role among its arguments is refused. A `-` there is taken
+as an argument, so check that each row has just three cells.
+
 The first row that matches applies. An argument matches a whole word, or the last part of a path,
 so `load.py` matches `/opt/job/load.py`. A script goes by its interpreter's name.
 

@@ -31,6 +31,7 @@ pub type Problem =
   | no_header
   | too_few_columns
   | path_as_command
+  | role_as_argument(Text)
   | bad_role(Text)
   | relays_not_alone
   | hidden_by(line_number: Int)
@@ -47,6 +48,7 @@ pub fn Problem.message(self) -> Text {
     :no_header => "expected the header \"{header}\""
     :too_few_columns => "expected a command, and its roles for order, encoding and timezone"
     :path_as_command => "expected a command's name, without its folder"
+    :role_as_argument(word) => "expected three cells without spaces, but \"{word}\" is left over"
     :bad_role(word) => "expected produces, preserves, depends or a lone -, but found \"{word}\""
     :relays_not_alone => "expected relays to be alone in its cell"
     :hidden_by(line_number) => "this row can never apply, since line {line_number} matches first"
@@ -92,13 +94,24 @@ fn parse_row(line_number: Int, words: [Text]) -> Row {
   if words.size < 4 { fail Problem.too_few_columns }
   if words[0].has('/') { fail Problem.path_as_command }
   first_role = words.size - 3
+  arguments = words[1..first_role]
+
+  // A space in a cell would leave a role among the arguments, and the row would never apply.
+  if arguments.first_where(word => names_a_role(word)) is some(word) {
+    fail Problem.role_as_argument(word)
+  }
+
   roles = PerConvention {
     order: parse_roles(words[first_role]),
     encoding: parse_roles(words[first_role + 1]),
     timezone: parse_roles(words[first_role + 2]),
   }
 
-  Row { line_number, command: words[0], arguments: copy words[1..first_role], roles }
+  Row { line_number, command: words[0], arguments, roles }
+}
+
+fn names_a_role(word: Str) -> Bool {
+  word.split(',').any(part => part is "produces" | "preserves" | "depends" | "relays")
 }
 
 fn parse_roles(cell: Str) -> Roles {

@@ -114,7 +114,10 @@ test "a mistake in a row is refused, with its line" {
 }
 
 test "a space in a cell doesn't turn its first role into an argument" {
-  expect parse("{header}\nsort -m depends, produces - -") fails BadTable { line_number: 2, .. }
+  expect parse("{header}\nsort -m depends, produces - -") fails BadTable {
+    line_number: 2,
+    problem: :role_as_argument("depends,"),
+  }
 }
 
 type Role = produces | preserves | depends
