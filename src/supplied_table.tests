@@ -71,3 +71,7 @@ test "of the counts, only that of characters needs anything" {
   expect effects_of(each("wc -m", "wc --chars", "wc -l -m")) == ("encoding", "", "")
   expect effects_of(each("wc -l", "wc --lines", "sleep")) == ("", "", "")
 }
+
+test "counting lines doesn't hide a count of words or columns" {
+  expect effects_of(each("wc -l -w", "wc -l -L")) == ("encoding", "", "")
+}
