@@ -2,6 +2,7 @@
 """Checks real processes, pipes and files with the built program, $PROGRAM."""
 import ctypes
 import glob
+import itertools
 import os
 import re
 import socket
@@ -259,6 +260,18 @@ class RealJobs(unittest.TestCase):
         code, report = self.check_script("sh", f"sleep 100 | {EN} date -f - | {C} wc -l --chars")
         self.assertEqual(
             (code, findings_in(report)), (1, ["MISMATCH in text encoding: date -f to wc --chars"]))
+
+    def test_no_count_that_the_encoding_changes_is_called_clean(self):
+        text, utf8 = "\u00e5 \u00f6 a\u2003b\n".encode(), "C.UTF-8"
+        options = "-l -c -m -w -L --lines --bytes --chars --words --max-line-length".split()
+        for pair in itertools.combinations_with_replacement(options, 2):
+            command = ["wc", *pair]
+            counts = {self.start(command, stdin=PIPE, LC_ALL=locale).communicate(text)[0]
+                      for locale in ["C", utf8]}
+            if len(counts) > 1:
+                ls = self.stand_in("ls", LC_ALL=utf8)
+                code, _ = check(ls, self.start(command, stdin=ls.stdout, LC_ALL="C"))
+                self.assertEqual(code, 1, command)
 
     def test_a_letter_that_may_be_an_option_is_uncertain_until_a_row_settles_it(self):
         script = f"sleep 100 | {EN} sort | {C} sort -um - ref"
