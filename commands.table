@@ -28,12 +28,16 @@ date -f        preserves          produces            depends,produces
 date --file    preserves          produces            depends,produces
 date           -                  produces            produces
 
-# These only count or wait.
-wc -m          -                  depends             -
-wc --chars     -                  depends             -
-wc -l          -                  -                   -
-wc --lines     -                  -                   -
-sleep          -                  -                   -
+# These only count or wait. The encoding says what a character, a word and a column are.
+wc -m                 -           depends             -
+wc --chars            -           depends             -
+wc -w                 -           depends             -
+wc --words            -           depends             -
+wc -L                 -           depends             -
+wc --max-line-length  -           depends             -
+wc -l                 -           -                   -
+wc --lines            -           -                   -
+sleep                 -           -                   -
 
 # Nobody can see whether a shell passes its standard input on, or only starts other steps. If you
 # know what a script does, give it a row of its own, above these.

@@ -63,9 +63,8 @@ test "a command gets the roles of its plainest spelling, or else is unknown" (dr
       spelling == :bundled or (option, spelling) == (:separator, :short_attached)
     })
 
-    // The table has no row for a wc that counts neither characters nor lines.
-    expect (plainest is none)
-      == (command == "wc" and options.all(((option, _)) => option == :words))
+    // The table has no row for a wc without options.
+    expect (plainest is none) == (command == "wc" and options.is_empty())
     expect roles == plainest or (is_ambiguous and roles is none)
   }
 }

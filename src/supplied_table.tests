@@ -67,7 +67,7 @@ test "names and times are written in the step's own settings" {
   expect effects_of(each("date -f", "date --file")) == ("timezone", "order", "encoding timezone")
 }
 
-test "of the counts, only that of characters needs anything" {
+test "counting characters needs the encoding, and counting lines doesn't" {
   expect effects_of(each("wc -m", "wc --chars", "wc -l -m")) == ("encoding", "", "")
   expect effects_of(each("wc -l", "wc --lines", "sleep")) == ("", "", "")
 }
