@@ -133,6 +133,13 @@ test "a process that starts another program meanwhile is read again" {
   expect (inspected(7).command, inspected(7).trouble) == ("sort", none)
 }
 
+test "a process that's still being given its environment isn't read as the C locale" {
+  add_process(7, 3, "sort")
+  put(7, "stat", stat_line(7, "sort", 3, is_loading: true))
+  expect inspected(7).trouble == "it has no command line, or kept changing"
+  expect inspected(7).choices == unknown_choices()
+}
+
 test "zone files are found from the process's own root" {
   add_process(7, 3, "date")
   io.make_folders("/etc")
