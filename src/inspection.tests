@@ -140,6 +140,42 @@ test "a process that's still being given its environment isn't read as the C loc
   expect inspected(7).choices == unknown_choices()
 }
 
+// What /proc shows, in order, while a shell is replaced by sort.
+table Stage | is_loading: Bool | command_line: Str | variables: Str {
+  shell     | false            | "sh\0"            | "LANG=de_DE\0"
+  emptied   | true             | ""                | ""
+  named     | true             | "sort\0"          | ""
+  filled    | true             | "sort\0"          | "LANG=sv_SE\0"
+  running   | false            | "sort\0"          | "LANG=sv_SE\0"
+}
+
+type ReadCount = Int where 0 <= it <= 7
+
+test "however slow an exec is, a command never gets settings that aren't its own" (
+  lengths: [ReadCount; 4],
+) {
+  add_process(7, 3, "sort", "LANG=sv_SE")
+  var reads = 0
+  for at, length in lengths {
+    stage = Stage.all[at]
+    status = stat_line(7, "short", 3, is_loading: stage.is_loading)
+    for _ in 0..length {
+      // The files stat, cmdline and environ are read in turn.
+      contents = [status[..], stage.command_line, stage.variables][reads % 3]
+      Fs.read.answer_next(:ok(copy contents.bytes))
+      reads += 1
+    }
+  }
+
+  process = inspected(7)
+  if process.trouble is none {
+    expect "{process.command} {process.choices.order.origin}" is "sh LANG=de_DE" | "sort LANG=sv_SE"
+  } else {
+    // It only gives up if the exec lasts into the third try, at six reads each.
+    expect reads > 12
+  }
+}
+
 test "zone files are found from the process's own root" {
   add_process(7, 3, "date")
   io.make_folders("/etc")
