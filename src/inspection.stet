@@ -106,9 +106,12 @@ fn read_process(pid: Int) -> Process? {
   image = image_of(pid, status)
   descriptors = descriptors_of(pid)
   choices = choices_of(pid, image.environment)
-  if image.command_line.is_empty() or image != image_of(pid, try running_status(pid)) {
-    fail Changed {}
-  }
+  if image.command_line.is_empty() { fail Changed {} }
+  later = try running_status(pid)
+  if image != image_of(pid, later) { fail Changed {} }
+
+  // An exec shows the new command line first, and the environment is empty for a while.
+  if later.is_loading and image.environment.is_empty() { fail Changed {} }
 
   command_line = image.command_line.strip_suffix([0]) else image.command_line[..]
   words = command_line.split(0).map(word => system.decode_file_name(word))

@@ -171,8 +171,10 @@ test "however slow an exec is, a command never gets settings that aren't its own
   if process.trouble is none {
     expect "{process.command} {process.choices.order.origin}" is "sh LANG=de_DE" | "sort LANG=sv_SE"
   } else {
-    // It only gives up if the exec lasts into the third try, at six reads each.
-    expect reads > 12
+    // It only gives up if the exec lasts into the third try. A try has six reads, or three if it
+    // finds no command line.
+    shortest_try = if lengths[Int(Stage.emptied)] > 0 { 3 } else { 6 }
+    expect reads > 2 * shortest_try
   }
 }
 

@@ -12,6 +12,8 @@ pub data Status {
   has_finished: Bool,
   // When it started, which tells it from a later process with the same pid.
   started: Int,
+  // The kernel doesn't say where its code ends, as in an exec until the environment is in place.
+  is_loading: Bool,
 }
 
 pub data NoSuchProcess { pid: Int }
@@ -55,12 +57,13 @@ fn parse_status(contents: [u8]) -> Status? {
   (head, tail) = contents.cut_last(')')
   name = system.decode_file_name(try head.cut('(').1)
   fields = (try tail).words().list()
-  if fields.size < 20 { return none }
+  if fields.size < 25 { return none }
   threads = try fields[17].to_int()
   Status {
     name,
     parent: try fields[1].to_int(),
     has_finished: fields[0][0] is 'Z' | 'X' and threads <= 1,
     started: try fields[19].to_int(),
+    is_loading: fields[24] == "0",
   }
 }

@@ -50,8 +50,13 @@ test "a process that can't be placed may be in the job, and so may its children"
 }
 
 test "a name can't pass for other fields" {
-  expect parse_status(stat_line(7, "a) Z 1 (\n", 3))
-    == Status { name: "a) Z 1 (\n", parent: 3, has_finished: false, started: 777 }
+  expect parse_status(stat_line(7, "a) Z 1 (\n", 3)) == Status {
+    name: "a) Z 1 (\n",
+    parent: 3,
+    has_finished: false,
+    started: 777,
+    is_loading: false,
+  }
 }
 
 test "a zombie has finished only if its other threads have" {
