@@ -334,6 +334,24 @@ class RealJobs(unittest.TestCase):
                 self.assertIn(b"fifo", events.read(4096))
             self.assertEqual(fifo.read(4096), b"waiting in the pipe\n")
 
+    def test_a_zone_file_that_is_swapped_for_a_pipe_loses_no_data(self):
+        with open("zone.file", "w") as zone:
+            zone.write("TZif")
+        os.mkfifo("zone.pipe")
+        self.start([sys.executable, "-c", """if True:
+            import os, time
+            end = time.monotonic() + 100
+            while time.monotonic() < end:
+                for name in ["zone.file", "zone.pipe"]:
+                    os.link(name, "zone.next")
+                    os.rename("zone.next", "zone")"""])
+        step = self.stand_in("date", TZ=os.path.abspath("zone"))
+        with open(os.open("zone.pipe", os.O_RDWR | os.O_NONBLOCK), "r+b", buffering=0) as pipe:
+            pipe.write(b"waiting in the pipe\n")
+            for _ in range(200):
+                self.assertEqual(check(step)[0], 0)
+            self.assertEqual(pipe.read(4096), b"waiting in the pipe\n")
+
     def test_a_check_sends_no_signal(self):
         step = self.start([sys.executable, "-c", """if True:
             import signal, sys
