@@ -70,11 +70,14 @@ fn main() -> u8 {
   claim never uses network
   claim never uses Stdin
 
-  // Of these, only the first two open a file. So besides the table, it only reads what the kernel
-  // says of a process, and what it has just seen to be a regular file that isn't empty.
+  // Of these, only the first three open a file. So besides the table, it only reads what the kernel
+  // says of a process, and regular files that aren't empty.
   claim never uses files except [
     io.read,
     io.read_text,
+    io.open,
+    io.File.stat,
+    io.File.read_all,
     io.list_names,
     io.exists,
     file_details.metadata,
@@ -85,12 +88,20 @@ fn main() -> u8 {
     any cli.read<Options>(_, _, _, _, _) returned options { path == options.commands.path() }
   }
 
-  claim before io.read(path, _) {
-    describes_a_process(path)
-      or (last file_details.metadata(seen, _) returned some(target)
-        and seen == path
-        and target.kind == :file
-        and target.size != 0)
+  claim before io.read(path, _) { describes_a_process(path) }
+  claim before io.open(path) {
+    last file_details.metadata(seen, _) returned some(target)
+      and seen == path
+      and target.kind == :file
+      and target.size != 0
+  }
+
+  // The path may lead elsewhere by the time it's opened, so what counts is the open file.
+  claim before io.File.read_all(file, _) {
+    last io.File.stat(seen) returned opened
+      and identical(seen, file)
+      and opened.kind == :file
+      and opened.size != 0
   }
 
   // Unless it stops at the command line or an error, it prints the report on the job that it read,
