@@ -127,9 +127,8 @@ Proved of the whole program:
   read, and exits with the code for that job's verdict. The report's words are only tested.
 - It changes no file, sends no signal, runs no program, and doesn't use the network or its standard
   input. The only files that it reads are the table that you name; a process's `stat`, `cmdline`,
-  `environ` and `fdinfo` in /proc; and what it has just seen to be a regular file that isn't empty,
-  which is how it reads zone files. It could be misled if a zone file were swapped for a pipe
-  between that look and the read.
+  `environ` and `fdinfo` in /proc; and regular files that aren't empty, for time zones. If a zone
+  file is swapped for a pipe just then, the pipe may be opened, but isn't read.
 
 The proofs are about runs that end, and don't rule out a crash. Indexes and sums that the compiler
 can't prove safe are checked at run time.

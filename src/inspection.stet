@@ -152,7 +152,12 @@ fn zone_file(pid: Int, name: Str) -> Lookup {
 
   // TZ may name anything. Reading a pipe, or an empty-looking file such as /proc/kmsg, takes data.
   if target.kind != :file or target.size == 0 { return :unreadable }
-  :found(io.read(path, max_bytes: zone.max_file_bytes))
+
+  // It may have been swapped for one of those since that look.
+  file = io.open(path)
+  opened = file.stat()
+  if opened.kind != :file or opened.size == 0 { return :unreadable }
+  :found(file.read_all(max_bytes: zone.max_file_bytes))
 }
 
 fn shares_our_root(pid: Int) -> Bool {
