@@ -93,15 +93,24 @@ consumer agree, the job stays clean. The rule has limits:
 
 ## What it can't see
 
-It takes one look at the job. So it misses steps that have finished or haven't started, files that
-aren't open just then, writers outside the job, and settings that a program changes after it starts.
-A file that a step depends on and no running step writes is listed as "not checked". An open
-descriptor is taken to carry data, and a step's roles apply to all of its inputs and outputs. A
-process goes by the name that it gives itself, so a title that it has put there is shown too.
+It takes one look at the job, and may call it clean though it has missed:
+- Steps that have finished or haven't started, and files that aren't open just then.
+- Steps whose parent has exited, as in `(sort | join &)`, unless you give their pids too.
+- A writer that's outside the job or has finished, if a step in the job also has the pipe or file
+  open for writing, even a shell or a `sleep`.
+- Settings that a program changes after it starts, as `date -u` does.
+
+A file that a step depends on and no running step writes is listed as "not checked".
+
+An open descriptor is taken to carry data, and a step's roles apply to all of its inputs and
+outputs. So a MISMATCH may be traced through standard error, or a standard input that's never read.
+
+A process goes by the name that it gives itself, after the last slash. So a title that it has put
+there is shown, and is looked up in the table.
 
 ## What's proved, and what's tested
 
-Proved, given what was read from /proc and the table:
+Proved, given what was read from /proc and the table, and within the limits above:
 - The locale for sorting, and the one for encoding, come from LC_ALL, then LC_COLLATE or LC_CTYPE,
   then LANG, and otherwise are C. Empty variables are ignored.
 - A command gets a row's roles just if it matches that row and can't match any above it, by the
@@ -115,8 +124,9 @@ Proved, given what was read from /proc and the table:
 - Every other mismatch that can't be ruled out is found as a possible one, with a route that data
   may take, and nothing else is. That includes a difference that may pass through a shell, or any
   step that relays.
-- Every pipe or socket whose writer can't be seen, and every file that no running step writes, is
-  found if its data may reach a step that's known to depend on it, and not otherwise.
+- Every socket, and every pipe or file that no step is known to have open for writing, is found if
+  its data may reach a step that's known to depend on it, and not otherwise. One that only a shell
+  reads isn't followed.
 - The verdict is clean just if there's no mismatch, certain or possible, no such pipe or socket, no
   unknown command and no process that's marked as unreadable.
 
