@@ -6,7 +6,24 @@
   since the row would otherwise be ignored without a word. Moving it up mends the table.
 - **Should the report shorten a name that a process gave itself?** One that has put its arguments in
   its title, as in `worker --key=abc`, has them shown as its name. For now the name is left alone,
-  since a title can't be told from a path with spaces in it.
+  since a title can't be told from a path with spaces in it. So the title `loader --then /bin/sleep`
+  also gets the row for `sleep`. A name with a space could be cut there, and count as unknown.
+- **Should a finished step's data make a job uncertain when a shell has its pipe?** Once sort has
+  finished, `sort f | while read …; done | join` and `(sort f; sleep 9) | join` are clean, whatever
+  its locale was. So is a named pipe with one writer in the job and another outside. For now that
+  stands, since doubting them would make most jobs with a shell in a pipeline uncertain.
+- **Should the table be able to say that a command uses UTC?** `date -u` counts as following its TZ.
+  So with TZ=Asia/Tokyo for both, `date -u -f - '+%F %T' | date -f -` is clean, though it's nine
+  hours off, and with TZ=UTC for the second it's a MISMATCH. That would take a new word for a cell.
+- **Should standard error, or an inherited standard input, only give a possible mismatch?**
+  `sort | while read l; do join a b; done` is a MISMATCH if their locales differ, though join never
+  reads the pipe. For now it's certain, since it can't be told from `sort | sh -c 'join - b; true'`.
+- **Should a job include the rest of its session?** Steps whose parent has exited, as in
+  `(sort | join &)`, are left out without a word. For now a job is only the pids and their
+  descendants, since a session may hold unrelated jobs.
+- **Should settings that nearly always agree be a MISMATCH?** For now en_GB and en_US differ, though
+  they sort alike, and so do Europe/Berlin and Europe/Paris, whose clocks differed in the 1970s.
+  Comparing the locales' own rules, or fewer years, would quiet those.
 
 ## Rules that must always hold
 1. A step's locale comes from LC_ALL, or else the category's own variable, or else LANG, or else is
