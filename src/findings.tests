@@ -63,3 +63,13 @@ test "an input file is noted" {
   expect found.verdict == :clean
   expect routes_of(found.input_files) == [[1, 0]]
 }
+
+test "a shell may pass on its standard input, though no step writes it" {
+  kind: jobs.Kind = each(:pipe, :socket, :file)
+  found = examine(job_of([
+    process(1, "bash", "C", [reads(0, 7, kind), writes(1, 8), reads(3, 9, kind)]),
+    process(2, "join", "C", [reads(0, 8)]),
+  ]))
+  expect found.verdict == if kind == :file { :clean } else { :uncertain }
+  expect routes_of(found.unseen_writers + found.input_files) == [[2, 0, 3, 1]]
+}

@@ -18,6 +18,8 @@ TABLE = os.path.join(os.path.dirname(os.path.abspath(__file__)), "..", "commands
 SWEDISH = "sv_SE.UTF-8"
 EN = "LC_ALL=en_US.UTF-8"
 C = "LC_ALL=C"
+LOOP = 'while read l; do echo "$l"; sleep 100; done'
+UNSEEN_WRITER = "UNCERTAIN sort order: join depends on a writer that can't be seen"
 
 
 def check(*processes, table=TABLE):
@@ -105,8 +107,9 @@ class RealJobs(unittest.TestCase):
         return self.start("sleep 100")
 
     def check_script(self, shell, script, stdin=DEVNULL, table=TABLE):
-        with open("ref", "w") as ref:
-            ref.write("a\nb\n")
+        for name in ["f", "ref"]:
+            with open(name, "w") as file:
+                file.write("a\nb\n")
         job = self.start([shell, "-c", script], stdin=stdin)
         wait_until_idle(job)
         return check(job, table=table)
@@ -243,6 +246,28 @@ class RealJobs(unittest.TestCase):
         code, report = self.check_script(
             "sh", f"(sleep 100 | {C} sort; true) | {C} join - ref", stdin=PIPE)
         self.assertEqual(code, 0, report)
+
+    def test_a_shell_loop_may_pass_on_what_a_finished_step_wrote(self):
+        code, report = self.check_script("bash", f"{EN} sort f | {LOOP} | {C} join - ref")
+        self.assertEqual((code, findings_in(report)), (3, [UNSEEN_WRITER]))
+        self.assertRegex(report, r"\? -> pipe:\[\d+\] -> fd 0\n  bash\[\d+\] may preserve it\n")
+        code, report = self.check_script("bash", f"{EN} sort f | {LOOP} | wc -l")
+        self.assertEqual(code, 0, report)
+
+    def test_a_file_that_a_shell_loop_reads_is_listed(self):
+        code, report = self.check_script("bash", f"{LOOP} < f | {C} join - ref")
+        self.assertEqual(code, 0, report)
+        listed = report.partition("\nNot checked")[2]
+        self.assertCountEqual(re.findall(r"/(\w+): join\[", listed), ["f", "ref"])
+
+    def test_an_inherited_pipe_is_doubted_only_if_a_shell_may_pass_it_on(self):
+        for script, expected in [
+            (f"sleep 100 | {EN} sort | {LOOP} | {EN} join - ref", (0, [])),
+            (f"(sleep 100; true) | {C} join - ref", (3, [UNSEEN_WRITER])),
+            (f"(sleep 100; true) </dev/null | {C} join - ref", (0, [])),
+        ]:
+            code, report = self.check_script("bash", script, stdin=PIPE)
+            self.assertEqual((code, findings_in(report)), expected, report)
 
     def test_an_option_counts_however_it_is_written(self):
         for step in ["sort -m -u - ref", "sort -mu - ref", "sort -cu", "sort -C",
