@@ -4,7 +4,7 @@
 import ./commands { Listing, Roles, Table }
 import ./conventions { Convention }
 import ./findings
-import ./jobs { Descriptor, Process }
+import ./jobs { Descriptor, FileId, Process }
 import ./routes { Route }
 import ./flows
 
@@ -53,8 +53,18 @@ pub proof fn neighbors_that_disagree_are_named(
   }
 }
 
-// A job isn't signed off while a step depends on what it reads from a socket, or from a pipe that
-// nothing in the job has open for writing.
+// It's a socket, or a pipe that nothing in the job has open for writing.
+spec fn has_hidden_writer(processes: [Process], file: FileId) -> Bool {
+  every process in processes {
+    every other in process.descriptors {
+      if other.file == file {
+        other.kind == :socket or (other.kind == :pipe and not other.can_write)
+      }
+    }
+  }
+}
+
+// A job isn't signed off while a step depends on what it reads from one of those.
 pub proof fn a_hidden_writer_is_never_clean(
   processes: [Process],
   known: Table,
@@ -69,13 +79,7 @@ pub proof fn a_hidden_writer_is_never_clean(
   ).depends
   require processes[consumer].descriptors.has(input)
   require input.can_read and input.number != 1 and input.number != 2
-  require every process in processes {
-    every other in process.descriptors {
-      if other.file == input.file {
-        other.kind == :socket or (other.kind == :pipe and not other.can_write)
-      }
-    }
-  }
+  require has_hidden_writer(processes, input.file)
 
   claim if jobs.connect(processes, known) returns job and findings.examine(job) returns found {
     found.verdict != :clean
@@ -94,6 +98,55 @@ pub proof fn a_hidden_writer_is_never_clean(
     prove job.channels[at].writers.is_empty()
     prove any end in job.channels[at].readers { end.step == consumer }
     route: Route = [job.steps.size + at, consumer]
+    prove flows.is_outside_input(job, convention, route)
+  }
+}
+
+// Nor is it signed off if a shell has such a pipe or socket as its standard input, and writes to a
+// step that depends on what it reads.
+pub proof fn a_shell_hides_no_writer(
+  processes: [Process],
+  known: Table,
+  convention: Convention,
+  shell: Size,
+  stdin: Descriptor,
+  output: Descriptor,
+  consumer: Size,
+  input: Descriptor,
+) {
+  require shell < processes.size, consumer < processes.size
+  require roles_in(
+    known.look_up(processes[shell].command, processes[shell].arguments),
+    convention,
+  ).relays
+  require roles_in(
+    known.look_up(processes[consumer].command, processes[consumer].arguments),
+    convention,
+  ).depends
+  require processes[shell].descriptors.has(stdin), processes[shell].descriptors.has(output)
+  require processes[consumer].descriptors.has(input)
+  require stdin.number == 0 and stdin.can_read and has_hidden_writer(processes, stdin.file)
+  require output.goes(:writes) and input.goes(:reads) and input.file == output.file
+
+  claim if jobs.connect(processes, known) returns job and findings.examine(job) returns found {
+    found.verdict != :clean
+  }
+
+  if jobs.connect(processes, known) returns job {
+    prove any channel in job.channels { channel.file == stdin.file }
+    prove any channel in job.channels { channel.file == input.file }
+    into = job.channels.find_where(channel => channel.file == stdin.file) else return
+    out_of = job.channels.find_where(channel => channel.file == input.file) else return
+    prove every process in processes {
+      every other in process.descriptors { other.file != stdin.file or not other.goes(:writes) }
+    }
+
+    prove job.channels[into].ends(:writes).first() is none
+    prove job.channels[into].writers.is_empty()
+    prove any end in job.channels[into].readers { end.step == shell and end.descriptor == 0 }
+    prove any end in job.channels[out_of].writers { end.step == shell }
+    prove any end in job.channels[out_of].readers { end.step == consumer }
+    route: Route = [job.steps.size + into, shell, job.steps.size + out_of, consumer]
     prove flows.is_outside_input(job, convention, route)
   }
 }

@@ -48,10 +48,8 @@ fn pipes_reached(stages: [Stage], first: [Pipe], may: Bool) -> List<Pipe> {
   var reached = copy first
   for _ in stages {
     for stage in stages {
-      is_fed_by_another = stages.count(each => each.outputs().has(stage.stdin))
-        > stage.outputs().count(pipe => pipe == stage.stdin)
       passes = if stage.command is :shell(_) or stage.has(roles => roles.relays, false) {
-        may and is_fed_by_another and reached.has(stage.stdin)
+        may and reached.has(stage.stdin)
       } else {
         stage.has(roles => roles.preserves, may) and stage.reads_any(reached)
       }
