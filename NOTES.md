@@ -8,10 +8,10 @@
   its title, as in `worker --key=abc`, has them shown as its name. For now the name is left alone,
   since a title can't be told from a path with spaces in it. So the title `loader --then /bin/sleep`
   also gets the row for `sleep`. A name with a space could be cut there, and count as unknown.
-- **Should a finished step's data make a job uncertain when a shell has its pipe?** Once sort has
-  finished, `sort f | while read …; done | join` and `(sort f; sleep 9) | join` are clean, whatever
-  its locale was. So is a named pipe with one writer in the job and another outside. For now that
-  stands, since doubting them would make most jobs with a shell in a pipeline uncertain.
+- **Should a finished step's data make a job uncertain when a shell writes to its pipe?** Once sort
+  has finished, `(sort f; sleep 9) | join` is clean, whatever its locale was. So is a named pipe
+  with one writer in the job and another outside. For now that stands, since doubting them would
+  make most jobs with a shell in a pipeline uncertain.
 - **Should the table be able to say that a command uses UTC?** `date -u` counts as following its TZ.
   So with TZ=Asia/Tokyo for both, `date -u -f - '+%F %T' | date -f -` is clean, though it's nine
   hours off, and with TZ=UTC for the second it's a MISMATCH. That would take a new word for a cell.
@@ -39,6 +39,8 @@
    another step to one that depends on it.
 8. A route that's only possible never gives a certain mismatch.
 9. A step that may match a row is never quietly given the roles of a later row.
+10. A job is never called clean if data whose writer can't be seen may pass through a shell's
+    standard input to a step that depends on it.
 
 ## Other rules
 - A file that a step depends on, and that no running step writes, is listed as "not checked" and
@@ -66,9 +68,6 @@
   unused, unless an argument names it as in /dev/fd/63. It can only give a possible mismatch.
 - An unknown command may produce, preserve and depend on everything. It can only give a possible
   mismatch.
-- A shell's standard input counts once another step has it open for writing, even by a descriptor
-  that may be unused. If that step passes on an input file, or data whose writer can't be seen, the
-  shell may pass it on too.
 - Each producer and consumer get one trace for each convention, along a shortest route.
 - A certain mismatch exits with 1, even if something else is uncertain. The report shows both.
 - A process that has overwritten its environment counts as one that can't be read. So does one whose

@@ -46,7 +46,7 @@ name, any arguments that it must have, and a cell for each convention. `#` start
 - `produces`: its output follows its own setting.
 - `preserves`: its output keeps what its input had.
 - `depends`: it assumes that its input follows its own setting.
-- `relays`: its output may keep what another step of the job writes to its standard input. Its other
+- `relays`: its output may keep what its standard input had, even if no step writes that. Its other
   inputs carry nothing, and its own setting plays no part. This word stands alone in its cell.
 - `-`: it neither cares about the convention nor passes it on.
 
@@ -83,13 +83,20 @@ The program doesn't know each command's options, so these rules have limits:
 Nobody can see from outside whether a shell passes data on or only starts other steps, so the
 supplied table says that sh, bash, dash and ksh relay. A mismatch that needs a route through one is
 a POSSIBLE MISMATCH, whose trace says that the shell "may preserve it". Where the producer and the
-consumer agree, the job stays clean. The rule has limits:
+consumer agree, the job stays clean.
+
+A shell's standard input may also be a pipe or a socket whose writer can't be seen, as in
+`sort f | while read …; done | join - ref` once sort has finished. If its data may reach a step
+that's known to depend on it, the job is uncertain. A file there is listed as "not checked".
+
+These rules have limits:
 - A shell that only starts a step, as in `sh -c 'sort; true'`, is doubted too. If you know what a
   script does, give it a row above the shell's, such as `sh nightly.sh - - -`.
-- It misses a shell that reads another descriptor, as with `read -u 3`, `read l <&3` or `$(...)`, or
+- So is a subshell that inherits a pipe from outside the job, as in `(sleep 5; true) | join - ref`.
+  To settle it, give the subshell `</dev/null`.
+- They miss a shell that reads another descriptor, as with `read -u 3`, `read l <&3` or `$(...)`, or
   whose standard input is redirected elsewhere just then.
-- It misses what reaches a shell straight from outside the job, or from a step that has finished.
-- It misses what a shell sorts, compares or formats by itself, as with `*` or `[[ a < b ]]`.
+- They miss what a shell sorts, compares or formats by itself, as with `*` or `[[ a < b ]]`.
 
 ## What it can't see
 
@@ -125,8 +132,8 @@ Proved, given what was read from /proc and the table, and within the limits abov
   may take, and nothing else is. That includes a difference that may pass through a shell, or any
   step that relays.
 - Every socket, and every pipe or file that no step is known to have open for writing, is found if
-  its data may reach a step that's known to depend on it, and not otherwise. One that only a shell
-  reads isn't followed.
+  its data may reach a step that's known to depend on it, and not otherwise. That includes a
+  shell's standard input, but none of its other inputs.
 - The verdict is clean just if there's no mismatch, certain or possible, no such pipe or socket, no
   unknown command and no process that's marked as unreadable.
 

@@ -6,8 +6,7 @@ pub data Roles {
   produces: Bool = false,   // Its output follows its own setting.
   preserves: Bool = false,  // Its output keeps what its input had.
   depends: Bool = false,    // It assumes that its input follows its own setting.
-  // Its output may keep what another step writes to its standard input. Its other inputs are
-  // ignored.
+  // Its output may keep what its standard input had. Its other inputs are ignored.
   relays: Bool = false,
 } where not (relays and (produces or preserves or depends))
 

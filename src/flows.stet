@@ -27,8 +27,7 @@ spec fn relays(job: Job, convention: Convention, step: Int) -> Bool {
     and row.roles.of(convention).relays
 }
 
-// The step reads the channel. If it only relays, that must be its standard input, and another step
-// must write to it.
+// The step reads the channel. If it only relays, that must be its standard input.
 spec fn takes_in(
   job: Job,
   convention: Convention,
@@ -37,9 +36,7 @@ spec fn takes_in(
   step: Int,
 ) -> Bool {
   if relays(job, convention, step) {
-    outlook == :possible
-      and any end in channel.readers { end.step == step and end.descriptor == 0 }
-      and any end in channel.writers { end.step != step }
+    outlook == :possible and any end in channel.readers { end.step == step and end.descriptor == 0 }
   } else {
     has_end(channel.readers, step, outlook)
   }
@@ -316,7 +313,7 @@ fn steps_at(ends: [End], outlook: Outlook) -> List<Size> {
   ends.filter(end => outlook == :possible or not end.may_be_idle).map(end => end.step)
 }
 
-// A step that relays may or may not pass on what another step writes to its standard input.
+// A step that relays may or may not pass on its standard input, whoever writes it.
 fn receivers_of(
   job: Job,
   convention: Convention,
@@ -329,9 +326,7 @@ fn receivers_of(
 
   ends = channel.readers.filter(end => {
     if roles_of(job.steps[end.step], convention, outlook).relays {
-      outlook == :possible
-        and end.descriptor == 0
-        and channel.writers.any(writer => writer.step != end.step)
+      outlook == :possible and end.descriptor == 0
     } else {
       outlook == :possible or not end.may_be_idle
     }

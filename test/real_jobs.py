@@ -242,10 +242,10 @@ class RealJobs(unittest.TestCase):
                 "bash", f"{C} join <(sleep 100 | {first} sort) <(sleep 100 | {C} sort); true")
             self.assertEqual((code, findings_in(report)), expected)
 
-    def test_a_shell_passes_nothing_on_from_outside_the_job(self):
+    def test_a_shell_may_pass_on_what_comes_from_outside_the_job(self):
         code, report = self.check_script(
             "sh", f"(sleep 100 | {C} sort; true) | {C} join - ref", stdin=PIPE)
-        self.assertEqual(code, 0, report)
+        self.assertEqual((code, findings_in(report)), (3, [UNSEEN_WRITER]))
 
     def test_a_shell_loop_may_pass_on_what_a_finished_step_wrote(self):
         code, report = self.check_script("bash", f"{EN} sort f | {LOOP} | {C} join - ref")
