@@ -180,6 +180,23 @@ class RealJobs(unittest.TestCase):
             date = self.start("date -f -", stdin=ls.stdout, **variables)
             self.assertEqual(check(ls, date)[0], code, produced)
 
+    def test_date_writes_utc_if_it_is_told_to(self):
+        for options in ["-u -f -", "--utc --file=-", "-f - --universal"]:
+            steps = f"sleep 100 | TZ=Asia/Tokyo date {options}"
+            code, report = self.check_script("bash", f"{steps} | TZ=Asia/Tokyo date -f -")
+            self.assertEqual(code, 1, report)
+            self.assertRegex(report, r"\nMISMATCH in time zone: .*\n"
+                             r"  date .* produces it with UTC \(by the table\)\n"
+                             r"(.*\n)+Result: 1 mismatch\n")
+            code, report = self.check_script("bash", f"{steps} | TZ=UTC date -f -")
+            self.assertEqual(code, 0, report)
+
+    def test_date_reads_utc_if_it_is_told_to(self):
+        code, report = self.check_script(
+            "bash", "sleep 100 | TZ=Asia/Tokyo date -f - | TZ=Asia/Tokyo date -u -f -")
+        self.assertEqual(
+            (code, findings_in(report)), (1, ["MISMATCH in time zone: date -f to date -u -f"]))
+
     def test_process_substitution(self):
         job = self.start(["bash", "-c", f"""
             join <(sleep 100 | LC_ALL={SWEDISH} sort) <(sleep 100 | LC_ALL=C sort); true"""])
