@@ -197,6 +197,20 @@ class RealJobs(unittest.TestCase):
         self.assertEqual(
             (code, findings_in(report)), (1, ["MISMATCH in time zone: date -f to date -u -f"]))
 
+    def test_two_dates_are_a_mismatch_just_if_a_time_changes_between_them(self):
+        dates = itertools.product(
+            ["JST-9", "UTC"], ["", "-u", "--utc", "--universal"], ["-f -", "--file=-"])
+        source = self.idle_source()
+        for pair in itertools.product(dates, repeat=2):
+            text, job = b"@1000000000\n", [source]
+            for (zone, utc, file), form in zip(pair, ["+%FT%T", "+%s"]):
+                command = f"date {utc} {file} {form}"
+                text = self.start(command, stdin=PIPE, TZ=zone).communicate(text)[0]
+                job.append(self.start(command, stdin=job[-1].stdout, TZ=zone))
+            self.assertEqual(check(*job)[0], 0 if int(text) == 1000000000 else 1, pair)
+            for step in job[1:]:
+                self.stop(step)
+
     def test_process_substitution(self):
         job = self.start(["bash", "-c", f"""
             join <(sleep 100 | LC_ALL={SWEDISH} sort) <(sleep 100 | LC_ALL=C sort); true"""])
