@@ -12,9 +12,6 @@
   has finished, `(sort f; sleep 9) | join` is clean, whatever its locale was. So is a named pipe
   with one writer in the job and another outside. For now that stands, since doubting them would
   make most jobs with a shell in a pipeline uncertain.
-- **Should the table be able to say that a command uses UTC?** `date -u` counts as following its TZ.
-  So with TZ=Asia/Tokyo for both, `date -u -f - '+%F %T' | date -f -` is clean, though it's nine
-  hours off, and with TZ=UTC for the second it's a MISMATCH. That would take a new word for a cell.
 - **Should standard error, or an inherited standard input, only give a possible mismatch?**
   `sort | while read l; do join a b; done` is a MISMATCH if their locales differ, though join never
   reads the pipe. For now it's certain, since it can't be told from `sort | sh -c 'join - b; true'`.
@@ -41,6 +38,7 @@
 9. A step that may match a row is never quietly given the roles of a later row.
 10. A job is never called clean if data whose writer can't be seen may pass through a shell's
     standard input to a step that depends on it.
+11. A step whose row says `utc` is never judged by its own TZ.
 
 ## Other rules
 - A file that a step depends on, and that no running step writes, is listed as "not checked" and
@@ -74,6 +72,8 @@
   parent can't be found out, since it may belong to the job. Zombies and this program are left out.
 - A row is an error if an earlier one hides it, by matching its words or by being one that they may
   match.
+- `utc` isn't a role, so it may be one of a row's arguments, as in `report --zone utc`. A step that
+  only may match a row that says `utc` is an unknown command, and is shown with its own zone.
 - A step may match a row if each of the row's arguments matches or may match. The report names only
   the first such row.
 - The report shows no arguments but those in the table, and no variables but the ones that chose a

@@ -41,6 +41,7 @@ name, any arguments that it must have, and a cell for each convention. `#` start
     sort -m          depends,produces  preserves  preserves
     sort             produces          preserves  preserves
     python3 load.py  -                 depends    depends
+    date -u          -                 produces   produces,utc
     sh               relays            relays     relays
 
 - `produces`: its output follows its own setting.
@@ -49,6 +50,8 @@ name, any arguments that it must have, and a cell for each convention. `#` start
 - `relays`: its output may keep what its standard input had, even if no step writes that. Its other
   inputs carry nothing, and its own setting plays no part. This word stands alone in its cell.
 - `-`: it neither cares about the convention nor passes it on.
+- `utc`: its time zone is UTC, whatever its environment says, and the report shows it as
+  `UTC (by the table)`. This word is only for a timezone cell that has `produces` or `depends`.
 
 A cell has no spaces, and a row that has a role among its arguments is refused. A `-` there is taken
 as an argument, so check that each row has just three cells.
@@ -105,7 +108,7 @@ It takes one look at the job, and may call it clean though it has missed:
 - Steps whose parent has exited, as in `(sort | join &)`, unless you give their pids too.
 - A writer that's outside the job or has finished, if a step in the job also has the pipe or file
   open for writing, even a shell or a `sleep`.
-- Settings that a program changes after it starts, as `date -u` does.
+- Settings that a program changes after it starts, unless its row says `utc`.
 
 A file that a step depends on and no running step writes is listed as "not checked".
 
@@ -125,6 +128,7 @@ Proved, given what was read from /proc and the table, and within the limits abov
 - Each process is one step, with the row for its own command line. Steps are connected just where
   they have the same file open, and no descriptor is lost or made up. Its direction, and whether it
   may be unused, follow the rules in NOTES.md.
+- A step whose row says `utc` is compared as UTC, whatever its own zone is.
 - Every mismatch is found, and nothing else is called one. Each has a real route from its producer
   to its consumer, through steps that preserve the convention. None has a step that relays, an
   unknown command or a descriptor that may be unused on its route.

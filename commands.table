@@ -22,11 +22,20 @@ cut            preserves          preserves           preserves
 grep           preserves          depends,preserves   preserves
 shuf           -                  preserves           preserves
 
-# These write names and local times.
-ls             produces           produces            produces
-date -f        preserves          produces            depends,produces
-date --file    preserves          produces            depends,produces
-date           -                  produces            produces
+# These write names and times.
+ls                       produces   produces          produces
+date -u -f               preserves  produces          depends,produces,utc
+date -u --file           preserves  produces          depends,produces,utc
+date --utc -f            preserves  produces          depends,produces,utc
+date --utc --file        preserves  produces          depends,produces,utc
+date --universal -f      preserves  produces          depends,produces,utc
+date --universal --file  preserves  produces          depends,produces,utc
+date -f                  preserves  produces          depends,produces
+date --file              preserves  produces          depends,produces
+date -u                  -          produces          produces,utc
+date --utc               -          produces          produces,utc
+date --universal         -          produces          produces,utc
+date                     -          produces          produces
 
 # These only count or wait. The encoding says what a character, a word and a column are.
 wc -m                 -           depends             -

@@ -1,5 +1,5 @@
 // The supplied table, which says what each command does with each convention.
-import ./conventions { PerConvention }
+import ./conventions { Convention, PerConvention }
 
 // A command that has none of these neither cares about the convention nor passes it on.
 pub data Roles {
@@ -16,6 +16,8 @@ pub data Row {
   // The row only applies if all of these are among the command's arguments.
   arguments: List<Text>,
   roles: PerConvention<Roles>,
+  // The command's time zone is UTC, whatever its environment says.
+  uses_utc: Bool = false,
 }
 
 pub data Table { rows: List<Row> }
@@ -33,6 +35,8 @@ pub type Problem =
   | role_as_argument(Text)
   | bad_role(Text)
   | relays_not_alone
+  | utc_in_wrong_column
+  | utc_without_role
   | hidden_by(line_number: Int)
   | doubted_by(line_number: Int)
 
@@ -50,6 +54,8 @@ pub fn Problem.message(self) -> Text {
     :role_as_argument(word) => "expected three cells without spaces, but \"{word}\" is left over"
     :bad_role(word) => "expected produces, preserves, depends or a lone -, but found \"{word}\""
     :relays_not_alone => "expected relays to be alone in its cell"
+    :utc_in_wrong_column => "expected utc only in the timezone column"
+    :utc_without_role => "expected produces or depends in a cell with utc"
     :hidden_by(line_number) => "this row can never apply, since line {line_number} matches first"
     :doubted_by(line_number) => "this row can never apply, since line {line_number} may match first"
   }
@@ -101,19 +107,24 @@ fn parse_row(line_number: Int, words: [Text]) -> Row {
   }
 
   roles = PerConvention {
-    order: parse_roles(words[first_role]),
-    encoding: parse_roles(words[first_role + 1]),
-    timezone: parse_roles(words[first_role + 2]),
+    order: parse_roles(words[first_role], :order),
+    encoding: parse_roles(words[first_role + 1], :encoding),
+    timezone: parse_roles(words[first_role + 2], :timezone),
   }
 
-  Row { line_number, command: words[0], arguments, roles }
+  uses_utc = words[first_role + 2].split(',').has("utc")
+  if uses_utc and not (roles.timezone.produces or roles.timezone.depends) {
+    fail Problem.utc_without_role
+  }
+
+  Row { line_number, command: words[0], arguments, roles, uses_utc }
 }
 
 fn names_a_role(word: Str) -> Bool {
   word.split(',').any(part => part is "produces" | "preserves" | "depends" | "relays")
 }
 
-fn parse_roles(cell: Str) -> Roles {
+fn parse_roles(cell: Str, column: Convention) -> Roles {
   var roles = Roles {}
   if cell == "-" { return roles }
   if cell == "relays" { return Roles { relays: true } }
@@ -123,6 +134,7 @@ fn parse_roles(cell: Str) -> Roles {
       "preserves" => roles.preserves = true
       "depends" => roles.depends = true
       "relays" => fail Problem.relays_not_alone
+      "utc" => if column != :timezone { fail Problem.utc_in_wrong_column }
       else => fail Problem.bad_role(word)
     }
   }

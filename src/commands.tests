@@ -155,6 +155,27 @@ test "relays stands alone in its cell" {
   }
 }
 
+test "utc goes in a timezone cell that produces or depends" {
+  cell = each("produces,utc", "utc,produces", "utc,preserves,produces", "depends,utc")
+  row = parse("{header}\ndate - - {cell}").rows[0]
+  expect row.uses_utc
+  expect row.roles.timezone.produces == cell.contains("produces")
+  expect not parse("{header}\nreport --zone utc - - produces").rows[0].uses_utc
+}
+
+test "utc is refused anywhere else" {
+  expect parse(
+    "{header}\ndate {each("produces,utc -", "- produces,utc")} produces"
+  ) fails BadTable { line_number: 2, problem: :utc_in_wrong_column }
+
+  expect parse("{header}\ndate - produces {each("preserves,utc", "utc")}") fails BadTable {
+    line_number: 2,
+    problem: :utc_without_role,
+  }
+
+  expect parse("{header}\nsh - - relays,utc") fails BadTable { problem: :relays_not_alone, .. }
+}
+
 test "a row that an earlier one hides is refused" {
   expect parse(
     "{header}\nsort produces - -\n{each("sort", "sort -m")} depends - -"

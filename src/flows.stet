@@ -125,8 +125,7 @@ pub proof fn a_shell_hides_no_difference(
   require any end in job.channels[into].readers { end.step == shell and end.descriptor == 0 }
   require any end in job.channels[out_of].writers { end.step == shell }
   require any end in job.channels[out_of].readers { end.step == consumer }
-  require job.steps[producer].process.choices.of(convention).meaning
-    != job.steps[consumer].process.choices.of(convention).meaning
+  require job.steps[producer].meaning(convention) != job.steps[consumer].meaning(convention)
   claim may_be_mismatch(job, convention, [
     producer,
     job.steps.size + into,
@@ -280,15 +279,12 @@ fn traces_of(
 }
 
 pub fn agreement_of(a: Step, b: Step, convention: Convention) -> Agreement {
-  spec given = a.process.choices.of(convention).meaning
-  spec wanted = b.process.choices.of(convention).meaning
+  spec given = a.meaning(convention)
+  spec wanted = b.meaning(convention)
   claim (result == :same) == (given == wanted and given != :unknown)
   claim (result == :different) == (given.key() is some(x) and wanted.key() is some(y) and x != y)
 
-  conventions.agreement(
-    a.process.choices.of(convention).meaning,
-    b.process.choices.of(convention).meaning,
-  )
+  conventions.agreement(a.choice(convention).meaning, b.choice(convention).meaning)
 }
 
 // An unknown command has no role for certain, and may have any.

@@ -2,14 +2,20 @@
 // their descriptors, and say nothing of channels or routes. So they check the definitions in
 // jobs.stet and flows.stet, as well as the code.
 import ./commands { Listing, Roles, Table }
-import ./conventions { Convention }
+import ./conventions { Convention, Meaning }
 import ./findings
 import ./jobs { Descriptor, FileId, Process }
 import ./routes { Route }
 import ./flows
+import ./zones
 
 spec fn roles_in(listing: Listing, convention: Convention) -> Roles {
   if listing is :listed(row) { row.roles.of(convention) } else { Roles {} }
+}
+
+spec fn setting_of(process: Process, listing: Listing, convention: Convention) -> Meaning {
+  is_utc = convention == :timezone and listing is :listed(row) and row.uses_utc
+  if is_utc { zones.utc } else { process.choices.of(convention).meaning }
 }
 
 // If one step's output is another's input, and the second depends on what the first produces with
@@ -35,8 +41,16 @@ pub proof fn neighbors_that_disagree_are_named(
   require processes[producer].descriptors.has(output), processes[consumer].descriptors.has(input)
   require output.number == 1 and output.can_write and output.kind != :socket
   require input.number == 0 and input.can_read and input.file == output.file
-  require processes[producer].choices.of(convention).meaning.key() is some(given)
-    and processes[consumer].choices.of(convention).meaning.key() is some(wanted)
+  require setting_of(
+    processes[producer],
+    known.look_up(processes[producer].command, processes[producer].arguments),
+    convention,
+  ).key() is some(given)
+    and setting_of(
+      processes[consumer],
+      known.look_up(processes[consumer].command, processes[consumer].arguments),
+      convention,
+    ).key() is some(wanted)
     and given != wanted
 
   claim if jobs.connect(processes, known) returns job and findings.examine(job) returns found {

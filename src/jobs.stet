@@ -1,6 +1,7 @@
 // Joins a job's processes to each other by the pipes and files that they have open.
 import ./commands { Listing, Table }
-import ./conventions { Choice, PerConvention }
+import ./conventions { Choice, Convention, Meaning, PerConvention }
+import ./zones
 
 pub type Kind = pipe | file | socket
 
@@ -28,6 +29,23 @@ pub data Process {
 }
 
 pub data Step { process: Process, listing: Listing }
+
+const utc_by_table = Choice { meaning: zones.utc, origin: "UTC (by the table)" }
+
+// What a step is judged by. If its row says utc, its own zone plays no part.
+pub spec fn Step.meaning(self, convention: Convention) -> Meaning {
+  match (convention, @listing) {
+    (:timezone, :listed(row)) if row.uses_utc => zones.utc
+    else => @process.choices.of(convention).meaning
+  }
+}
+
+pub fn Step.choice(self, convention: Convention) -> read Choice {
+  claim result.meaning == @meaning(convention)
+
+  if convention == :timezone and @listing is :listed(row) and row.uses_utc { return utc_by_table }
+  @process.choices.of(convention)
+}
 
 // Where a step reads or writes a channel.
 pub data End {

@@ -13,6 +13,7 @@ table Setting | text: Str {
   first       | "sv"
   second      | "de"
   unreadable  | "?"
+  utc         | "0"  // A zone is known by its offsets.
 }
 
 type Shell = sh | bash | dash | ksh
@@ -27,6 +28,8 @@ data Stage {
   other_input: Pipe,
   output: Pipe,
   log: Pipe?,
+  // Its row says utc, if its roles allow that.
+  asks_for_utc: Bool = false,
 }
 
 type Stages = List<Stage> where it.size <= 7
@@ -37,6 +40,16 @@ fn Stage.has(self, role: fn(Roles) -> Bool, if_unknown: Bool) -> Bool {
     :listed(roles) => role(roles)
     :shell(_) => false
   }
+}
+
+fn Stage.uses_utc(self, convention: Convention) -> Bool {
+  @asks_for_utc
+    and convention == :timezone
+    and @has(roles => roles.produces or roles.depends, false)
+}
+
+fn Stage.judged_by(self, convention: Convention) -> Setting {
+  if @uses_utc(convention) { :utc } else { @setting }
 }
 
 fn Stage.reads_any(self, pipes: [Pipe]) -> Bool { pipes.has(@stdin) or pipes.has(@other_input) }
@@ -95,7 +108,8 @@ fn examine(stages: [Stage], convention: Convention) -> findings.Findings {
         timezone: if convention == :timezone { listed } else { Roles {} },
       }
 
-      known.rows.push(Row { line_number: index, command, arguments: [], roles })
+      uses_utc = stage.uses_utc(convention)
+      known.rows.push(Row { line_number: index, command, arguments: [], roles, uses_utc })
     }
 
     var open: List<Descriptor> = [reads(0, Int(stage.stdin)), writes(1, Int(stage.output))]
@@ -118,7 +132,7 @@ fn compare_with_model(stages: [Stage], convention: Convention) {
   var mismatches = List<(Int, Int)>(), doubts = List<(Int, Int)>()
   certain = pairs_in(stages, may: false)
   for (from, to) in pairs_in(stages, may: true) {
-    (given, wanted) = (stages[from].setting, stages[to].setting)
+    (given, wanted) = (stages[from].judged_by(convention), stages[to].judged_by(convention))
     are_known = given != :unreadable and wanted != :unreadable
     if are_known and given == wanted { continue }
     if are_known and certain.has((from, to)) {

@@ -34,9 +34,7 @@ fn name_of(step: Step) -> Text {
   "{step.listing.row()?.title() else step.process.command}[{step.process.pid}]"
 }
 
-fn origin_of(step: Step, convention: Convention) -> Text {
-  step.process.choices.of(convention).origin
-}
+fn origin_of(step: Step, convention: Convention) -> Text { step.choice(convention).origin }
 
 fn steps_section(job: Job) -> Text {
   var rows: List<List<Text>> = [["step"] + Convention.all.map(convention => Text(convention.title))]

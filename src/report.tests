@@ -74,6 +74,23 @@ test "inputs from outside the job are listed" {
       """)
 }
 
+test "a step whose row says utc has that zone, and its other settings are its own" {
+  date = Process { ..process(1, "date", each("JST", "?"), [writes(1, 7)]), arguments: ["-u"] }
+  reader = Process { ..process(2, "date", "JST", [reads(0, 7)]), arguments: ["-f", "-"] }
+  report = report_on(jobs.connect([date, reader], supplied_table()))
+  own = date.choices.order.origin
+  expect report.lines()[2].words().list().join(" ") == "date -u[1] {own} {own} UTC (by the table)"
+  expect report.ends_with("""
+    MISMATCH in time zone: date -u[1] to date -f[2]
+      date -u[1] produces it with UTC (by the table)
+        fd 1 -> pipe:[7] -> fd 0
+      date -f[2] depends on it with JST
+
+    Result: 1 mismatch
+
+    """)
+}
+
 test "a process's trouble is given" {
   hidden = Process { ..process(1, "cat", "?", []), trouble: "access is denied" }
   expect report_on(job_of([hidden])).contains("\n  cat[1] can't be read: access is denied\n")

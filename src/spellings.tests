@@ -15,6 +15,7 @@ table Option | command: Str | letter: Str | long: Str           | value: Str {
   buffer     | "sort"       | "S"         | "--buffer-size"     | "512m"
   file       | "date"       | "f"         | "--file"            | "-"
   utc        | "date"       | "u"         | "--utc"             | ""
+  universal  | "date"       | "u"         | "--universal"       | ""
   reference  | "date"       | "r"         | "--reference"       | "./file"
   chars      | "wc"         | "m"         | "--chars"           | ""
   lines      | "wc"         | "l"         | "--lines"           | ""
@@ -49,9 +50,10 @@ fn words_of(options: [(Option, Spelling)]) -> List<Text> {
   words
 }
 
-// It's none if the command counts as unknown.
-fn roles_for(command: Str, options: [(Option, Spelling)]) -> PerConvention<Roles>? {
-  supplied_table().look_up(command, words_of(options)).row()?.roles
+// The roles, and whether it uses UTC. It's none if the command counts as unknown.
+fn roles_for(command: Str, options: [(Option, Spelling)]) -> (PerConvention<Roles>, Bool)? {
+  :listed(row) = supplied_table().look_up(command, words_of(options)) else return none
+  (row.roles, row.uses_utc)
 }
 
 test "a command gets the roles of its plainest spelling, or else is unknown" (drawn: Options) {
@@ -66,5 +68,8 @@ test "a command gets the roles of its plainest spelling, or else is unknown" (dr
     // The table has no row for a wc without options.
     expect (plainest is none) == (command == "wc" and options.is_empty())
     expect roles == plainest or (is_ambiguous and roles is none)
+    if roles is some((_, uses_utc)) {
+      expect uses_utc == options.any(((option, _)) => option is :utc | :universal)
+    }
   }
 }

@@ -67,6 +67,11 @@ test "names and times are written in the step's own settings" {
   expect effects_of(each("date -f", "date --file")) == ("timezone", "order", "encoding timezone")
 }
 
+test "asking date for UTC changes none of its roles" {
+  rest = each("", "-f", "--file")
+  expect effects_of("date {each("-u", "--utc", "--universal")} {rest}") == effects_of("date {rest}")
+}
+
 test "counting characters needs the encoding, and counting lines doesn't" {
   expect effects_of(each("wc -m", "wc --chars", "wc -l -m")) == ("encoding", "", "")
   expect effects_of(each("wc -l", "wc --lines", "sleep")) == ("", "", "")

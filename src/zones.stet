@@ -9,6 +9,8 @@ const default_folder = "/usr/share/zoneinfo"
 // Two zones agree if their clocks read the same from the start of 1970 to the start of 2100.
 const compared_until_seconds = 4_102_444_800
 
+pub const utc: Meaning = offsets_of(Zone.new_utc())
+
 // What a process finds at a path.
 pub type Lookup = found(List<u8>) | missing | unreadable
 
@@ -20,7 +22,7 @@ pub fn time_zone(env: Environment, look_up: fn(Str) -> Lookup) -> Choice {
 
   // Unlike an empty locale variable, an empty TZ isn't ignored. It means UTC.
   name = value.trim_prefix(":")
-  if name.is_empty() { return Choice { meaning: utc(), origin: "TZ={value} (UTC)" } }
+  if name.is_empty() { return Choice { meaning: utc, origin: "TZ={value} (UTC)" } }
 
   folder = env.non_empty("TZDIR") else default_folder
   file = if name.starts_with("/") { look_up(name) } else { look_up("{folder}/{name}") }
@@ -35,14 +37,12 @@ fn meaning_of(name: Str, file: Lookup) -> Meaning {
       offsets_of(zone.parse_tzif(contents) else return :unknown)
     }
     :missing => {
-      if name == default_file or name is "UTC" | "Etc/UTC" | "GMT" { return utc() }
+      if name == default_file or name is "UTC" | "Etc/UTC" | "GMT" { return utc }
       offsets_of(zone.parse_posix(name) else return :opaque(name))
     }
     :unreadable => :unknown
   }
 }
-
-fn utc() -> Meaning { offsets_of(Zone.new_utc()) }
 
 // Identifies a zone by each change in its offset from UTC, and not by its name or abbreviations.
 fn offsets_of(rules: Zone) -> Meaning {
