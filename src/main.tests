@@ -64,6 +64,16 @@ test "one language in two codesets isn't taken for one sort order" with scenario
   })
 }
 
+test "a process that can't be read doesn't show its title" with scenarios {
+  with_job("", "", () => {
+    put(501, "stat", stat_line(501, "worker --key=ab", 500))
+    result = run_command("-t table 500")
+    expect result.exit_code == 3
+    expect result.stdout.contains("\n  worker[501] can't be read: ")
+    expect not result.stdout.contains("--key")
+  })
+}
+
 fn error_of(message: Str) -> CommandResult {
   CommandResult { exit_code: 2, stderr: "neighbors: {message}\n" }
 }

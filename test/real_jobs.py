@@ -346,6 +346,26 @@ class RealJobs(unittest.TestCase):
             "sh", f"sleep 100 | {EN} sort | {C} sort -S512m | {C} join - ref")
         self.assertEqual(code, 0, report)
 
+    def test_a_title_picks_no_row(self):
+        script = (f"sleep 100 | {EN} sort | (exec -a 'loader --then /bin/sleep' cat) |"
+                  f" {C} join - ref")
+        for table in [TABLE, table_with("loader - - -")]:
+            code, report = self.check_script("bash", script, table=table)
+            self.assertEqual(code, 3, report)
+            self.assertRegex(report, r"\nPOSSIBLE MISMATCH in sort order: sort\S+ to join.*\n.*\n.*\n"
+                             r"  loader\[\d+\] is unknown, and may preserve it\n")
+            self.assertRegex(report, r"\n  loader\[\d+\] .* may be a title\n")
+
+    def test_a_title_keeps_its_secrets(self):
+        for step, name in [
+            ("(exec -a 'sync postgres://db/acct?password=abc' sleep 100)", "sync"),
+            ("""perl -e '$0 = "worker --key=abc"; sleep 100'""", "worker"),
+        ]:
+            code, report = self.check_script("bash", f"{step} | cat")
+            self.assertEqual(code, 3, report)
+            self.assertRegex(report, rf"\n  {name}\[\d+\] .* may be a title\n")
+            self.assertNotRegex(report, "acct|password|--key")
+
     def test_a_socket_hides_its_writer(self):
         left, right = socket.socketpair()
         with left, right:
