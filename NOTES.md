@@ -4,10 +4,6 @@
 - **Should a table still load if the wider matching of options hides one of its rows?** `sort -mu`
   or `sort -um` below `sort -m` can never apply. For now that's an error like any other hidden row,
   since the row would otherwise be ignored without a word. Moving it up mends the table.
-- **Should the report shorten a name that a process gave itself?** One that has put its arguments in
-  its title, as in `worker --key=abc`, has them shown as its name. For now the name is left alone,
-  since a title can't be told from a path with spaces in it. So the title `loader --then /bin/sleep`
-  also gets the row for `sleep`. A name with a space could be cut there, and count as unknown.
 - **Should a finished step's data make a job uncertain when a shell writes to its pipe?** Once sort
   has finished, `(sort f; sleep 9) | join` is clean, whatever its locale was. So is a named pipe
   with one writer in the job and another outside. For now that stands, since doubting them would
@@ -39,6 +35,7 @@
 10. A job is never called clean if data whose writer can't be seen may pass through a shell's
     standard input to a step that depends on it.
 11. A step whose row says `utc` is never judged by its own TZ.
+12. Nothing after the first blank in a process's name is shown, or picks a row.
 
 ## Other rules
 - A file that a step depends on, and that no running step writes, is listed as "not checked" and
@@ -77,4 +74,6 @@
 - A step may match a row if each of the row's arguments matches or may match. The report names only
   the first such row.
 - The report shows no arguments but those in the table, and no variables but the ones that chose a
-  setting. It replaces control characters. A name that a process gave itself is shown as it is.
+  setting. It replaces control characters.
+- A carriage return in a name counts as a line break. A process whose files in /proc can't be read
+  goes by the kernel's short name for it, which is cut in the same way if it has a blank.

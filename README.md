@@ -115,8 +115,10 @@ A file that a step depends on and no running step writes is listed as "not check
 An open descriptor is taken to carry data, and a step's roles apply to all of its inputs and
 outputs. So a MISMATCH may be traced through standard error, or a standard input that's never read.
 
-A process goes by the name that it gives itself, after the last slash. So a title that it has put
-there is shown, and is looked up in the table.
+A process goes by the name that it gives itself, after the last slash. A name with a space, tab or
+line break may be a title, as in `worker --key=abc`. It's cut at the first of those before its folder
+is dropped, and only what's left is shown. The step is an unknown command, whatever rows the table
+has. So a program that's run by a path with a space counts as unknown too.
 
 ## What's proved, and what's tested
 
@@ -125,9 +127,10 @@ Proved, given what was read from /proc and the table, and within the limits abov
   then LANG, and otherwise are C. Empty variables are ignored.
 - A command gets a row's roles just if it matches that row and can't match any above it, by the
   rules for words and options above. If the first row that it may match is in doubt, it's unknown.
-- Each process is one step, with the row for its own command line. Steps are connected just where
-  they have the same file open, and no descriptor is lost or made up. Its direction, and whether it
-  may be unused, follow the rules in NOTES.md.
+- Each process is one step, with the row for its own command line, or with none if its name is
+  marked as a possible title. Steps are connected just where they have the same file open, and no
+  descriptor is lost or made up. Its direction, and whether it may be unused, follow the rules in
+  NOTES.md.
 - A step whose row says `utc` is compared as UTC, whatever its own zone is.
 - Every mismatch is found, and nothing else is called one. Each has a real route from its producer
   to its consumer, through steps that preserve the convention. None has a step that relays, an
@@ -157,6 +160,7 @@ can't prove safe are checked at run time.
 Only tested:
 - Finding the job's processes, and making sense of their files in /proc, including their variables
   and the kind and direction of each descriptor.
+- That a name with a blank is marked as a possible title, and nothing after the blank is shown.
 - Reading the table, and the supplied table's rows.
 - What locale names and time zones mean.
 - That each producer and consumer get just one trace, along a shortest route.

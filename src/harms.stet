@@ -13,8 +13,8 @@ spec fn roles_in(listing: Listing, convention: Convention) -> Roles {
   if listing is :listed(row) { row.roles.of(convention) } else { Roles {} }
 }
 
-spec fn setting_of(process: Process, listing: Listing, convention: Convention) -> Meaning {
-  is_utc = convention == :timezone and listing is :listed(row) and row.uses_utc
+spec fn setting_of(process: Process, known: Table, convention: Convention) -> Meaning {
+  is_utc = convention == :timezone and process.listing_in(known) is :listed(row) and row.uses_utc
   if is_utc { zones.utc } else { process.choices.of(convention).meaning }
 }
 
@@ -30,27 +30,13 @@ pub proof fn neighbors_that_disagree_are_named(
   input: Descriptor,
 ) {
   require producer < processes.size, consumer < processes.size
-  require roles_in(
-    known.look_up(processes[producer].command, processes[producer].arguments),
-    convention,
-  ).produces
-  require roles_in(
-    known.look_up(processes[consumer].command, processes[consumer].arguments),
-    convention,
-  ).depends
+  require roles_in(processes[producer].listing_in(known), convention).produces
+  require roles_in(processes[consumer].listing_in(known), convention).depends
   require processes[producer].descriptors.has(output), processes[consumer].descriptors.has(input)
   require output.number == 1 and output.can_write and output.kind != :socket
   require input.number == 0 and input.can_read and input.file == output.file
-  require setting_of(
-    processes[producer],
-    known.look_up(processes[producer].command, processes[producer].arguments),
-    convention,
-  ).key() is some(given)
-    and setting_of(
-      processes[consumer],
-      known.look_up(processes[consumer].command, processes[consumer].arguments),
-      convention,
-    ).key() is some(wanted)
+  require setting_of(processes[producer], known, convention).key() is some(given)
+    and setting_of(processes[consumer], known, convention).key() is some(wanted)
     and given != wanted
 
   claim if jobs.connect(processes, known) returns job and findings.examine(job) returns found {
@@ -87,10 +73,7 @@ pub proof fn a_hidden_writer_is_never_clean(
   input: Descriptor,
 ) {
   require consumer < processes.size
-  require roles_in(
-    known.look_up(processes[consumer].command, processes[consumer].arguments),
-    convention,
-  ).depends
+  require roles_in(processes[consumer].listing_in(known), convention).depends
   require processes[consumer].descriptors.has(input)
   require input.can_read and input.number != 1 and input.number != 2
   require has_hidden_writer(processes, input.file)
@@ -129,14 +112,8 @@ pub proof fn a_shell_hides_no_writer(
   input: Descriptor,
 ) {
   require shell < processes.size, consumer < processes.size
-  require roles_in(
-    known.look_up(processes[shell].command, processes[shell].arguments),
-    convention,
-  ).relays
-  require roles_in(
-    known.look_up(processes[consumer].command, processes[consumer].arguments),
-    convention,
-  ).depends
+  require roles_in(processes[shell].listing_in(known), convention).relays
+  require roles_in(processes[consumer].listing_in(known), convention).depends
   require processes[shell].descriptors.has(stdin), processes[shell].descriptors.has(output)
   require processes[consumer].descriptors.has(input)
   require stdin.number == 0 and stdin.can_read and has_hidden_writer(processes, stdin.file)
@@ -165,10 +142,12 @@ pub proof fn a_shell_hides_no_writer(
   }
 }
 
-// Nor is it signed off with a process that can't be read, or whose command has no row at all.
+// Nor is it signed off with a process that can't be read, whose name may be a title, or whose
+// command has no row at all.
 pub proof fn a_stranger_is_never_clean(processes: [Process], known: Table, stranger: Size) {
   require stranger < processes.size
   require processes[stranger].trouble is not none
+    or processes[stranger].may_be_title
     or every row in known.rows { row.command != processes[stranger].command }
 
   claim if jobs.connect(processes, known) returns job and findings.examine(job) returns found {

@@ -16,6 +16,7 @@ import ./zones { Lookup }
 
 const attempts = 3
 const pause_between_attempts = 10ms
+const blanks = ascii_set(" \t\n\r")
 
 // The flags of open(2).
 const access_mode = 0o3
@@ -74,10 +75,14 @@ pub fn inspect(pid: Int) -> Process? {
   }
 
   status = process_tree.status_of(pid) catch _ { none }
+
+  // The kernel's name for it is no path, as in kworker/0:1, unless it's the start of a title.
+  (name, may_be_title) = cut_at_blank(status?.name else "?")
   Process {
     pid,
     parent: status?.parent else 0,
-    command: status?.name else "?",
+    command: if may_be_title { commands.file_name(name) } else { name },
+    may_be_title,
     arguments: [],
     choices: unknown_choices(),
     descriptors: [],
@@ -115,15 +120,24 @@ fn read_process(pid: Int) -> Process? {
 
   command_line = image.command_line.strip_suffix([0]) else image.command_line[..]
   words = command_line.split(0).map(word => system.decode_file_name(word))
+  (name, may_be_title) = cut_at_blank(words[0])
   Process {
     pid,
     parent: status.parent,
-    command: commands.file_name(words[0]),
+    command: commands.file_name(name),
+    may_be_title,
     arguments: copy words[1..],
     choices: choices else unknown_choices(),
     descriptors,
     trouble: if choices is none { "it has overwritten its starting environment" } else { none },
   }
+}
+
+// A process may have put a title in its name, with secrets or another command's path in it. Returns
+// what comes before the first blank, and whether there was one.
+fn cut_at_blank(name: Str) -> (Str, Bool) {
+  at = name.bytes.find_in(blanks) else return (name, false)
+  (name[..at], true)
 }
 
 fn unknown_choices() -> PerConvention<Choice> {

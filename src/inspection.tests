@@ -23,6 +23,20 @@ test "a process has a command, arguments and settings" {
   expect process.choices.timezone.meaning == :exact("32400")
 }
 
+test "a name is cut at its first blank, before its folder is dropped" {
+  add_process(7, 3, "sort")
+  put(7, "cmdline", "/opt/my job/sort\0")
+  expect (inspected(7).command, inspected(7).may_be_title) == ("my", true)
+  put(7, "cmdline", "/opt/sort\0my file\0")
+  expect (inspected(7).command, inspected(7).may_be_title) == ("sort", false)
+}
+
+test "the kernel's name for a process is kept whole if it has no blank" {
+  add_process(7, 3, "")
+  put(7, "stat", stat_line(7, "kworker/0:1", 3))
+  expect (inspected(7).command, inspected(7).may_be_title) == ("kworker/0:1", false)
+}
+
 test "every argument is kept, even an empty one" (arguments: List<Value>) {
   add_process(7, 3, "sort")
   put(7, "cmdline", "sort\0" + arguments.map(word => "{word.text}\0").join(""))

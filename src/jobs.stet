@@ -21,11 +21,18 @@ pub data Process {
   pid: Int,
   parent: Int,
   command: Text,
+  // Its name had a blank in it, and `command` comes from what was before that.
+  may_be_title: Bool = false,
   arguments: List<Text>,
   choices: PerConvention<Choice>,
   descriptors: List<Descriptor>,
   // Why some of the above couldn't be read, if that's so.
   trouble: Text? = none,
+}
+
+// A title says nothing of what's running, so it gets no row.
+pub fn Process.listing_in(self, known: Table) -> Listing {
+  if @may_be_title { :unlisted } else { known.look_up(@command, @arguments) }
 }
 
 pub data Step { process: Process, listing: Listing }
@@ -135,11 +142,15 @@ spec fn Channel.is_real(self, processes: [Process]) -> Bool {
 }
 
 pub fn connect(processes: [Process], known: Table) -> Job {
-  // Each process is one step, with the row for its own command line.
+  // Each process is one step, with the row for its own command line, unless that may be a title.
   claim result.steps.size == processes.size
   claim every at, step in result.steps {
     step.process == processes[at]
-      and step.listing == known.look_up(processes[at].command, processes[at].arguments)
+      and if processes[at].may_be_title {
+        step.listing == :unlisted
+      } else {
+        step.listing == known.look_up(processes[at].command, processes[at].arguments)
+      }
   }
 
   // No descriptor is lost, none is made up, and no file is split over two channels.
@@ -154,10 +165,7 @@ pub fn connect(processes: [Process], known: Table) -> Job {
     every earlier in 0..at { result.channels[earlier].file != channel.file }
   }
 
-  steps = processes.map(process => {
-    Step { process, listing: known.look_up(process.command, process.arguments) }
-  })
-
+  steps = processes.map(process => Step { process, listing: process.listing_in(known) })
   Job { steps, channels: channels_of(processes).values() }
 }
 

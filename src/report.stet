@@ -124,6 +124,7 @@ fn gaps_section(job: Job) -> Text {
 fn gaps_in(step: Step) -> List<Text> {
   var gaps = List<Text>()
   if step.process.trouble is some(why) { gaps.push("can't be read: {why}") }
+  if step.process.may_be_title { gaps.push("is unknown, since its name may be a title") }
   match step.listing {
     :listed(_) => {}
     :doubtful(row) => gaps.push("may match {row.title()}, on line {row.line_number} of the table")
