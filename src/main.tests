@@ -137,6 +137,32 @@ test "an error exits with 2" with scenarios {
   })
 }
 
+test "a mistyped row is an error, with its line and the reason" with scenarios {
+  with_job("join", "", () => {
+    for (row, reason) in [
+      ("sort -c - depends - -", "expected three cells, but \"-\" is left over"),
+      (
+        "sort -m\u{a0} depends,produces preserves preserves",
+        "expected an ASCII space, but found U+00A0",
+      ),
+      ("date - produces,utc produces", "expected utc only in the timezone column"),
+      ("date - produces preserves,utc", "expected produces or depends in a cell with utc"),
+    ] {
+      write_file("bad", "command order encoding timezone\n{row}\n")
+      expect run_command("-t bad 500") == error_of("bad:2: {reason}")
+    }
+  })
+}
+
+test "a table may have other characters, and any space in a comment" with scenarios {
+  with_job("python3 läs.py", "LANG=sv_SE.UTF-8", () => {
+    write_file("own", "{sample_table}\n#\u{a0}\npython3 läs.py - depends produces,utc # a\u{a0}b\n")
+    result = run_command("-t own 500")
+    expect result.exit_code == 0
+    expect result.stdout.contains("\n  python3 läs.py[501] ")
+  })
+}
+
 // Gives a drawn setting a real value. One that's unknown can't be compared with any other step's.
 fn variable_for(choice: Choice, pid: Int, first: Str, second: Str) -> Text {
   value = match choice.meaning {
