@@ -147,6 +147,52 @@ test "however its cells are spaced, a row is refused or applies to its command" 
   expect known.look_up("sort", ["-m"]) is :listed(_)
 }
 
+table PlainCell | text: Str {
+  dash          | "-"
+  one_role      | "depends"
+  two_roles     | "depends,produces"
+  relays        | "relays"
+}
+
+type PlainCells = List<PlainCell> where it.size <= 6
+
+test "a row loads just if it has three cells" (cells: PlainCells) {
+  command = each("sort", "sort -c", "sort - ref")
+  row = "{command} {cells.map(cell => Text(cell.text)).join(" ")}"
+  known = parse("{header}\n{row}") catch e {
+    expect cells.size != 3 and e.line_number == 2
+    return
+  }
+
+  expect cells.size == 3 and known.rows[0].title() == command
+}
+
+// Unicode's White_Space characters that aren't ASCII.
+const other_spaces = "\u{85}\u{a0}\u{1680}\u{2000}\u{2001}\u{2002}\u{2003}\u{2004}\u{2005}\u{2006}"
+  + "\u{2007}\u{2008}\u{2009}\u{200a}\u{2028}\u{2029}\u{202f}\u{205f}\u{3000}"
+
+test "a space that isn't ASCII is refused anywhere but in a comment, where it changes nothing" {
+  text = "# a\n{header} # b\n\nsort -m a#b depends - - # c\n"
+  for space in other_spaces.chars {
+    for at in 0..=text.size {
+      lines = text[..at].split('\n').list()
+      is_in_comment = " {lines[lines.size - 1]}".contains(" #")
+      known = parse("{text[..at]}{space}{text[at..]}") catch e {
+        expect not is_in_comment and e.line_number == lines.size
+        expect e.problem.message().starts_with("expected an ASCII space")
+        continue
+      }
+
+      expect is_in_comment and known == parse(text)
+    }
+  }
+}
+
+test "any other character outside ASCII may be in a row" (char: Char) {
+  if Int(char) < 128 or other_spaces.contains("{char}") { return }
+  expect parse("{header}\nx{char} {char} - - -").look_up("x{char}", ["{char}"]) is :listed(_)
+}
+
 test "relays stands alone in its cell" {
   expect parse("{header}\nsh relays - -").rows[0].roles.order == Roles { relays: true }
   expect parse("{header}\nsh {each("relays,depends", "produces,relays")} - -") fails BadTable {
