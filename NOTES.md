@@ -69,6 +69,8 @@
   parent can't be found out, since it may belong to the job. Zombies and this program are left out.
 - A row is an error if an earlier one hides it, by matching its words or by being one that they may
   match.
+- The spaces that a table mustn't have are Unicode's White_Space characters outside ASCII. A
+  zero-width space (U+200B) isn't one of them, and is taken as part of a word.
 - `utc` isn't a role, so it may be one of a row's arguments, as in `report --zone utc`. A step that
   only may match a row that says `utc` is an unknown command, and is shown with its own zone.
 - A step may match a row if each of the row's arguments matches or may match. The report names only

@@ -53,8 +53,9 @@ name, any arguments that it must have, and a cell for each convention. `#` start
 - `utc`: its time zone is UTC, whatever its environment says, and the report shows it as
   `UTC (by the table)`. This word is only for a timezone cell that has `produces` or `depends`.
 
-A cell has no spaces, and a row that has a role among its arguments is refused. A `-` there is taken
-as an argument, so check that each row has just three cells.
+A row has just three cells, with no spaces in them. So one is refused if it has a role among its
+arguments, or if its last argument is `-`. Outside a comment, a space that isn't ASCII, such as a
+no-break space, is refused too. Other characters outside ASCII are allowed.
 
 The first row that matches applies. An argument matches a whole word, or the last part of a path,
 so `load.py` matches `/opt/job/load.py`. A script goes by its interpreter's name.

@@ -29,10 +29,12 @@ pub type Listing =
   | unlisted
 
 pub type Problem =
+  | odd_space(Char)
   | no_header
   | too_few_columns
   | path_as_command
   | role_as_argument(Text)
+  | dash_as_last_argument
   | bad_role(Text)
   | relays_not_alone
   | utc_in_wrong_column
@@ -48,10 +50,12 @@ const shell_operators = ascii_set("|;&\n")
 
 pub fn Problem.message(self) -> Text {
   match self {
+    :odd_space(char) => "expected an ASCII space, but found U+{Int(char).hex(4).upper_ascii()}"
     :no_header => "expected the header \"{header}\""
     :too_few_columns => "expected a command, and its roles for order, encoding and timezone"
     :path_as_command => "expected a command's name, without its folder"
     :role_as_argument(word) => "expected three cells without spaces, but \"{word}\" is left over"
+    :dash_as_last_argument => "expected three cells, but \"-\" is left over"
     :bad_role(word) => "expected produces, preserves, depends or a lone -, but found \"{word}\""
     :relays_not_alone => "expected relays to be alone in its cell"
     :utc_in_wrong_column => "expected utc only in the timezone column"
@@ -67,6 +71,10 @@ pub fn parse(text: Str) -> Table {
     line_number = index + 1
     words = words_before_comment(line)
     if words.is_empty() { continue }
+    if words.join("").chars.first_where(is_odd_space) is some(char) {
+      fail BadTable { line_number, problem: :odd_space(char) }
+    }
+
     if not has_header {
       if words.join(" ") != header { fail BadTable { line_number, problem: :no_header } }
       has_header = true
@@ -95,6 +103,9 @@ fn words_before_comment(line: Str) -> List<Text> {
   words
 }
 
+// It looks like the gap between two words, but would be part of one.
+fn is_odd_space(char: Char) -> Bool { char.is_space() and Int(char) > 127 }
+
 fn parse_row(line_number: Int, words: [Text]) -> Row {
   if words.size < 4 { fail Problem.too_few_columns }
   if words[0].has('/') { fail Problem.path_as_command }
@@ -105,6 +116,9 @@ fn parse_row(line_number: Int, words: [Text]) -> Row {
   if arguments.first_where(word => names_a_role(word)) is some(word) {
     fail Problem.role_as_argument(word)
   }
+
+  // A fourth cell would leave the first one there, which may be a dash.
+  if arguments.last() == "-" { fail Problem.dash_as_last_argument }
 
   roles = PerConvention {
     order: parse_roles(words[first_role], :order),
