@@ -1,22 +1,7 @@
 # Notes
 
 ## Open questions
-- **Should a table still load if the wider matching of options hides one of its rows?** `sort -mu`
-  or `sort -um` below `sort -m` can never apply. For now that's an error like any other hidden row,
-  since the row would otherwise be ignored without a word. Moving it up mends the table.
-- **Should a finished step's data make a job uncertain when a shell writes to its pipe?** Once sort
-  has finished, `(sort f; sleep 9) | join` is clean, whatever its locale was. So is a named pipe
-  with one writer in the job and another outside. For now that stands, since doubting them would
-  make most jobs with a shell in a pipeline uncertain.
-- **Should standard error, or an inherited standard input, only give a possible mismatch?**
-  `sort | while read l; do join a b; done` is a MISMATCH if their locales differ, though join never
-  reads the pipe. For now it's certain, since it can't be told from `sort | sh -c 'join - b; true'`.
-- **Should a job include the rest of its session?** Steps whose parent has exited, as in
-  `(sort | join &)`, are left out without a word. For now a job is only the pids and their
-  descendants, since a session may hold unrelated jobs.
-- **Should settings that nearly always agree be a MISMATCH?** For now en_GB and en_US differ, though
-  they sort alike, and so do Europe/Berlin and Europe/Paris, whose clocks differed in the 1970s.
-  Comparing the locales' own rules, or fewer years, would quiet those.
+None.
 
 ## Rules that must always hold
 1. A step's locale comes from LC_ALL, or else the category's own variable, or else LANG, or else is
@@ -40,6 +25,14 @@
 ## Other rules
 - A file that a step depends on, and that no running step writes, is listed as "not checked" and
   leaves the result alone. A pipe or a socket whose writer can't be seen makes it uncertain.
+- A writer that has finished or is outside the job is missed while a step of the job has the same
+  pipe open for writing. So `(sort f; sleep 9) | join` is clean once sort has finished. Such a pipe
+  doesn't count as one whose writer can't be seen, in rule 10 or elsewhere.
+- Standard error and an inherited standard input can give a certain mismatch. So
+  `sort | while read l; do join a b; done` is one if their locales differ.
+- A job is only its pids and their descendants, and not the rest of their session.
+- Settings that nearly always agree still differ, such as en_GB and en_US, or Europe/Berlin and
+  Europe/Paris.
 - A locale counts as what its name says, even if it isn't installed.
 - An unknown command makes the result uncertain even if it shares no data, so the job's shell needs
   a row in the table too.
@@ -68,7 +61,7 @@
 - A process that has overwritten its environment counts as one that can't be read. So does one whose
   parent can't be found out, since it may belong to the job. Zombies and this program are left out.
 - A row is an error if an earlier one hides it, by matching its words or by being one that they may
-  match.
+  match. So `sort -mu` or `sort -um` has to be above `sort -m`.
 - The spaces that a table mustn't have are Unicode's White_Space characters outside ASCII. A
   zero-width space (U+200B) isn't one of them, and is taken as part of a word.
 - `utc` isn't a role, so it may be one of a row's arguments, as in `report --zone utc`. A step that
