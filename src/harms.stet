@@ -83,7 +83,6 @@ pub proof fn a_hidden_writer_is_never_clean(
   }
 
   if jobs.connect(processes, known) returns job {
-    prove any channel in job.channels { channel.file == input.file }
     at = job.channels.find_where(channel => channel.file == input.file) else return
 
     // A writer would have to be one of the descriptors that were ruled out above.
@@ -92,7 +91,6 @@ pub proof fn a_hidden_writer_is_never_clean(
     }
 
     prove job.channels[at].ends(:writes).first() is none
-    prove job.channels[at].writers.is_empty()
     prove any end in job.channels[at].readers { end.step == consumer }
     route: Route = [job.steps.size + at, consumer]
     prove flows.is_outside_input(job, convention, route)
@@ -133,7 +131,6 @@ pub proof fn a_shell_hides_no_writer(
     }
 
     prove job.channels[into].ends(:writes).first() is none
-    prove job.channels[into].writers.is_empty()
     prove any end in job.channels[into].readers { end.step == shell and end.descriptor == 0 }
     prove any end in job.channels[out_of].writers { end.step == shell }
     prove any end in job.channels[out_of].readers { end.step == consumer }
