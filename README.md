@@ -71,7 +71,8 @@ unknown command. To settle it, put a row such as `sh -c relays relays relays` ab
 - If the letter comes later in a word with one dash, after letters alone, it may be an option
   (`-um`) or part of a value (`-tm`). If that row would be the first to apply, the step counts as an
   unknown command, and the report says which row it may match. To settle it, put a row that names
-  the whole word, such as `sort -um`, above that one.
+  the whole word, such as `sort -um`, above that one. The supplied table's `date -u` puts
+  `date -Iminutes` and `date -Ihours` in doubt in this way.
 - After anything but a letter, as in `-S512m`, the letter is no option.
 
 The program doesn't know each command's options, so these rules have limits:
@@ -117,9 +118,9 @@ An open descriptor is taken to carry data, and a step's roles apply to all of it
 outputs. So a MISMATCH may be traced through standard error, or a standard input that's never read.
 
 A process goes by the name that it gives itself, after the last slash. A name with a space, tab or
-line break may be a title, as in `worker --key=abc`. It's cut at the first of those before its folder
-is dropped, and only what's left is shown. The step is an unknown command, whatever rows the table
-has. So a program that's run by a path with a space counts as unknown too.
+line break may be a title, as in `worker --key=abc`. It's cut at the first of those before its
+folder is dropped, and only what's left is shown. The step is an unknown command, whatever rows the
+table has. So a program that's run by a path with a space counts as unknown too.
 
 ## What's proved, and what's tested
 
@@ -168,6 +169,7 @@ Only tested:
 - That the report prints every finding, with the right steps, settings and descriptors.
 
 The tests use a made-up /proc, real processes that are watched for opened files and signals, and a
-plain model of the rules. They generate jobs, process trees, environments and spellings of options,
-and read the reports on generated jobs back line by line. A process that belongs to another user or
-is in a container is only simulated.
+plain model of the rules. They generate jobs, process trees, environments, titles, rows and spellings
+of options, and read the reports on generated jobs back line by line. The rows for wc, and for date
+with a file, are held against the real commands. A process that belongs to another user or is in a
+container is only simulated.
