@@ -169,7 +169,7 @@ Only tested:
 - That the report prints every finding, with the right steps, settings and descriptors.
 
 The tests use a made-up /proc, real processes that are watched for opened files and signals, and a
-plain model of the rules. They generate jobs, process trees, environments, titles, rows and spellings
-of options, and read the reports on generated jobs back line by line. The rows for wc, and for date
-with a file, are held against the real commands. A process that belongs to another user or is in a
-container is only simulated.
+plain model of the rules. They generate jobs, process trees, environments, titles, rows and
+spellings of options, and read the reports on generated jobs back line by line. The rows for wc, and
+for date with a file, are held against the real commands. A process that belongs to another user or
+is in a container is only simulated.

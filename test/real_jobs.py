@@ -352,8 +352,8 @@ class RealJobs(unittest.TestCase):
         for table in [TABLE, table_with("loader - - -")]:
             code, report = self.check_script("bash", script, table=table)
             self.assertEqual(code, 3, report)
-            self.assertRegex(report, r"\nPOSSIBLE MISMATCH in sort order: sort\S+ to join.*\n.*\n.*\n"
-                             r"  loader\[\d+\] is unknown, and may preserve it\n")
+            self.assertRegex(report, r"\nPOSSIBLE MISMATCH in sort order: sort\S+ to join.*\n"
+                             r".*\n.*\n  loader\[\d+\] is unknown, and may preserve it\n")
             self.assertRegex(report, r"\n  loader\[\d+\] .* may be a title\n")
 
     def test_a_title_keeps_its_secrets(self):
