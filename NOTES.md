@@ -1,7 +1,11 @@
 # Notes
 
 ## Open questions
-None.
+- Does a step that only inherits a file count as a second writer that opens it? For now it does,
+  since a look can't tell. So `{ sort a; sleep 1; } > f; join f b` gives only a possible mismatch.
+- Should data be kept from going back in time inside a step? For now rule 14 is about each file or
+  pipe on a trace, since a step's roles apply to all that it ever had open. So a trace may enter a
+  step by a file that it opened late, and leave by one that it had closed by then.
 
 ## Rules that must always hold
 1. A step's locale comes from LC_ALL, or else the category's own variable, or else LANG, or else is
@@ -11,8 +15,10 @@ None.
 3. No false alarm: a mismatch is flagged only if data carries the convention that way.
 4. Each trace is a real route, from the producer to the consumer, through steps that preserve the
    convention, or for a possible mismatch, that may.
-5. A job with an unknown command, or a process that can't be read, is never called clean.
-6. Checking a job doesn't disturb it. Nothing is written, signaled or read from its pipes.
+5. A job with an unknown command, or a process that can't be read, is never called clean. A watch
+   leaves out a step that one look saw and another step replaced, but not if it couldn't be read.
+6. Checking a job, watching it or stopping the watch doesn't disturb it. Nothing is written,
+   signaled or read from its pipes.
 7. A job is never called clean if a difference may pass through a shell's standard input, from
    another step to one that depends on it.
 8. A route that's only possible never gives a certain mismatch.
@@ -21,6 +27,11 @@ None.
     standard input to a step that depends on it.
 11. A step whose row says `utc` is never judged by its own TZ.
 12. Nothing after the first blank in a process's name is shown, or picks a row.
+13. A mismatch between steps that were seen to share data is never missed because they ran at
+    different times.
+14. Data never goes back in time: no trace leads from a writer to a reader that had closed the file
+    or pipe before that writer opened it.
+15. A watch that's stopped before the job ends is never clean.
 
 ## Other rules
 - A file that a step depends on, and that no running step writes, is listed as "not checked" and
@@ -72,3 +83,24 @@ None.
   setting. It replaces control characters.
 - A carriage return in a name counts as a line break. A process whose files in /proc can't be read
   goes by the kernel's short name for it, which is cut in the same way if it has a blank.
+
+## Other rules for a watch
+- Steps that one look is the first to see are listed by pid.
+- A process that's in the middle of an exec isn't seen at that look, and doesn't count as
+  unreadable. Its step counts as replaced.
+- A process whose main thread has ended while others carry on isn't exiting, and can't be read.
+- A process that becomes unreadable, or readable again, begins a new step.
+- A process whose parent can't be found out is a step that can't be read, but doesn't keep the watch
+  going unless it's known to be in the job. Nor do zombies or this program.
+- If all of the job's processes are exiting at the first look, it has no running processes.
+- "Before" means at an earlier look. So a second writer that's first seen along with a reader takes
+  nothing from that reader, and one that's seen along with the first writer takes nothing from it.
+- Whether a descriptor may be unused is settled when it's first seen, even if the parent then exits.
+- A writer that may be unused, or a reader's own two-way descriptor, isn't a writer that accounts
+  for what's read, as at one look. It does count as a second writer, and for a modification time.
+- A file is "not checked" if a step opens it before it has any writer, even if one comes while the
+  step still has it open.
+- A modification time in the future counts once the watch gets there. One that's set back to before
+  the file's latest spell of writing counts as a writer that can't be seen.
+- A file is shown by the name that it had when it was last opened for writing before its reader
+  came, so `sort a > f; mv f g; join g b` is traced through `f`.
