@@ -22,6 +22,12 @@ cut            preserves          preserves           preserves
 grep           preserves          depends,preserves   preserves
 shuf           -                  preserves           preserves
 
+# These copy, move, remove or make files.
+cp             preserves          preserves           preserves
+mv             preserves          preserves           preserves
+rm             -                  -                   -
+mkdir          -                  -                   -
+
 # These write names and times.
 ls                       produces   produces          produces
 date -u -f               preserves  produces          depends,produces,utc

@@ -61,6 +61,11 @@ test "a filter hides no difference" {
   expect effects_of("shuf") == ("", "encoding timezone", "")
 }
 
+test "copying or moving keeps everything, and removing or making a folder cares about nothing" {
+  expect effects_of(each("cp", "mv")) == ("", everything, "")
+  expect effects_of(each("rm", "mkdir")) == ("", "", "")
+}
+
 test "names and times are written in the step's own settings" {
   expect effects_of("ls") == ("", "", everything)
   expect effects_of("date") == ("", "", "encoding timezone")
