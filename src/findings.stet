@@ -11,22 +11,22 @@ pub data Findings {
   mismatches: List<Trace>,
   // Mismatches that are possible, but not certain.
   doubts: List<Trace>,
-  // From a pipe or a socket whose writer is outside the job, or has finished.
+  // From a writer that can't be seen, such as one that's outside the job, or has finished.
   unseen_writers: List<Trace>,
   // From a file that the job only reads. These don't affect the verdict.
   input_files: List<Trace>,
 }
 
-// The route is from a pipe or a socket whose writer can't be seen.
+// The route is from a writer that can't be seen.
 spec fn has_unseen_writer(job: Job, convention: Convention, route: [Size]) -> Bool {
   flows.is_outside_input(job, convention, route)
-    and job.channels[route[0] - job.steps.size].kind is :pipe | :socket
+    and job.channels[route[0] - job.steps.size].outside == :unseen_writer
 }
 
 // The route is from a file that no running step writes.
 spec fn is_input_file(job: Job, convention: Convention, route: [Size]) -> Bool {
   flows.is_outside_input(job, convention, route)
-    and job.channels[route[0] - job.steps.size].kind == :file
+    and job.channels[route[0] - job.steps.size].outside == :input_file
 }
 
 pub fn examine(job: Job) -> Findings {
@@ -120,8 +120,8 @@ pub fn examine(job: Job) -> Findings {
   certain = Set.of(mismatches.map(trace => ends_of(trace)))
   doubts = flows.possible_mismatches(job).filter(trace => not certain.has(ends_of(trace)))
   inputs = flows.outside_inputs(job)
-  unseen_writers = inputs.filter(trace => not starts_at_file(job, trace))
-  input_files = inputs.filter(trace => starts_at_file(job, trace))
+  unseen_writers = inputs.filter(trace => not starts_at_input_file(job, trace))
+  input_files = inputs.filter(trace => starts_at_input_file(job, trace))
 
   is_settled = doubts.is_empty() and unseen_writers.is_empty() and job.steps.all(is_understood)
   verdict: Verdict = if not mismatches.is_empty() {
@@ -141,6 +141,6 @@ fn ends_of(trace: Trace) -> (Convention, Size, Size) {
   (trace.convention, trace.source(), trace.consumer())
 }
 
-fn starts_at_file(job: Job, trace: Trace) -> Bool {
-  job.channels[trace.source() - job.steps.size].kind == :file
+fn starts_at_input_file(job: Job, trace: Trace) -> Bool {
+  job.channels[trace.source() - job.steps.size].outside == :input_file
 }

@@ -64,6 +64,14 @@ test "an input file is noted" {
   expect routes_of(found.input_files) == [[1, 0]]
 }
 
+test "a file may have a writer that can't be seen" {
+  var job = job_of([process(1, "join", "C", [reads(3, 7, :file)])])
+  job.channels[0].outside = :unseen_writer
+  found = examine(job)
+  expect found.verdict == :uncertain
+  expect (routes_of(found.unseen_writers), found.input_files) == ([[1, 0]], [])
+}
+
 test "a shell may pass on its standard input, though no step writes it" {
   kind: jobs.Kind = each(:pipe, :socket, :file)
   found = examine(job_of([

@@ -93,12 +93,12 @@ pub spec fn may_be_mismatch(job: Job, convention: Convention, route: [Size]) -> 
     and agreement_of(job.steps[route[0]], job.steps[route[route.size - 1]], convention) != :same
 }
 
-// The route begins at a channel that no step is known to write, and ends at a step that's known to
-// depend on the convention.
+// The route begins at a channel with data that no step is known to have written, and ends at a step
+// that's known to depend on the convention.
 pub spec fn is_outside_input(job: Job, convention: Convention, route: [Size]) -> Bool {
   carries(job, convention, :possible, route)
     and 0 <= route[0] - job.steps.size < job.channels.size
-    and job.channels[route[0] - job.steps.size].lacks_writer()
+    and job.channels[route[0] - job.steps.size].outside is not none
     and roles_of(job.steps[route[route.size - 1]], convention, :certain).depends
 }
 
@@ -194,10 +194,9 @@ pub fn outside_inputs(job: Job) -> List<Trace> {
     }
   }
 
-  is_outside = job.channels.map(channel => channel.is_fed_from_outside())
   traces_in(job, :possible, (convention, node, consumer) => {
     node >= job.steps.size
-      and is_outside[node - job.steps.size]
+      and job.channels[node - job.steps.size].outside is not none
       and roles_of(job.steps[consumer], convention, :certain).depends
   })
 }

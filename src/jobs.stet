@@ -62,12 +62,19 @@ pub data End {
   may_be_idle: Bool,
 }
 
+// Data that no step is known to have written.
+pub type Outside =
+  | unseen_writer  // Something has written it during the job, or may have.
+  | input_file     // It was there before.
+
+// Each of its writers feeds each of its readers.
 pub data Channel {
   file: FileId,
   name: Text,
   kind: Kind,
   writers: List<End> = [],
   readers: List<End> = [],
+  outside: Outside? = none,
 }
 
 pub data Job { steps: List<Step>, channels: List<Channel> }
@@ -165,8 +172,18 @@ pub fn connect(processes: [Process], known: Table) -> Job {
     every earlier in 0..at { result.channels[earlier].file != channel.file }
   }
 
+  // A file that lacks a writer is an input, and a pipe or a socket has one that can't be seen.
+  claim every channel in result.channels {
+    (channel.outside == :input_file) == (channel.lacks_writer() and channel.kind == :file)
+      and (channel.outside == :unseen_writer) == (channel.lacks_writer() and channel.kind != :file)
+  }
+
   steps = processes.map(process => Step { process, listing: process.listing_in(known) })
-  Job { steps, channels: channels_of(processes).values() }
+  channels = channels_of(processes).values().map(channel => {
+    Channel { ..channel, outside: channel.outside_at_one_look() }
+  })
+
+  Job { steps, channels }
 }
 
 fn held_by(processes: [Process]) -> Set<(Int, Int, FileId)> {
@@ -263,4 +280,9 @@ pub fn Channel.is_fed_from_outside(self) -> Bool {
   claim result == @lacks_writer()
 
   @readers.any(reader => @writers.all(writer => writer == reader or writer.may_be_idle))
+}
+
+fn Channel.outside_at_one_look(self) -> Outside? {
+  if not @is_fed_from_outside() { return none }
+  if @kind == :file { :input_file } else { :unseen_writer }
 }

@@ -25,6 +25,7 @@ test "a file is the same by its device and inode, and not by its name" {
   ])
   expect job.channels.map(channel => steps_of(channel.readers)) == [[1], [2]]
   expect job.channels.map(channel => channel.is_fed_from_outside()) == [false, true]
+  expect job.channels.map(channel => channel.outside) == [none, some(:input_file)]
 }
 
 test "a standard stream that's open both ways has its usual direction" {
