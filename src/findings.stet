@@ -109,11 +109,16 @@ pub fn examine(job: Job) -> Findings {
     }
   }
 
+  claim if result.verdict == :clean { job.coverage != :stopped_watch }
+
   // An uncertain verdict has a reason.
   claim if result.verdict == :uncertain {
-    result.doubts.size > 0 or result.unseen_writers.size > 0 or any step in job.steps {
-      step.listing is not :listed(_) or step.process.trouble is not none
-    }
+    result.doubts.size > 0
+      or result.unseen_writers.size > 0
+      or job.coverage == :stopped_watch
+      or any step in job.steps {
+        step.listing is not :listed(_) or step.process.trouble is not none
+      }
   }
 
   mismatches = flows.mismatches(job)
@@ -123,7 +128,10 @@ pub fn examine(job: Job) -> Findings {
   unseen_writers = inputs.filter(trace => not starts_at_input_file(job, trace))
   input_files = inputs.filter(trace => starts_at_input_file(job, trace))
 
-  is_settled = doubts.is_empty() and unseen_writers.is_empty() and job.steps.all(is_understood)
+  is_settled = doubts.is_empty()
+    and unseen_writers.is_empty()
+    and job.steps.all(is_understood)
+    and job.coverage != :stopped_watch
   verdict: Verdict = if not mismatches.is_empty() {
     :mismatch
   } else if is_settled {

@@ -17,7 +17,7 @@ pub type Outlook = certain | possible
 
 spec fn has_end(ends: [End], step: Int, outlook: Outlook) -> Bool {
   any end in ends {
-    end.step == step and (outlook == :possible or not end.may_be_idle)
+    end.step == step and (outlook == :possible or not (end.may_be_idle or end.may_be_lost))
   }
 }
 
@@ -164,8 +164,8 @@ pub fn mismatches(job: Job) -> List<Trace> {
 }
 
 // Traces the mismatches that can't be ruled out, including the certain ones. The others involve an
-// unknown command, a step that relays, a descriptor that may be idle, or settings that can't be
-// compared.
+// unknown command, a step that relays, a descriptor that may be idle, data that may be lost, or
+// settings that can't be compared.
 pub fn possible_mismatches(job: Job) -> List<Trace> {
   claim every trace in result { may_be_mismatch(job, trace.convention, trace.route) }
   claim every convention: Convention {
@@ -305,7 +305,7 @@ fn steps_at(ends: [End], outlook: Outlook) -> List<Size> {
     result.any(each => each == step) == has_end(ends, step, outlook)
   }
 
-  ends.filter(end => outlook == :possible or not end.may_be_idle).map(end => end.step)
+  ends.filter(end => outlook == :possible or end.is_certain()).map(end => end.step)
 }
 
 // A step that relays may or may not pass on its standard input, whoever writes it.
@@ -323,7 +323,7 @@ fn receivers_of(
     if roles_of(job.steps[end.step], convention, outlook).relays {
       outlook == :possible and end.descriptor == 0
     } else {
-      outlook == :possible or not end.may_be_idle
+      outlook == :possible or end.is_certain()
     }
   })
 

@@ -60,7 +60,11 @@ pub data End {
   descriptor: Int,
   // The step may only have inherited this descriptor, and never use it.
   may_be_idle: Bool,
+  // It's a writer that had closed the channel, and its data may have gone before the readers came.
+  may_be_lost: Bool = false,
 }
+
+pub fn End.is_certain(self) -> Bool { not @may_be_idle and not @may_be_lost }
 
 // Data that no step is known to have written.
 pub type Outside =
@@ -77,7 +81,10 @@ pub data Channel {
   outside: Outside? = none,
 }
 
-pub data Job { steps: List<Step>, channels: List<Channel> }
+// How much of the job's run was looked at.
+pub type Coverage = one_look | whole_watch | stopped_watch
+
+pub data Job { steps: List<Step>, channels: List<Channel>, coverage: Coverage = :one_look }
   where every channel in channels {
     channel.writers.all(end => end.step < steps.size)
       and channel.readers.all(end => end.step < steps.size)
@@ -118,6 +125,7 @@ spec fn End.is_for(self, processes: [Process], descriptor: Descriptor) -> Bool {
   @step < processes.size
     and @descriptor == descriptor.number
     and @may_be_idle == may_be_unused(processes, processes[@step], descriptor)
+    and not @may_be_lost
 }
 
 // The descriptor has an end in its file's channel, for each way that it goes.
@@ -150,7 +158,7 @@ spec fn Channel.is_real(self, processes: [Process]) -> Bool {
 
 pub fn connect(processes: [Process], known: Table) -> Job {
   // Each process is one step, with the row for its own command line, unless that may be a title.
-  claim result.steps.size == processes.size
+  claim result.steps.size == processes.size and result.coverage == :one_look
   claim every at, step in result.steps {
     step.process == processes[at]
       and if processes[at].may_be_title {

@@ -16,7 +16,11 @@ pub fn text_of(job: Job, found: Findings) -> Text {
   for trace in found.unseen_writers { sections.push(unseen_writer_section(job, trace)) }
   sections.push(gaps_section(job))
   sections.push(input_files_section(job, found.input_files))
-  sections.push(verdict_line(found))
+  if job.coverage == :stopped_watch {
+    sections.push(line("UNCERTAIN watch: it was stopped before the job ended"))
+  }
+
+  sections.push(verdict_line(job, found))
   sections.filter(section => not section.is_empty()).join("\n")
 }
 
@@ -111,8 +115,11 @@ fn channel_line(job: Job, trace: Trace, at: Size) -> Text {
 
 fn descriptor_of(ends: [End], step: Size) -> Text {
   own = ends.filter(end => end.step == step)
-  end = own.first_where(end => not end.may_be_idle) else own[0]
-  "fd {end.descriptor}{if end.may_be_idle { " (inherited, and may be unused)" } else { "" }}"
+  end = own.first_where(end => end.is_certain()) else own[0]
+  var text = "fd {end.descriptor}"
+  if end.may_be_idle { text.add(" (inherited, and may be unused)") }
+  if end.may_be_lost { text.add(" (closed earlier, and its data may be gone)") }
+  text
 }
 
 fn gaps_section(job: Job) -> Text {
@@ -141,10 +148,11 @@ fn input_files_section(job: Job, traces: [Trace]) -> Text {
   }))
 }
 
-fn verdict_line(found: Findings) -> Text {
+fn verdict_line(job: Job, found: Findings) -> Text {
   line(match found.verdict {
     :mismatch => "Result: {found.mismatches.size.with_noun("mismatch", "mismatches")}"
     :uncertain => "Result: uncertain"
-    :clean => "Result: no mismatch among the running steps"
+    :clean if job.coverage == :one_look => "Result: no mismatch among the running steps"
+    :clean => "Result: no mismatch among the steps that were seen"
   })
 }

@@ -126,3 +126,29 @@ test "other processes can't forge a line, and their arguments aren't shown" {
   expect report.lines().filter(row => row.starts_with("Result")) == ["Result: uncertain"]
   expect not report.contains(each("\u{1b}", "hunter2"))
 }
+
+test "data that may be lost gives only a possible mismatch" {
+  var job = pipeline([("sort", "sv"), ("join", "C")])
+  job.channels[0].writers[0].may_be_lost = true
+  expect report_on(job).ends_with("""
+    POSSIBLE MISMATCH in sort order: sort[1] to join[2]
+      sort[1] produces it with sv
+        fd 1 (closed earlier, and its data may be gone) -> pipe:[1] -> fd 0
+      join[2] depends on it with C
+
+    Result: uncertain
+
+    """)
+}
+
+test "a watch is only clean if it lasted until the job ended" {
+  agreeing = pipeline([("sort", "C"), ("join", "C")])
+  clashing = pipeline([("sort", "sv"), ("join", "C")])
+  stopped = "\n\nUNCERTAIN watch: it was stopped before the job ended\n\n"
+  expect report_on(Job { ..agreeing, coverage: :whole_watch })
+    .ends_with("-> join[2]\n\nResult: no mismatch among the steps that were seen\n")
+  expect report_on(Job { ..agreeing, coverage: :stopped_watch })
+    .ends_with("{stopped}Result: uncertain\n")
+  expect report_on(Job { ..clashing, coverage: :stopped_watch })
+    .ends_with("{stopped}Result: 1 mismatch\n")
+}
