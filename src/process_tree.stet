@@ -19,27 +19,90 @@ pub data Status {
 pub data NoSuchProcess { pid: Int }
 pub data BadFormat {}
 
-// Returns the pids of `roots` and their descendants, in order. A process whose parent can't be
-// found out is included, since it may be one of them.
-pub fn members(roots: [Int]) -> List<Int> {
-  var children = Map<Int, List<Int>>(), running = Set<Int>(), unplaced = List<Int>()
+// All of the machine's processes.
+data Tree {
+  statuses: Map<Int, Status> = Map(),
+  children: Map<Int, List<Int>> = Map(),
+  // Those whose status can't be read.
+  unplaced: List<Int> = [],
+}
+
+fn read_tree() -> Tree {
+  var tree = Tree {}
   for pid in io.list_names("/proc").filter_map(name => name.parse_digits(10)) {
     found = status_of(pid) catch _ {
-      unplaced.push(pid)
+      tree.unplaced.push(pid)
       continue
     }
 
     status = found else continue
-    running.add(pid)
-    children.get_or_insert(status.parent, []).push(pid)
+    tree.children.get_or_insert(status.parent, []).push(pid)
+    tree.statuses[pid] = status
   }
 
-  for pid in roots {
-    if not running.has(pid) and not unplaced.has(pid) { fail NoSuchProcess { pid } }
-  }
-
-  graph.reachable(roots + unplaced, pid => children.get(pid) else []).keys().sorted()
+  tree
 }
+
+fn Tree.check_roots(self, roots: [Int]) {
+  for pid in roots {
+    if not @statuses.has(pid) and not @unplaced.has(pid) { fail NoSuchProcess { pid } }
+  }
+}
+
+fn Tree.with_descendants(self, pids: [Int]) -> List<Int> {
+  graph.reachable(pids, pid => @children.get(pid) else []).keys().sorted()
+}
+
+// Returns the pids of `roots` and their descendants, in order. A process whose parent can't be
+// found out is included, since it may be one of them.
+pub fn members(roots: [Int]) -> List<Int> {
+  tree = read_tree()
+  tree.check_roots(roots)
+  tree.with_descendants(roots + tree.unplaced)
+}
+
+// A process, and no later one with its pid. When it started is none if that's never been read.
+pub data Identity { pid: Int, started: Int? }
+
+// The processes of a watched job that haven't finished, in order of pid.
+pub data Roll {
+  // Those that have been seen in the job, and their descendants.
+  members: List<Identity>,
+  // Those that only may belong to it, since a parent can't be found out.
+  strays: List<Identity>,
+}
+
+pub fn first_roll(roots: [Int]) -> Roll {
+  tree = read_tree()
+  tree.check_roots(roots)
+  tree.roll_after(roots.map(pid => Identity { pid, started: none }))
+}
+
+pub fn Roll.next(self) -> Roll { read_tree().roll_after(@members) }
+
+fn Tree.roll_after(self, earlier: [Identity]) -> Roll {
+  kept = Map.of(earlier.filter(each => @still_has(each)), each => (each.pid, each.started))
+  inside = @with_descendants(kept.keys())
+  is_inside = Set.of(inside)
+  outside = @with_descendants(@unplaced).filter(pid => not is_inside.has(pid))
+  Roll {
+    members: inside.filter_map(pid => @identity_of(pid, kept.get(pid) else none)),
+    strays: outside.filter_map(pid => @identity_of(pid, none)),
+  }
+}
+
+fn Tree.still_has(self, process: Identity) -> Bool {
+  status = @statuses.get(process.pid) else return @unplaced.has(process.pid)
+  process.may_have_started(status.started)
+}
+
+// Returns none if it has finished.
+fn Tree.identity_of(self, pid: Int, last_known_start: Int?) -> Identity? {
+  status = @statuses.get(pid) else return Identity { pid, started: last_known_start }
+  if status.has_finished { none } else { Identity { pid, started: status.started } }
+}
+
+pub fn Identity.may_have_started(self, time: Int) -> Bool { @started is none or @started == time }
 
 // Returns none if there's no such process.
 pub fn status_of(pid: Int) -> Status? {

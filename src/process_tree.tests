@@ -63,3 +63,46 @@ test "a zombie has finished only if its other threads have" {
   expect parse_status(stat_line(7, "a", 3, state: "Z"))?.has_finished == true
   expect parse_status(stat_line(7, "a", 3, state: "Z", threads: 2))?.has_finished == false
 }
+
+fn pids_of(processes: [Identity]) -> List<Int> { processes.map(process => process.pid) }
+
+test "a watched process stays in the job after its parent exits, with its new children" {
+  add_processes()
+  roll = first_roll([20])
+  expect pids_of(roll.members) == [9, 20, 100]
+  if each(true, false) {
+    io.remove_tree("/proc/20")
+  } else {
+    put(20, "stat", stat_line(20, "sh", 1, state: "Z"))
+  }
+
+  put(100, "stat", stat_line(100, "sh", 1))
+  put(101, "stat", stat_line(101, "sh", 100))
+  expect pids_of(roll.next().members) == [9, 100, 101]
+}
+
+test "a later process with the same pid is another one" {
+  add_processes()
+  roll = first_roll([20])
+  put(100, "stat", stat_line(100, "sh", 1, started: 778))
+  put(101, "stat", stat_line(101, "sh", 100, started: 779))
+  put(9, "stat", stat_line(9, "sh", 20, started: 780))
+  expect roll.next().members
+    == [Identity { pid: 9, started: 780 }, Identity { pid: 20, started: 777 }]
+}
+
+test "the root of a watch has to exist" {
+  add_processes()
+  expect first_roll([20, 5]) fails NoSuchProcess { pid: 5 }
+}
+
+test "a process that can't be placed is only a member if it has been seen in the job" {
+  add_processes()
+  roll = first_roll([100])
+  Fs.denied = ["/proc/9/stat", "/proc/21/stat"]
+  later = roll.next()
+  expect (later.members, pids_of(later.strays)) == (roll.members, [21, 22])
+  expect pids_of(first_roll([21]).members) == [21, 22]
+  Fs.denied = []
+  expect later.next() == roll
+}
