@@ -11,10 +11,12 @@ pub fn stat_line(
   threads: Int = 1,
   is_loading: Bool = false,
   started: Int = 777,
+  flags: Int = 0x400000,
+  pending_signals: Int = 0,
 ) -> Text {
   code_range = if is_loading { "0 0" } else { "4096 8192" }
-  "{pid} ({name}) {state} {parent} 9 9 0 -1 4194304 90 0 0 0 0 0 0 0 20 0 {threads} 0 {started}"
-    + " 8192 3 18446744073709551615 {code_range} 0\n"
+  "{pid} ({name}) {state} {parent} 9 9 0 -1 {flags} 90 0 0 0 0 0 0 0 20 0 {threads} 0 {started}"
+    + " 8192 3 18446744073709551615 {code_range} 0 0 0 {pending_signals} 0\n"
 }
 
 pub fn put(pid: Int, name: Str, contents: [u8]) {

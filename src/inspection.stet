@@ -11,11 +11,13 @@ import ./conventions { Choice, PerConvention }
 import ./environment
 import ./jobs { Descriptor, FileId, Kind, Process }
 import ./locales
-import ./process_tree { BadFormat, Status }
+import ./looks { Image, Sighting }
+import ./process_tree { BadFormat, Identity, Status }
 import ./zones { Lookup }
 
 const attempts = 3
 const pause_between_attempts = 10ms
+const kept_changing = "it has no command line, or kept changing"
 const blanks = ascii_set(" \t\n\r")
 
 // The flags of open(2).
@@ -23,6 +25,7 @@ const access_mode = 0o3
 const read_only = 0
 const write_only = 1
 const read_write = 2
+const append = 0o2000
 const path_only = 0o10000000
 
 // The process was starting another program or exiting, so its parts may not belong together.
@@ -58,24 +61,63 @@ pub fn inspect(pid: Int) -> Process? {
   // One that has no trouble was read in full.
   claim result is none
     or result?.trouble is not none
-    or (last read_process(asked) returned whole and asked == pid and whole == result)
+    or (last read_process(asked) returned whole and asked == pid and whole?.0 == result)
 
   var trouble = ""
   for attempt in 0..attempts {
     if attempt > 0 { _ = tasks.sleep(pause_between_attempts) }
-    return read_process(pid) catch e {
-      trouble = match e {
-        io.Error(error) => error.unquoted()
-        BadFormat(_) => "its files in /proc have an unexpected format"
-        Changed(_) => "it has no command line, or kept changing"
-      }
-
-      continue
+    match try try_reading(pid) {
+      :whole(process, _) => return process
+      :changed => trouble = kept_changing
+      :failed(reason) => trouble = reason
     }
   }
 
-  status = process_tree.status_of(pid) catch _ { none }
+  unreadable(pid, process_tree.status_of(pid) catch _ { none }, trouble)
+}
 
+// Reads a process for a watch, which looks so often that it's bound to catch some as they exec or
+// exit. It doesn't wait for those, and they don't count as unreadable. Returns none if it has gone.
+pub fn glimpse(identity: Identity) -> Sighting? {
+  pid = identity.pid
+  var trouble = "", status: Status? = none
+  for _ in 0..attempts {
+    attempt = try try_reading(pid)
+    match attempt {
+      :whole(process, image) => {
+        return if identity.may_have_started(image.started) { :seen(process, image) } else { none }
+      }
+      :changed => trouble = kept_changing
+      :failed(reason) => trouble = reason
+    }
+
+    now = try (running_status(pid) catch _ { continue })
+    if not identity.may_have_started(now.started) { return none }
+    if process_tree.is_ending(pid, now) catch _ { false } { return :exiting }
+    is_in_exec = now.is_loading and not now.is_exiting and not now.is_kernel_thread
+    if attempt is :changed and is_in_exec { return :in_exec }
+    status = now
+  }
+
+  :unreadable(unreadable(pid, status, trouble))
+}
+
+type Attempt = whole(Process, Image) | changed | failed(reason: Text)
+
+// Returns none if the process has finished.
+fn try_reading(pid: Int) -> Attempt? {
+  (process, image) = try (read_process(pid) catch e {
+    return match e {
+      io.Error(error) => :failed(error.unquoted())
+      BadFormat(_) => :failed("its files in /proc have an unexpected format")
+      Changed(_) => :changed
+    }
+  })
+
+  :whole(process, image)
+}
+
+fn unreadable(pid: Int, status: Status?, trouble: Str) -> Process {
   // The kernel's name for it is no path, as in kworker/0:1, unless it's the start of a title.
   (name, may_be_title) = cut_at_blank(status?.name else "?")
   Process {
@@ -90,9 +132,6 @@ pub fn inspect(pid: Int) -> Process? {
   }
 }
 
-// What an exec, or another process taking the same pid, would change.
-data Image { started: Int, command_line: List<u8>, environment: List<u8> }
-
 fn image_of(pid: Int, status: Status) -> Image {
   Image {
     started: status.started,
@@ -106,7 +145,7 @@ fn running_status(pid: Int) -> Status? {
   if status.has_finished { none } else { status }
 }
 
-fn read_process(pid: Int) -> Process? {
+fn read_process(pid: Int) -> (Process, Image)? {
   status = try running_status(pid)
   image = image_of(pid, status)
   descriptors = descriptors_of(pid)
@@ -121,7 +160,7 @@ fn read_process(pid: Int) -> Process? {
   command_line = image.command_line.strip_suffix([0]) else image.command_line[..]
   words = command_line.split(0).map(word => system.decode_file_name(word))
   (name, may_be_title) = cut_at_blank(words[0])
-  Process {
+  process = Process {
     pid,
     parent: status.parent,
     command: commands.file_name(name),
@@ -131,6 +170,8 @@ fn read_process(pid: Int) -> Process? {
     descriptors,
     trouble: if choices is none { "it has overwritten its starting environment" } else { none },
   }
+
+  (process, image)
 }
 
 // A process may have put a title in its name, with secrets or another command's path in it. Returns
@@ -219,6 +260,9 @@ fn descriptor_of(pid: Int, number: Int) -> Descriptor? {
     name,
     can_read: mode == read_only or mode == read_write,
     can_write: mode == write_only or mode == read_write,
+    appends: (flags & append) != 0,
+    is_empty: target.size == 0,
+    modified: target.modified.moment(),
   }
 }
 

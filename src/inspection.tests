@@ -227,3 +227,73 @@ test "a TZ that names a pipe isn't read" {
   add_process(7, 3, "date", "TZ=/fifo")
   expect zone_of(7) == :unknown
 }
+
+test "a descriptor says whether it appends, and what its file is like" {
+  add_process(7, 3, "sort")
+  open(7, 1, "/out", "0102001")
+  open(7, 2, "/log", "0100001")
+  io.save("/log", "a line")
+  time = system.FileTime.from_seconds(9, 5000)
+  file_details.set_times("/log", time, system.FileTime.from_seconds(1))
+  descriptors = inspected(7).descriptors
+  expect descriptors.map(each => (each.appends, each.is_empty)) == [(true, true), (false, false)]
+  expect descriptors[1].modified.micros() == 9_000_005
+}
+
+const watched = Identity { pid: 7, started: 777 }
+
+test "a glimpse is of the process that was asked for, and no later one" {
+  add_process(7, 3, "sort", "LANG=C")
+  expect glimpse(watched) is some(:seen(process, image))
+    and process == inspected(7)
+    and (image.command_line, image.environment) == (copy "sort\0".bytes, copy "LANG=C\0".bytes)
+  put(7, "stat", stat_line(7, "sort", 3, started: 778))
+  if each(true, false) { Fs.denied = ["/proc/7/environ"] }
+  expect glimpse(watched) is none
+}
+
+test "a process that's in an exec isn't unreadable to a watch" {
+  add_process(7, 3, each("", "sort"))
+  put(7, "stat", stat_line(7, "sort", 3, is_loading: true))
+  expect glimpse(watched) == :in_exec
+}
+
+test "one that has no command line for another reason is, or that's denied" {
+  add_process(7, 3, "")
+  match each(0..3) {
+    0 => {}
+    1 => put(7, "stat", stat_line(7, "kworker", 3, is_loading: true, flags: 0x200000))
+    else => Fs.denied = ["/proc/7/{each("stat", "cmdline")}"]
+  }
+
+  expect glimpse(watched) == :unreadable(inspected(7))
+}
+
+// The main thread of process 7 has given up its memory, and so has no command line.
+fn begin_exit(other_threads: [(Int, Int)]) {
+  add_process(7, 3, "")
+  state = if other_threads.is_empty() { "R" } else { "Z" }
+  put(7, "stat", stat_line(7, "sort", 3, state, 1 + other_threads.size, true, flags: 0x4))
+  io.make_folders("/proc/7/task/7")
+  for at, (flags, pending_signals) in other_threads {
+    io.make_folders("/proc/7/task/{8 + at}")
+    put(
+      8 + at,
+      "stat",
+      stat_line(8 + at, "sort", 3, flags: flags, pending_signals: pending_signals),
+    )
+  }
+
+  // From now on its files in /proc belong to root.
+  if each(true, false) { Fs.denied = ["/proc/7/environ"] }
+}
+
+test "a process that's exiting isn't unreadable to a watch, whichever thread is last" {
+  begin_exit(each([], [(0x4, 0)], [(0x400, 0), (0, 0)], [(0, 0x100)]))
+  expect glimpse(watched) == :exiting
+}
+
+test "one whose main thread has left the others running is" {
+  begin_exit([(0x4, 0), (0, 0x2)])
+  expect glimpse(watched) is some(:unreadable(_))
+}

@@ -15,6 +15,10 @@ pub data Descriptor {
   name: Text,
   can_read: Bool,
   can_write: Bool,
+  appends: Bool = false,
+  // What its file was like at this look.
+  is_empty: Bool = false,
+  modified: Moment = Moment.epoch(),
 }
 
 pub data Process {

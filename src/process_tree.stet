@@ -14,7 +14,19 @@ pub data Status {
   started: Int,
   // The kernel doesn't say where its code ends, as in an exec until the environment is in place.
   is_loading: Bool,
+  // It has no program, and so always looks as if it's loading one.
+  is_kernel_thread: Bool = false,
+  // Its main thread has begun to exit.
+  is_exiting: Bool = false,
+  // Its main thread has been told to die, as all threads are when one of them calls exit.
+  is_killed: Bool = false,
 }
+
+// The kernel's PF_EXITING, PF_SIGNALED and PF_KTHREAD, and SIGKILL in a set of signals.
+const exiting_flag = 0x4
+const signaled_flag = 0x400
+const kernel_thread_flag = 0x200000
+const kill_signal = 0x100
 
 pub data NoSuchProcess { pid: Int }
 pub data BadFormat {}
@@ -115,12 +127,25 @@ pub fn status_of(pid: Int) -> Status? {
   parse_status(contents) else fail BadFormat {}
 }
 
+// Whether the whole process is on its way out, and not just its main thread. The last thread frees
+// the memory, which can take seconds.
+pub fn is_ending(pid: Int, status: Status) -> Bool {
+  if not status.is_exiting { return false }
+
+  // A thread has a status of its own in /proc, though it isn't listed there.
+  names = io.list_names("/proc/{pid}/task") catch io.Error { reason: :missing, .. } { return true }
+  threads = names.filter_map(name => status_of(try name.parse_digits(10)))
+  threads.any(thread => thread.is_killed) or threads.all(thread => thread.is_exiting)
+}
+
 // The name is in parentheses, and may have any bytes in it, including spaces and parentheses.
 fn parse_status(contents: [u8]) -> Status? {
   (head, tail) = contents.cut_last(')')
   name = system.decode_file_name(try head.cut('(').1)
   fields = (try tail).words().list()
-  if fields.size < 25 { return none }
+  if fields.size < 29 { return none }
+  flags = try fields[6].to_int()
+  pending_signals = try fields[28].to_int()
   threads = try fields[17].to_int()
   Status {
     name,
@@ -128,5 +153,8 @@ fn parse_status(contents: [u8]) -> Status? {
     has_finished: fields[0][0] is 'Z' | 'X' and threads <= 1,
     started: try fields[19].to_int(),
     is_loading: fields[24] == "0",
+    is_kernel_thread: (flags & kernel_thread_flag) != 0,
+    is_exiting: (flags & exiting_flag) != 0,
+    is_killed: (flags & signaled_flag) != 0 or (pending_signals & kill_signal) != 0,
   }
 }
