@@ -198,7 +198,7 @@ pub fn connect(processes: [Process], known: Table) -> Job {
   Job { steps, channels }
 }
 
-fn held_by(processes: [Process]) -> Set<(Int, Int, FileId)> {
+pub fn held_by(processes: [Process]) -> Set<(Int, Int, FileId)> {
   claim every key: (Int, Int, FileId) { result.has(key) == holds(processes, key.0, key.1, key.2) }
 
   var held = Set<(Int, Int, FileId)>()
@@ -244,8 +244,7 @@ fn channels_of(processes: [Process]) -> Map<FileId, Channel> {
         is_connected(channels, processes, step, process.descriptors[earlier])
       }
 
-      is_inherited = held.has((process.parent, descriptor.number, descriptor.file))
-      may_be_idle = is_inherited and not process.was_told_of(descriptor)
+      may_be_idle = process.may_ignore(descriptor, held)
       end = End { step, descriptor: descriptor.number, may_be_idle }
       prove end.is_for(processes, descriptor)
       edit channel = channels.get_or_insert(descriptor.file, Channel {
@@ -267,11 +266,16 @@ fn channels_of(processes: [Process]) -> Map<FileId, Channel> {
 }
 
 // A standard stream has its usual direction, even if it was opened for both.
-fn Descriptor.is_input(self) -> Bool { @can_read and not (@can_write and @number is 1 | 2) }
+pub fn Descriptor.is_input(self) -> Bool { @can_read and not (@can_write and @number is 1 | 2) }
 
 // What's written to a socket goes to its peer, which isn't traced, and never to its own readers.
-fn Descriptor.is_output(self) -> Bool {
+pub fn Descriptor.is_output(self) -> Bool {
   @can_write and not (@can_read and @number == 0) and @kind != :socket
+}
+
+// `held` is what all of the job's processes have open.
+pub fn Process.may_ignore(self, descriptor: Descriptor, held: Set<(Int, Int, FileId)>) -> Bool {
+  held.has((@parent, descriptor.number, descriptor.file)) and not @was_told_of(descriptor)
 }
 
 // A command knows of its standard streams, and of a descriptor that's named as in /dev/fd/63.

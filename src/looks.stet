@@ -1,5 +1,7 @@
-// What a watch sees at each look.
-import ./jobs { Process }
+// What a watch sees at each look, and which step each process is at the time.
+import ./commands { Table }
+import ./jobs { Descriptor, End, FileId, Kind, Process, Step }
+import ./process_tree { Identity }
 
 // What an exec, or another process taking the same pid, would change.
 pub data Image { started: Int, command_line: List<u8>, environment: List<u8> }
@@ -9,3 +11,127 @@ pub type Sighting =
   | unreadable(Process)
   | in_exec  // It has left one program, and the next isn't in place.
   | exiting
+
+fn Sighting.process(self) -> read Process? {
+  match self {
+    :seen(process, _) | :unreadable(process) => process
+    :in_exec | :exiting => none
+  }
+}
+
+fn Sighting.image(self) -> read Image? {
+  if self is :seen(_, image) { image } else { none }
+}
+
+pub data Look {
+  // When it was finished, so nothing that it saw is later.
+  time: Moment,
+  sightings: Map<Identity, Sighting>,
+}
+
+// A named pipe that reuses a file's inode isn't that file.
+pub data FileKey { id: FileId, kind: Kind }
+
+pub data Writing { end: End, appends: Bool, finds_empty: Bool }
+
+// How the steps have one file open at one look.
+pub data Usage {
+  name: Text,
+  modified: Moment,
+  writers: List<Writing> = [],
+  readers: List<End> = [],
+}
+
+// A look, by its files.
+pub data Snapshot { time: Moment, files: Map<FileKey, Usage> }
+
+// The step that a process was at when it was last seen.
+data Current {
+  step: Size,
+  image: Image?,
+  // Its end of each file that it had open, by the descriptor's number.
+  ends: Map<(Int, FileId), End> = Map(),
+}
+
+pub type Cast {
+  // In the order first seen.
+  pub readonly steps: List<Step> = [],
+  current: Map<Identity, Current> = Map(),
+}
+
+pub fn Cast.new() -> Cast { Cast {} }
+
+// Adds the steps that `look` is the first to see, but for those that the look after it replaces.
+pub fn Cast.take_in(edit self, look: Look, next: read Look?, known: Table) -> Snapshot {
+  held = jobs.held_by(look.sightings.filter_map((_, sighting) => copy sighting.process()))
+  var earlier = replace(edit @current, Map()), files = Map<FileKey, Usage>()
+  for identity, sighting in look.sightings {
+    var last = earlier.swap_remove(identity)
+    process = sighting.process() else {
+      if last.take() is some(current) { @current[identity] = current }
+      continue
+    }
+
+    if last is none or last?.image != sighting.image() {
+      if is_left_out(sighting, next?.sightings.get(identity)) { continue }
+      last = Current { step: @steps.size, image: copy sighting.image() }
+      @steps.push(step_of(process, known))
+    }
+
+    var current = last else panic("it has a step by now")
+    current.ends = Map.of(process.descriptors, descriptor => {
+      key = (descriptor.number, descriptor.file)
+
+      // A descriptor that was inherited doesn't come into use when the parent lets go of it.
+      end = current.ends.get(key) else End {
+        step: current.step,
+        descriptor: descriptor.number,
+        may_be_idle: process.may_ignore(descriptor, held),
+      }
+
+      add_use(edit files, descriptor, end)
+      (key, end)
+    })
+
+    @current[identity] = current
+  }
+
+  Snapshot { time: look.time, files }
+}
+
+// A step that only one look saw is left out if another replaces it, unless it couldn't be read.
+fn is_left_out(first: Sighting, second: read Sighting?) -> Bool {
+  :seen(process, image) = first else return false
+  process.trouble is none and match second {
+    some(:seen(_, later)) => later != image
+    some(:in_exec) => true
+    some(:unreadable(_) | :exiting) | none => false
+  }
+}
+
+// A long watch may see many steps, so each keeps only what the report needs.
+fn step_of(process: Process, known: Table) -> Step {
+  Step {
+    process: Process { ..process, arguments: [], descriptors: [] },
+    listing: process.listing_in(known),
+  }
+}
+
+fn add_use(edit files: Map<FileKey, Usage>, descriptor: Descriptor, end: End) {
+  edit usage = files.get_or_insert_by(
+    FileKey { id: descriptor.file, kind: descriptor.kind },
+    () => {
+      Usage { name: descriptor.name, modified: descriptor.modified }
+    },
+  )
+
+  usage.modified = max(usage.modified, descriptor.modified)
+  if descriptor.is_input() { usage.readers.push(end) }
+  if descriptor.is_output() {
+    usage.writers.push(Writing {
+      end,
+      appends: descriptor.appends,
+      finds_empty: descriptor.is_empty,
+    })
+  }
+}

@@ -1,0 +1,27 @@
+// Helpers for building a watch's looks in tests.
+import ./jobs { Process }
+import ./looks { Image, Look, Sighting }
+import ./process_tree { Identity }
+
+// The watch starts at time_of(0), and its first look is number 1.
+pub fn time_of(look: Int) -> Moment { Moment.from_seconds(1000) + 50ms * look }
+
+// The process's setting stands for its environment.
+pub fn seen(process: Process) -> Sighting {
+  :seen(process, Image {
+    started: 1,
+    command_line: copy process.command.bytes,
+    environment: copy process.choices.order.origin.bytes,
+  })
+}
+
+pub fn look_of(number: Int, sightings: [(Int, Sighting)]) -> Look {
+  Look {
+    time: time_of(number),
+    sightings: Map.of(sightings, ((pid, sighting)) => (Identity { pid, started: 1 }, sighting)),
+  }
+}
+
+pub fn look_at(number: Int, processes: [Process]) -> Look {
+  look_of(number, processes.map(process => (process.pid, seen(process))))
+}
