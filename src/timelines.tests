@@ -1,0 +1,116 @@
+import ./findings
+import ./flows { Trace }
+import ./jobs { Descriptor, Process }
+import ./report
+import ./sample_jobs { process, reads, reads_and_writes, sample_table, writes }
+import ./sample_looks { look_at }
+
+fn watched(looks: [List<Process>]) -> Job {
+  known = commands.parse(sample_table)
+  var timeline = Timeline.new()
+  for at, processes in looks { timeline.add(look_at(at + 1, processes), known) }
+  timeline.finish(known, :whole_watch)
+}
+
+// Each finding as its kind and the pids along its route.
+fn outline(looks: [List<Process>]) -> List<Text> {
+  job = watched(looks)
+  found = findings.examine(job)
+  lines(job, "mismatch", found.mismatches)
+    + lines(job, "possible", found.doubts)
+    + lines(job, "unseen", found.unseen_writers)
+    + lines(job, "unchecked", found.input_files)
+}
+
+fn lines(job: Job, label: Str, traces: [Trace]) -> List<Text> {
+  traces.map(trace => {
+    pids = trace.route.filter_map(node => job.steps.get(node)?.process.pid)
+    "{label} {pids.map(pid => "{pid}").join(" ")}"
+  })
+}
+
+const file = writes(1, 7, :file)
+const sort = process(1, "sort", "sv", [file])
+const join = process(9, "join", "C", [reads(3, 7, :file)])
+
+fn second_sort(appends: Bool = false, is_empty: Bool = false) -> Process {
+  process(2, "sort", "C", [Descriptor { ..file, appends, is_empty }])
+}
+
+test "a file carries data to a reader at the same look or a later one, and no earlier one" {
+  expect outline(each([[sort, join]], [[sort], [join]], [[sort], [], [], [join]]))
+    == ["mismatch 1 9"]
+  expect outline([[join], [sort]]) == ["unchecked 9"]
+  expect outline(each([[join], [sort, join]], [[join], [sort], [join]]))
+    == ["mismatch 1 9", "unchecked 9"]
+}
+
+test "a step's roles apply to all that it ever had open" {
+  expect outline([
+    [sort],
+    [process(2, "cat", "C", [reads(3, 7, :file)])],
+    [process(2, "cat", "C", [writes(4, 8, :file)])],
+    [process(9, "join", "C", [reads(3, 8, :file)])],
+  ]) == ["mismatch 1 2 9"]
+}
+
+test "a second writer that's found with the file empty has removed the first one's data" {
+  appends = each(true, false)
+  empty = second_sort(appends, is_empty: true)
+  expect outline([[sort], [second_sort(appends)], [empty], [second_sort(appends)], [join]]) == []
+}
+
+test "otherwise it leaves the route as it was if it appends, and only possible if not" {
+  expect outline([[sort], [second_sort(appends: true)], [join]]) == ["mismatch 1 9"]
+  expect outline([[sort], [second_sort()], [join]]) == ["possible 1 9"]
+  appender = Process { ..second_sort(appends: true), pid: 3 }
+  expect outline([[sort], [second_sort()], [appender], [join]]) == ["possible 1 9"]
+}
+
+test "it takes nothing from a reader that came no later, or a writer that hadn't closed the file" {
+  empty = second_sort(is_empty: true)
+  expect outline(
+    each(
+      [[sort], [join], [empty, join], [join]],
+      [[sort], [empty, join], [join]],
+      [[sort], [sort, empty], [empty], [join]],
+    )
+  ) == ["mismatch 1 9"]
+}
+
+test "a reader that opens the file both ways isn't its writer, and takes nothing from itself" {
+  both = process(9, "join", "C", [reads_and_writes(3, 7, :file)])
+  expect outline([[both], [both]]) == ["unchecked 9"]
+  expect outline([[sort], [both], [both]]) == ["mismatch 1 9"]
+}
+
+test "a file goes by the name that its writer knew" {
+  named = process(1, "sort", "sv", [Descriptor { ..file, name: "f" }])
+  reusing = process(2, "sort", "sv", [Descriptor { ..file, name: "h", is_empty: true }])
+  job = watched([[named], [join], [reusing], [Process { ..join, pid: 10 }]])
+  expect report.text_of(job, findings.examine(job))
+    .contains("\nConnections\n  sort[1] -> f -> join[9]\n  sort[2] -> h -> join[10]\n\n")
+}
+
+const piped_sort = process(1, "sort", "sv", [writes(1, 7)])
+const piped_join = process(9, "join", "C", [reads(0, 7)])
+
+test "a pipe connects a writer and a reader that any one look sees together" {
+  expect outline([[piped_join], [piped_sort, piped_join], [piped_join]]) == ["mismatch 1 9"]
+}
+
+test "a pipe's earlier writer gives a possible route, and its later writer none" {
+  expect outline([[piped_sort], [piped_join]]) == ["possible 1 9", "unseen 9"]
+  expect outline([[piped_sort], [process(2, "wc", "C", [writes(1, 7)]), piped_join]])
+    == ["possible 1 9"]
+  expect outline([[piped_join], [piped_sort]]) == ["unseen 9"]
+}
+
+test "a reader that has met a writer may open the pipe again without one" {
+  again = process(9, "join", "C", [reads(0, 7), reads(3, 7)])
+  expect outline([[piped_sort, piped_join], [again]]) == ["mismatch 1 9"]
+}
+
+test "a named pipe that reuses a file's inode isn't taken for it" {
+  expect outline([[sort], [piped_join]]) == ["unseen 9"]
+}
