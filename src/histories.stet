@@ -3,11 +3,32 @@
 import ./jobs { Channel, End, Kind, Outside }
 import ./looks { FileKey, Usage }
 
-// A writer whose data may still be there. Looks are numbered in order.
+// Where a look comes among the others. One before the first counts as the watch's start, and one
+// after the last as the last.
+pub data Occasion {
+  // Looks are numbered in order, since the clock may be set back.
+  number: Int,
+  time: Moment,
+  watch_start: Moment,
+  // The times of the looks around it.
+  two_back: Moment,
+  one_back: Moment,
+  two_ahead: Moment,
+}
+
+data Span { after: Moment, until: Moment }
+
+fn Span.has(self, time: Moment) -> Bool { @after < time <= @until }
+
+// The times that have this look among the two before them, or the two after.
+fn Occasion.nearby(self) -> Span { Span { after: @two_back, until: @two_ahead } }
+
+// A writer whose data may still be there.
 data Source {
   // The first and the last look of its latest spell with the file open.
   opened: Int,
   last: Int,
+  last_time: Moment,
 }
 
 // What a reader gets.
@@ -22,6 +43,7 @@ data Intake {
   came_first: Bool = false,
   // One look saw it together with a writer.
   met_writer: Bool = false,
+  gets_unseen_data: Bool = false,
 }
 
 pub type History {
@@ -31,31 +53,78 @@ pub type History {
   // A writer that was last seen before this look may have been overwritten.
   overwritten_at: Int = 0,
   intakes: Map<End, Intake> = Map(),
+  // The modification times that the latest spell of writing accounts for.
+  written: Span? = none,
+  // The modification time that was last judged.
+  modified: Moment? = none,
+  // When a look last found it empty, with a writer holding it.
+  emptied: Moment? = none,
+  // It may still have the data of a writer that can't be seen.
+  has_unseen_data: Bool = false,
 }
 
 pub fn History.new(key: FileKey, name: Str) -> History { History { key, name } }
 
-// A look that isn't added is one at which no step had the file open.
-pub fn History.add(edit self, look: Int, usage: Usage) {
+// A look that isn't added is one at which no step had the file open. `is_written_next` says whether
+// a step has it open for writing at the look after this one.
+pub fn History.add(edit self, now: Occasion, usage: Usage, is_written_next: Bool) {
+  if @key.kind == :file { @judge_modification(now, usage, is_written_next) }
+  @add_writers(now, usage)
+  for reader in usage.readers { @add_reader(now.number, usage, reader) }
+
+  // What a second writer does only matters to the readers that come after this look.
+  if @key.kind == :file { @overwrite(now, usage) }
+}
+
+// Looks for a writer that has slipped between the looks, or is outside the job.
+fn History.judge_modification(edit self, now: Occasion, usage: Usage, is_written_next: Bool) {
+  time = usage.modified
+  if @modified == time or not (now.watch_start < time <= now.time) { return }
+  @modified = time
+  is_accounted_for = (@written?.has(time) else false)
+    or (not usage.writers.is_empty() and time > now.two_back)
+    or (is_written_next and time > now.one_back)
+  if is_accounted_for { return }
+
+  // It's a writer that doesn't append. Its time may have been set back, as by cp -p.
+  for _, source in @sources {
+    if source.last_time < time { @overwritten_at = max(@overwritten_at, source.last + 1) }
+  }
+
+  if @emptied is some(emptied) and time <= emptied { return }
+  @has_unseen_data = true
+  @name = usage.name
+}
+
+fn History.add_writers(edit self, now: Occasion, usage: Usage) {
   for writer in usage.writers {
-    opened = if @sources.get(writer.end) is some(source) and source.last == look - 1 {
+    opened = if @sources.get(writer.end) is some(source) and source.last == now.number - 1 {
       source.opened
     } else {
       @name = usage.name
-      look
+      now.number
     }
 
-    @sources[writer.end] = Source { opened, last: look }
+    @sources[writer.end] = Source { opened, last: now.number, last_time: now.time }
   }
 
-  for reader in usage.readers { @add_reader(look, usage, reader) }
+  if usage.writers.is_empty() { return }
+  var span = now.nearby()
+  if @written is some(earlier) and earlier.until >= span.after {
+    span.after = min(span.after, earlier.after)
+  }
 
-  // What a second writer does only matters to the readers that come after this look.
-  if @key.kind == :file {
-    for writer in usage.writers {
-      opened = @sources[writer.end].opened
-      if writer.finds_empty { @sources.retain((_, source) => source.last >= opened) }
-      if not writer.appends { @overwritten_at = max(@overwritten_at, opened) }
+  @written = span
+}
+
+fn History.overwrite(edit self, now: Occasion, usage: Usage) {
+  for writer in usage.writers {
+    opened = @sources[writer.end].opened
+    if not writer.appends { @overwritten_at = max(@overwritten_at, opened) }
+    if writer.finds_empty {
+      @sources.retain((_, source) => source.last >= opened)
+      @has_unseen_data = false
+      @emptied = now.time
     }
   }
 }
@@ -70,9 +139,11 @@ fn History.add_reader(edit self, look: Int, usage: Usage, reader: End) {
       intake.writers[writer] = is_sure or (intake.writers.get(writer) else false)
     }
 
-    if not @sources.any((writer, _) => accounts_for(writer, reader)) { intake.came_first = true }
+    has_writer = @has_unseen_data or @sources.any((writer, _) => accounts_for(writer, reader))
+    if not has_writer { intake.came_first = true }
   }
 
+  if @has_unseen_data { intake.gets_unseen_data = true }
   for writer in usage.writers {
     intake.writers[writer.end] = true
     if accounts_for(writer.end, reader) { intake.met_writer = true }
@@ -101,7 +172,7 @@ pub fn History.channels(self) -> List<Channel> {
       groups.get_or_insert((intake.name, [], :input_file), []).push(reader)
     }
 
-    if @key.kind != :file and not fed_steps.has(reader.step) {
+    if intake.gets_unseen_data or (@key.kind != :file and not fed_steps.has(reader.step)) {
       groups.get_or_insert((intake.name, [], :unseen_writer), []).push(reader)
     }
   }

@@ -1,34 +1,64 @@
-// Gathers the looks of a watch into one job.
+// Gathers the looks of a watch into one job. It only keeps the last few of them.
 import ./commands { Table }
-import ./histories { History }
+import ./histories { History, Occasion }
 import ./jobs { Coverage, Job }
 import ./looks { Cast, FileKey, Look, Snapshot }
+
+// A modification time is judged by this many looks after it.
+const looks_ahead = 2
 
 pub type Timeline {
   cast: Cast = Cast.new(),
   // It waits for the next look, which may leave some of its steps out.
   latest: Look? = none,
-  // How many looks the histories have been given.
-  looks: Int = 0,
+  // The looks before that, which wait to be recorded in the histories.
+  waiting: List<Snapshot> = [],
+  last_recorded: Occasion,
   histories: Map<FileKey, History> = Map(),
 }
 
-pub fn Timeline.new() -> Timeline { Timeline {} }
+pub fn Timeline.new(start: Moment) -> Timeline {
+  Timeline {
+    last_recorded: Occasion {
+      number: 0,
+      time: start,
+      watch_start: start,
+      two_back: start,
+      one_back: start,
+      two_ahead: start,
+    },
+  }
+}
 
 pub fn Timeline.add(edit self, take look: Look, known: Table) {
-  if @latest.take() is some(earlier) { @record(@cast.take_in(earlier, look, known)) }
+  if @latest.take() is some(earlier) { @waiting.push(@cast.take_in(earlier, look, known)) }
   @latest = look
+  if @waiting.size > looks_ahead { @record_next() }
 }
 
 pub fn Timeline.finish(take self, known: Table, coverage: Coverage) -> Job {
-  if @latest.take() is some(last) { @record(@cast.take_in(last, none, known)) }
+  if @latest.take() is some(last) { @waiting.push(@cast.take_in(last, none, known)) }
+  while not @waiting.is_empty() { @record_next() }
   channels = @histories.map((_, history) => history.channels()).join([])
   Job { steps: @cast.steps, channels, coverage }
 }
 
-fn Timeline.record(edit self, snapshot: Snapshot) {
-  @looks += 1
-  for key, usage in snapshot.files {
-    @histories.get_or_insert_by(key, () => History.new(key, usage.name)).add(@looks, usage)
+fn Timeline.record_next(edit self) {
+  snapshot = @waiting.remove(0)
+  now = Occasion {
+    number: @last_recorded.number + 1,
+    time: snapshot.time,
+    watch_start: @last_recorded.watch_start,
+    two_back: @last_recorded.one_back,
+    one_back: @last_recorded.time,
+    two_ahead: @waiting.last()?.time else snapshot.time,
   }
+
+  for key, usage in snapshot.files {
+    is_written_next = @waiting.first()?.files.get(key) is some(next) and not next.writers.is_empty()
+    edit history = @histories.get_or_insert_by(key, () => History.new(key, usage.name))
+    history.add(now, usage, is_written_next)
+  }
+
+  @last_recorded = now
 }

@@ -3,11 +3,11 @@ import ./flows { Trace }
 import ./jobs { Descriptor, Process }
 import ./report
 import ./sample_jobs { process, reads, reads_and_writes, sample_table, writes }
-import ./sample_looks { look_at }
+import ./sample_looks { look_at, time_of }
 
 fn watched(looks: [List<Process>]) -> Job {
   known = commands.parse(sample_table)
-  var timeline = Timeline.new()
+  var timeline = Timeline.new(time_of(0))
   for at, processes in looks { timeline.add(look_at(at + 1, processes), known) }
   timeline.finish(known, :whole_watch)
 }
@@ -90,6 +90,59 @@ test "a file goes by the name that its writer knew" {
   job = watched([[named], [join], [reusing], [Process { ..join, pid: 10 }]])
   expect report.text_of(job, findings.examine(job))
     .contains("\nConnections\n  sort[1] -> f -> join[9]\n  sort[2] -> h -> join[10]\n\n")
+}
+
+// Its file was modified halfway between this look and the next.
+fn modified_after(look: Int, step: Process) -> Process {
+  modified = time_of(look) + 25ms
+  Process { ..step, descriptors: step.descriptors.map(each => Descriptor { ..each, modified }) }
+}
+
+test "a file that's modified during the watch, with no step near, has a writer that can't be seen" {
+  expect outline([[], [], [modified_after(each(0, 1, 2), join)]]) == ["unseen 9"]
+  expect outline([[], [], [modified_after(each(-1, 3), join)]]) == ["unchecked 9"]
+  expect outline([[], [modified_after(0, process(2, "cat", "C", join.descriptors))]]) == []
+}
+
+test "a step accounts for it by having it open at the two looks before, or the two after" {
+  held_at = each(1..=8)
+  agreeing = process(1, "sort", "C", [file])
+  reads_from = each(5, 6, 9)
+  looks = List.filled_by(9, at => {
+    open = [agreeing, join].filter(step => {
+      if step == join { at + 1 >= reads_from } else { at + 1 == held_at }
+    })
+
+    if at + 1 > 4 { open.map(step => modified_after(4, step)) } else { open }
+  })
+
+  expect outline(looks).has("unseen 9") == not (3 <= held_at <= 6)
+}
+
+test "that writer doesn't append, and takes nothing from a reader that came before it" {
+  late = modified_after(3, join)
+  expect outline([[sort], [], [], [late]]) == ["possible 1 9", "unseen 9"]
+  expect outline([[sort], [], [join], [late]]) == ["mismatch 1 9", "unseen 9"]
+  expect outline([[], [], [join], [late]]) == ["unseen 9", "unchecked 9"]
+  expect outline([[], [], [join], [Process { ..late, pid: 10 }]]) == ["unseen 10", "unchecked 9"]
+}
+
+test "its own data is gone once a later writer is found with the file empty" {
+  is_empty = each(true, false)
+  expect outline([[], [], [modified_after(0, second_sort(is_empty: is_empty))], [join]])
+    == if is_empty { [] } else { ["unseen 9"] }
+}
+
+test "a time that's set back, as by cp -p, puts no later writer in doubt" {
+  is_empty = each(true, false)
+  copier = process(1, "sort", "sv", [Descriptor { ..file, is_empty }])
+  expect outline([[], [], [], [copier], [modified_after(0, join)]])
+    == if is_empty { ["mismatch 1 9"] } else { ["mismatch 1 9", "unseen 9"] }
+}
+
+test "a time that a step accounted for isn't judged again by a later writer" {
+  later = [second_sort(appends: true), join].map(step => modified_after(1, step))
+  expect outline([[sort], [], [], [], [], [], [later[0]], [later[1]]]) == ["mismatch 1 9"]
 }
 
 const piped_sort = process(1, "sort", "sv", [writes(1, 7)])
