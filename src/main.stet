@@ -1,20 +1,23 @@
-// neighbors --table FILE PID...
+// neighbors [--watch] --table FILE PID...
 import cli
 import file_details
 import io
+import sockets
 import system
 import unix
-import ./commands
+import ./commands { Table }
 import ./findings { Verdict }
 import ./inspection
 import ./jobs { Job }
-import ./process_tree
+import ./process_tree { NothingRunning }
 import ./report
+import ./watch
 
 // Checks a running job for sort orders, text encodings and time zones that clash. Exits with 0 if
 // none do, 1 for a mismatch, 2 for an error, and 3 if the result is uncertain.
 data Options {
   commands: cli.File,  // says which commands produce, preserve or depend on each convention
+  watch: Bool,         // keep looking until the job ends, or until SIGINT or SIGTERM
   pids: Pids,          // the job is these processes and their descendants
 }
 
@@ -31,9 +34,7 @@ table exit_code(verdict: Verdict) -> u8 {
   :uncertain => 3
 }
 
-data NothingRunning {}
-
-fn read_job(table_file: Path, roots: [Int]) -> Job {
+fn read_job(known: Table, roots: [Int]) -> Job {
   // Each member of the job is a step, unless it's this program or has finished.
   claim fails or any process_tree.members(asked) returned members {
     asked == roots and every pid in members {
@@ -48,8 +49,6 @@ fn read_job(table_file: Path, roots: [Int]) -> Job {
     any inspection.inspect(_) returned inspected { inspected == step.process }
   }
 
-  known = commands.parse(io.read_text(table_file))
-
   // The job may have started this program, which isn't one of its steps.
   own_pid = unix.Process.pid()
   pids = process_tree.members(roots).filter(pid => pid != own_pid)
@@ -60,6 +59,24 @@ fn read_job(table_file: Path, roots: [Int]) -> Job {
 
 fn report_error(message: Str) -> u8 {
   io.report(error_exit_code, "neighbors: {system.unquoted_line(message)}")
+}
+
+fn print_report(job: Job) -> u8 {
+  found = findings.examine(job)
+  io.write_stdout(report.text_of(job, found)) catch e {
+    return report_error("the report is incomplete: {e.unquoted()}")
+  }
+
+  exit_code(found.verdict)
+}
+
+fn check(options: Options) -> u8 {
+  known = commands.parse(io.read_text(options.commands.path()))
+  roots = options.pids.map(pid => Int(pid))
+  if not options.watch { return print_report(read_job(known, roots)) }
+
+  // The signals are caught until the report is out, since some senders repeat theirs.
+  sockets.receive_signals([:int, :term], stop => print_report(watch.watch_job(known, roots, stop)))
 }
 
 fn main() -> u8 {
@@ -106,7 +123,7 @@ fn main() -> u8 {
 
   // Unless it stops at the command line or an error, it prints the report on the job that it read,
   // and nothing else. The exit code is the README's for that job's verdict.
-  claim result == 2 or cli.read<Options> failed _ or any read_job returned job {
+  claim result == 2 or cli.read<Options> failed _ or any print_report(job) returned _ {
     found = findings.examine(job)
     io.printed() == report.text_of(job, found).bytes
       and (result == 0) == (found.verdict == :clean)
@@ -114,25 +131,22 @@ fn main() -> u8 {
       and (result == 3) == (found.verdict == :uncertain)
   }
 
-  claim result != 2 or cli.read<Options> failed _ or read_job failed _ or io.write_stdout failed _
+  claim before print_report(job) {
+    any read_job returned seen { seen == job } or any watch.watch_job returned seen { seen == job }
+  }
+
+  claim result != 2 or cli.read<Options> failed _ or check failed _ or io.write_stdout failed _
 
   options = cli.read<Options>("neighbors") catch e { return cli.report(e) }
   table_file = options.commands.path()
-  job = read_job(table_file, options.pids.map(pid => Int(pid))) catch e {
-    return report_error(match e {
+  check(options) catch e {
+    report_error(match e {
       io.Error(error) => error.unquoted()
       commands.BadTable(bad) => "{table_file}:{bad.line_number}: {bad.problem.message()}"
       process_tree.NoSuchProcess(missing) => "there's no process {missing.pid}"
       NothingRunning(_) => "the job has no running processes"
     })
   }
-
-  found = findings.examine(job)
-  io.write_stdout(report.text_of(job, found)) catch e {
-    return report_error("the report is incomplete: {e.unquoted()}")
-  }
-
-  exit_code(found.verdict)
 }
 
 // The files in which the kernel describes a process. Reading one takes nothing from it.

@@ -1,5 +1,6 @@
 // These tests run the real main on a simulated machine, with a made-up /proc.
-import server/scenarios { CommandResult, run_command, write_file }
+import tasks
+import server/scenarios { CommandResult, run_command, start_command, write_file }
 import ./conventions { Choice }
 import ./drawn_jobs { DrawnJob, processes_of }
 import ./jobs { Process }
@@ -124,13 +125,14 @@ fn error_of(message: Str) -> CommandResult {
 
 test "an error exits with 2" with scenarios {
   with_job("join", "", () => {
-    expect run_command("-t table 500 77") == error_of("there's no process 77")
-    expect run_command("-t lost 500") == error_of("lost: no such file or folder")
+    mode = each("", "--watch ")
+    expect run_command("{mode}-t table 500 77") == error_of("there's no process 77")
+    expect run_command("{mode}-t lost 500") == error_of("lost: no such file or folder")
     write_file("bad", "command order encoding timezone\nsort makes - -\n")
-    expect run_command("-t bad 500")
+    expect run_command("{mode}-t bad 500")
       == error_of("bad:2: expected produces, preserves, depends or a lone -, but found \"makes\"")
     put(501, "stat", stat_line(501, "join", 500, state: "Z"))
-    expect run_command("-t table 501") == error_of("the job has no running processes")
+    expect run_command("{mode}-t table 501") == error_of("the job has no running processes")
     for usage in ["", "500", "-t table", "-t table 0", "-t table x"] {
       expect run_command(usage).exit_code == 2
     }
@@ -160,6 +162,86 @@ test "a table may have other characters, and any space in a comment" with scenar
     result = run_command("-t own 500")
     expect result.exit_code == 0
     expect result.stdout.contains("\n  python3 läs.py[501] ")
+  })
+}
+
+// Process 500 is a shell. Its first child sorts into a file, and then its second one reads that.
+fn run_steps_in_turn(join_variables: Str) {
+  for (pid, command, variables, number, flags) in [
+    (502, "sort", "LANG=sv_SE.UTF-8", 1, "01"),
+    (501, "join", join_variables, 3, "00"),
+  ] {
+    add_process(pid, 1, command, variables)
+    open(pid, number, "/names", flags)
+    put(pid, "stat", stat_line(pid, command, 500))
+    _ = tasks.sleep(1s)
+    finish(pid)
+  }
+}
+
+fn finish(pid: Int) { put(pid, "stat", stat_line(pid, "done", 1, state: "Z")) }
+
+fn with_shell(scene: fn()) {
+  scenarios.run(main, autostart: false, files: [("table", sample_table)], () => {
+    add_process(500, 1, "bash")
+    io.save("/names", "")
+    long_ago = system.FileTime.from_seconds(1)
+    file_details.set_times("/names", long_ago, long_ago)
+    scene()
+  })
+}
+
+test "a watch reports once the job has ended, on steps that ran in turn" with scenarios {
+  with_shell(() => {
+    watcher = start_command("--watch -t table 500")
+    run_steps_in_turn("LC_ALL=C")
+    expect (watcher.wait_for_exit(1s), watcher.stdout()) == (none, "")
+    finish(500)
+    expect watcher.wait_for_exit(100ms) == 1
+    expect watcher.stdout() == """
+      Steps
+        step       sort order        text encoding     time zone
+        bash[500]  C (default)       C (default)       /etc/localtime (default)
+        sort[502]  LANG=sv_SE.UTF-8  LANG=sv_SE.UTF-8  /etc/localtime (default)
+        join[501]  LC_ALL=C          LC_ALL=C          /etc/localtime (default)
+
+      Connections
+        sort[502] -> /names -> join[501]
+
+      MISMATCH in sort order: sort[502] to join[501]
+        sort[502] produces it with LANG=sv_SE.UTF-8
+          fd 1 -> /names -> fd 3
+        join[501] depends on it with LC_ALL=C
+
+      Result: 1 mismatch
+
+      """
+  })
+}
+
+test "a watch that's stopped is never clean, and leaves another watch alone" with scenarios {
+  with_shell(() => {
+    do_agree = each(true, false)
+    (stopped, whole) =
+      (start_command("--watch -t table 500"), start_command("--watch -t table 500"))
+    run_steps_in_turn(if do_agree { "LANG=sv_SE.UTF-8" } else { "LC_ALL=C" })
+    stopped.signal(each(:int, :term))
+    expect stopped.wait_for_exit(100ms) == if do_agree { 3 } else { 1 }
+    expect stopped.stdout().contains("stopped before the job ended")
+    finish(500)
+    expect whole.wait_for_exit(100ms) == if do_agree { 0 } else { 1 }
+    expect not whole.stdout().contains("stopped")
+  })
+}
+
+test "a process that may be in the job is a doubt, but doesn't keep a watch going" with scenarios {
+  with_shell(() => {
+    put(77, "stat", "77 (sh) S")
+    watcher = start_command("--watch -t table 500")
+    expect watcher.wait_for_exit(1s) is none
+    finish(500)
+    expect watcher.wait_for_exit(100ms) == 3
+    expect watcher.stdout().count("?[77] can't be read: ") == 1
   })
 }
 

@@ -29,6 +29,7 @@ const kernel_thread_flag = 0x200000
 const kill_signal = 0x100
 
 pub data NoSuchProcess { pid: Int }
+pub data NothingRunning {}
 pub data BadFormat {}
 
 // All of the machine's processes.

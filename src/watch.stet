@@ -1,0 +1,45 @@
+// Looks at a job again and again, until it ends or the watch is told to stop.
+import sockets { SignalQueue }
+import unix
+import ./commands { Table }
+import ./inspection
+import ./jobs { Job }
+import ./looks { Look, Sighting }
+import ./process_tree { Identity, NothingRunning, Roll }
+import ./timelines { Timeline }
+
+const interval = 50ms
+
+// However long a look takes, the next one isn't straight after it. Else two could see a step that's
+// only on its way to a command.
+const shortest_pause = 10ms
+
+pub fn watch_job(known: Table, roots: [Int], stop: SignalQueue) -> Job {
+  // The job may have started this program, which isn't one of its steps.
+  own_pid = unix.Process.pid()
+  var timeline = Timeline.new(Clock.now()), began = Clock.monotonic()
+  var roll = process_tree.first_roll(roots)
+  first = look_at(roll, own_pid)
+  if first.sightings.all((_, sighting) => sighting is :exiting) { fail NothingRunning {} }
+  timeline.add(first, known)
+  loop {
+    pause = max(interval - (Clock.monotonic() - began), shortest_pause)
+    signal = stop.next(wait: pause)
+    began = Clock.monotonic()
+    roll = roll.next()
+    has_ended = roll.members.all(member => member.pid == own_pid)
+    if not has_ended { timeline.add(look_at(roll, own_pid), known) }
+    if signal is not none { return timeline.finish(known, :stopped_watch) }
+    if has_ended { return timeline.finish(known, :whole_watch) }
+  }
+}
+
+fn look_at(roll: Roll, own_pid: Int) -> Look {
+  var sightings = Map<Identity, Sighting>()
+  for process in (roll.members + roll.strays).sorted_by(each => each.pid) {
+    if process.pid == own_pid { continue }
+    if inspection.glimpse(process) is some(sighting) { sightings[process] = sighting }
+  }
+
+  Look { time: Clock.now(), sightings }
+}
