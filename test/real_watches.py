@@ -1,9 +1,12 @@
 #!/usr/bin/env python3
 """Watches real jobs with the built program, $PROGRAM. They mostly sleep, so several run at once."""
+import ctypes
 import os
 import re
+import shlex
 import signal
 import subprocess
+import sys
 import tempfile
 import time
 from concurrent.futures import ThreadPoolExecutor
@@ -174,6 +177,81 @@ def test_an_unknown_step_that_has_finished():
 def test_short_steps():
     for _ in range(5):
         Watch("for i in {1..1000}; do cat a; done").ends_with(0)
+
+
+def python_step(code):
+    """Runs Python under the name of a command that cares about nothing."""
+    code = f"import ctypes, mmap, os, threading, time\n{code}"
+    return f"(PYTHONHOME={sys.base_prefix} exec -a sleep {sys.executable} -c {shlex.quote(code)})"
+
+
+def test_a_step_that_is_slow_to_exit_or_exec():
+    fill = """
+memory = mmap.mmap(-1, 1 << 30)
+memory[::4096] = bytes(1 << 18)
+time.sleep(0.2)
+"""
+    for ending in ["os._exit(0)", "os.execvp('sleep', ['sleep', '0.2'])",
+                   "threading.Thread(target=os._exit, args=[0]).start(); time.sleep(9)",
+                   "threading.Thread(target=time.sleep, args=[9]).start(); os._exit(0)"]:
+        Watch(python_step(fill + ending)).ends_with(0)
+
+
+def test_a_step_that_carries_on_without_its_main_thread():
+    step = python_step("threading.Thread(target=lambda: (time.sleep(1), os._exit(0))).start()\n"
+                       "ctypes.CDLL(None).pthread_exit(0)")
+    assert " can't be read: " in Watch(step).ends_with(3, "UNCERTAIN steps")
+
+
+def test_a_job_can_start_its_own_watch():
+    script = '"$0" --watch -t "$1" $$ & exec >/dev/null; sleep 0.5'
+    run = subprocess.run(["bash", "-c", script, PROGRAM, TABLE], stdin=DEVNULL, stdout=PIPE,
+                         text=True, timeout=60)
+    assert run.stdout.endswith("\nResult: no mismatch among the steps that were seen\n"), run.stdout
+
+
+def test_watches_that_come_and_go_leave_the_job_alone():
+    folder = tempfile.mkdtemp(dir=".")
+    os.mkfifo(f"{folder}/fifo")
+    with open(f"{folder}/fifo", "r+b", buffering=0) as fifo, open(f"{folder}/out", "w") as out:
+        fifo.write(b"waiting in the pipe\n")
+        step = subprocess.Popen([sys.executable, "-c", """if True:
+            import signal, sys
+            signal.pthread_sigmask(signal.SIG_BLOCK, signal.valid_signals())
+            print(flush=True)
+            sys.stdin.read()
+            print(len(signal.sigpending()))"""], stdin=PIPE, stdout=PIPE,
+                                pass_fds=[fifo.fileno(), out.fileno()])
+        step.stdout.readline()
+        libc, all_events = ctypes.CDLL(None), 0xfff
+        with open(libc.inotify_init1(os.O_NONBLOCK | os.O_CLOEXEC), "rb", buffering=0) as events:
+            assert libc.inotify_add_watch(events.fileno(), folder.encode(), all_events) >= 0
+            watchers = [subprocess.Popen([PROGRAM, "--watch", "-t", TABLE, str(step.pid)],
+                                         stdin=DEVNULL, stdout=PIPE) for _ in range(2)]
+            time.sleep(1)
+            for watcher, by in zip(watchers, [signal.SIGINT, signal.SIGTERM]):
+                watcher.send_signal(by)
+                assert STOPPED.encode() in watcher.communicate(timeout=60)[0]
+            assert events.read(4096) is None
+        assert step.communicate(timeout=60)[0] == b"0\n"
+        assert fifo.read(4096) == b"waiting in the pipe\n"
+
+
+def test_memory_does_not_grow_with_the_looks():
+    watch = Watch(python_step("""
+end = time.monotonic() + 8
+while time.monotonic() < end:
+    for mode in "wra":
+        files = [open(f"file{number}", mode) for number in range(200)]
+        time.sleep(0.06)
+        files.clear()"""))
+    sizes = []
+    for _ in range(2):
+        time.sleep(3.5)
+        with open(f"/proc/{watch.watcher.pid}/status") as status:
+            sizes.append(int(re.search(r"VmHWM:\s*(\d+) kB", status.read())[1]))
+    watch.ends_with(0)
+    assert sizes[1] - sizes[0] < 500, sizes
 
 
 tests = [test for name, test in list(globals().items()) if name.startswith("test_")]
