@@ -62,6 +62,17 @@ fn report_error(message: Str) -> u8 {
 }
 
 fn print_report(job: Job) -> u8 {
+  // The exit code is the README's for the job's verdict.
+  claim result == 2 or io.printed() == report.text_of(job, findings.examine(job)).bytes
+  claim if result != 2 {
+    verdict = findings.examine(job).verdict
+    (result == 0) == (verdict == :clean)
+      and (result == 1) == (verdict == :mismatch)
+      and (result == 3) == (verdict == :uncertain)
+  }
+
+  claim result != 2 or io.write_stdout failed _
+
   found = findings.examine(job)
   io.write_stdout(report.text_of(job, found)) catch e {
     return report_error("the report is incomplete: {e.unquoted()}")
@@ -122,13 +133,9 @@ fn main() -> u8 {
   }
 
   // Unless it stops at the command line or an error, it prints the report on the job that it read,
-  // and nothing else. The exit code is the README's for that job's verdict.
-  claim result == 2 or cli.read<Options> failed _ or any print_report(job) returned _ {
-    found = findings.examine(job)
-    io.printed() == report.text_of(job, found).bytes
-      and (result == 0) == (found.verdict == :clean)
-      and (result == 1) == (found.verdict == :mismatch)
-      and (result == 3) == (found.verdict == :uncertain)
+  // and nothing else, and exits with that report's code.
+  claim result == 2 or cli.read<Options> failed _ or any print_report(job) returned code {
+    code == result and io.printed() == report.text_of(job, findings.examine(job)).bytes
   }
 
   claim before print_report(job) {
