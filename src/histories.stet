@@ -65,12 +65,63 @@ pub type History {
 
 pub fn History.new(key: FileKey, name: Str) -> History { History { key, name } }
 
+// 0 if the reader can't get the writer's data, 1 if it may, and 2 if it does.
+spec fn Intake.link(self, writer: End) -> Int {
+  is_sure = @writers.get(writer) else return 0
+  if is_sure { 2 } else { 1 }
+}
+
+spec fn link(intakes: Map<End, Intake>, writer: End, reader: End) -> Int {
+  if intakes.get(reader) is some(intake) { intake.link(writer) } else { 0 }
+}
+
+spec fn is_writing(usage: Usage, writer: End) -> Bool {
+  any each in usage.writers { each.end == writer }
+}
+
 // A look that isn't added is one at which no step had the file open. `is_written_next` says whether
 // a step has it open for writing at the look after this one.
 pub fn History.add(edit self, now: Occasion, usage: Usage, is_written_next: Bool) {
+  // The sources are the writers seen so far, and none is dropped unless the file is found empty.
+  claim every writer: End {
+    has_come = (old @sources).has(writer) or is_writing(usage, writer)
+    @sources.has(writer) == has_come or (has_come and usage.writers.any(each => each.finds_empty))
+  }
+
+  claim every writer: End {
+    every reader: End {
+      (before, after) = (link(old @intakes, writer, reader), link(@intakes, writer, reader))
+      has_come = (old @sources).has(writer) or is_writing(usage, writer)
+      is_reading = usage.readers.has(reader)
+
+      // Data never goes back in time, and a later look never weakens a link.
+      (if has_come and is_reading { after >= before } else { after == before })
+        // No link is missed because the writer came earlier, and a look that sees both is sure.
+        and (not (has_come and is_reading and not (old @intakes).has(reader)) or after > 0)
+        and (not (is_writing(usage, writer) and is_reading) or after == 2)
+    }
+  }
+
   if @key.kind == :file { @judge_modification(now, usage, is_written_next) }
   @add_writers(now, usage)
-  for reader in usage.readers { @add_reader(now.number, usage, reader) }
+  for at, reader in usage.readers {
+    invariant every other: End {
+      @intakes.has(other) == ((old @intakes).has(other) or usage.readers[..at].has(other))
+    }
+
+    invariant every writer: End {
+      every other: End {
+        (before, after) = (link(old @intakes, writer, other), link(@intakes, writer, other))
+        is_done = usage.readers[..at].has(other)
+        (if @sources.has(writer) and is_done { after >= before } else { after == before })
+          and (not (@sources.has(writer) and is_done and not (old @intakes).has(other))
+            or after > 0)
+          and (not (is_writing(usage, writer) and is_done) or after == 2)
+      }
+    }
+
+    @add_reader(now.number, usage, reader)
+  }
 
   // What a second writer does only matters to the readers that come after this look.
   if @key.kind == :file { @overwrite(now, usage) }
@@ -97,6 +148,10 @@ fn History.judge_modification(edit self, now: Occasion, usage: Usage, is_written
 }
 
 fn History.add_writers(edit self, now: Occasion, usage: Usage) {
+  claim every writer: End {
+    @sources.has(writer) == ((old @sources).has(writer) or is_writing(usage, writer))
+  }
+
   for writer in usage.writers {
     opened = if @sources.get(writer.end) is some(source) and source.last == now.number - 1 {
       source.opened
@@ -130,24 +185,61 @@ fn History.overwrite(edit self, now: Occasion, usage: Usage) {
 }
 
 fn History.add_reader(edit self, look: Int, usage: Usage, reader: End) {
+  claim every other: End {
+    @intakes.has(other) == ((old @intakes).has(other) or other == reader)
+  }
+
+  claim every writer: End {
+    every other: End {
+      (before, after) = (link(old @intakes, writer, other), link(@intakes, writer, other))
+      if other != reader {
+        after == before
+      } else if is_writing(usage, writer) {
+        after == 2
+      } else if @sources.has(writer) {
+        after >= before and ((old @intakes).has(reader) or after > 0)
+      } else {
+        after == before
+      }
+    }
+  }
+
   has_just_opened = @intakes.get(reader)?.last != look - 1
   edit intake = @intakes.get_or_insert_by(reader, () => Intake { name: @name, last: look })
   intake.last = look
   if has_just_opened {
-    for writer, source in @sources {
-      is_sure = @key.kind == :file and source.last >= @overwritten_at
-      intake.writers[writer] = is_sure or (intake.writers.get(writer) else false)
-    }
-
+    // Another reader may have taken what was in a pipe.
+    intake.link_earlier(
+      @sources,
+      sure_from: if @key.kind == :file { @overwritten_at } else { look },
+    )
     has_writer = @has_unseen_data or @sources.any((writer, _) => accounts_for(writer, reader))
     if not has_writer { intake.came_first = true }
   }
 
   if @has_unseen_data { intake.gets_unseen_data = true }
-  for writer in usage.writers {
-    intake.writers[writer.end] = true
-    if accounts_for(writer.end, reader) { intake.met_writer = true }
+  if usage.writers.any(writer => accounts_for(writer.end, reader)) { intake.met_writer = true }
+  intake.link_present(usage)
+}
+
+// A writer's data is only sure to be there if it was last seen at the look `sure_from`, or later.
+fn Intake.link_earlier(edit self, sources: Map<End, Source>, sure_from: Int) {
+  claim every writer: End {
+    before = (old self).link(writer)
+    if sources.has(writer) { @link(writer) >= max(before, 1) } else { @link(writer) == before }
   }
+
+  for writer, source in sources {
+    @writers[writer] = source.last >= sure_from or (@writers.get(writer) else false)
+  }
+}
+
+fn Intake.link_present(edit self, usage: Usage) {
+  claim every writer: End {
+    @link(writer) == if is_writing(usage, writer) { 2 } else { (old self).link(writer) }
+  }
+
+  for writer in usage.writers { @writers[writer.end] = true }
 }
 
 // A descriptor that's open for both doesn't account for what it reads.

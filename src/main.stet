@@ -82,6 +82,8 @@ fn print_report(job: Job) -> u8 {
 }
 
 fn check(options: Options) -> u8 {
+  claim if options.watch { read_job never called } else { watch.watch_job never called }
+
   known = commands.parse(io.read_text(options.commands.path()))
   roots = options.pids.map(pid => Int(pid))
   if not options.watch { return print_report(read_job(known, roots)) }

@@ -37,6 +37,8 @@ pub fn Timeline.add(edit self, take look: Look, known: Table) {
 }
 
 pub fn Timeline.finish(take self, known: Table, coverage: Coverage) -> Job {
+  claim result.coverage == coverage
+
   if @latest.take() is some(last) { @waiting.push(@cast.take_in(last, none, known)) }
   while not @waiting.is_empty() { @record_next() }
   channels = @histories.map((_, history) => history.channels()).join([])

@@ -15,6 +15,16 @@ const interval = 50ms
 const shortest_pause = 10ms
 
 pub fn watch_job(known: Table, roots: [Int], stop: SignalQueue) -> Job {
+  // A watch counts as stopped unless no signal came, and the last roll had only this program on it.
+  claim fails
+    or result.coverage == :stopped_watch
+    or (result.coverage == :whole_watch
+      and last SignalQueue.next returned none
+      and last Roll.next returned roll
+      and any unix.Process.pid() returned own {
+        every member in roll.members { member.pid == own }
+      })
+
   // The job may have started this program, which isn't one of its steps.
   own_pid = unix.Process.pid()
   var timeline = Timeline.new(Clock.now()), began = Clock.monotonic()
