@@ -245,34 +245,78 @@ fn Intake.link_present(edit self, usage: Usage) {
 // A descriptor that's open for both doesn't account for what it reads.
 fn accounts_for(writer: End, reader: End) -> Bool { writer != reader and not writer.may_be_idle }
 
+// What the readers in one channel have in common.
+data Supply { name: Text, writers: List<End> = [], outside: Outside? = none }
+
+fn Intake.supply(self) -> Supply {
+  claim result.has_all_of(self)
+  claim every end in result.writers {
+    any writer, is_sure in @writers { stands_for(end, writer, is_sure) }
+  }
+
+  writers = @writers.map((writer, is_sure) => End { ..writer, may_be_lost: not is_sure })
+  Supply { name: @name, writers }
+}
+
+spec fn stands_for(end: End, writer: End, is_sure: Bool) -> Bool {
+  end == End { ..writer, may_be_lost: not is_sure }
+}
+
+spec fn are_linked(intakes: Map<End, Intake>, writers: [End], reader: End) -> Bool {
+  intakes.get(reader) is some(intake) and every end in writers {
+    any writer, is_sure in intake.writers { stands_for(end, writer, is_sure) }
+  }
+}
+
+spec fn Supply.has_all_of(self, intake: Intake) -> Bool {
+  every writer, is_sure in intake.writers { @writers.any(end => stands_for(end, writer, is_sure)) }
+}
+
 // Readers share a channel only if they have the same writers, so that no route joins a pair that
 // shared no data. What comes from outside has channels of its own.
 pub fn History.channels(self) -> List<Channel> {
+  // A channel joins a writer to a reader just if they're linked.
+  claim every channel in result {
+    every reader in channel.readers { are_linked(@intakes, channel.writers, reader) }
+  }
+
+  claim every reader, intake in @intakes {
+    every writer, is_sure in intake.writers {
+      any channel in result {
+        channel.readers.has(reader) and channel.writers.any(end => stands_for(end, writer, is_sure))
+      }
+    }
+  }
+
   // A step may open a pipe again by another number, as by /dev/fd/63, after its writer has gone.
   fed_steps = Set.of(@intakes.filter_map((reader, intake) => {
     if intake.met_writer { reader.step } else { none }
   }))
 
-  var groups = Map<(Text, List<End>, Outside?), List<End>>()
+  var groups = Map<Supply, List<End>>()
   for reader, intake in @intakes {
-    writers = intake.writers.map((writer, is_sure) => End { ..writer, may_be_lost: not is_sure })
-    if not writers.is_empty() {
-      groups.get_or_insert((intake.name, writers, none), []).push(reader)
+    invariant every supply, readers in groups {
+      every each in readers { are_linked(@intakes, supply.writers, each) }
     }
 
+    invariant every done, taken in @intakes {
+      _rest.has(done)
+        or taken.writers.is_empty()
+        or any supply, readers in groups { readers.has(done) and supply.has_all_of(taken) }
+    }
+
+    name = intake.name
+    if not intake.writers.is_empty() { groups.get_or_insert(intake.supply(), []).push(reader) }
     if @key.kind == :file and intake.came_first {
-      groups.get_or_insert((intake.name, [], :input_file), []).push(reader)
+      groups.get_or_insert(Supply { name, outside: :input_file }, []).push(reader)
     }
 
     if intake.gets_unseen_data or (@key.kind != :file and not fed_steps.has(reader.step)) {
-      groups.get_or_insert((intake.name, [], :unseen_writer), []).push(reader)
+      groups.get_or_insert(Supply { name, outside: :unseen_writer }, []).push(reader)
     }
   }
 
-  var channels = List<Channel>()
-  for ((name, writers, outside), readers) in groups.into_list() {
-    channels.push(Channel { file: @key.id, name, kind: @key.kind, writers, readers, outside })
-  }
-
-  channels
+  groups.map((Supply { name, writers, outside }, readers) => {
+    Channel { file: @key.id, name, kind: @key.kind, writers, readers, outside }
+  })
 }
