@@ -1,7 +1,10 @@
 // Works out whose data each reader of one file or pipe gets, over the looks of a watch. It keeps a
-// record for each descriptor and each pair that shares data, and none for a look.
+// record for each descriptor, and none for a look.
+part history_channels
+
 import ./jobs { Channel, End, Kind, Outside }
 import ./looks { FileKey, Usage }
+import ./runs { Run, Runs }
 
 // Where a look comes among the others. One before the first counts as the watch's start, and one
 // after the last as the last.
@@ -23,7 +26,7 @@ fn Span.has(self, time: Moment) -> Bool { @after < time <= @until }
 // The times that have this look among the two before them, or the two after.
 fn Occasion.nearby(self) -> Span { Span { after: @two_back, until: @two_ahead } }
 
-// A writer whose data may still be there.
+// What's known of a writer.
 data Source {
   // The first and the last look of its latest spell with the file open.
   opened: Int,
@@ -37,8 +40,9 @@ data Intake {
   name: Text,
   // The last look at which it had the file open.
   last: Int,
-  // The writers whose data it may get, and whether it's sure to.
-  writers: Map<End, Bool> = Map(),
+  // The numbers of the writers whose data it gets, and of those whose data it only may get.
+  sure: Runs = Runs.new(),
+  doubtful: Runs = Runs.new(),
   // It opened the file before that had any writer.
   came_first: Bool = false,
   // One look saw it together with a writer.
@@ -49,9 +53,12 @@ data Intake {
 pub type History {
   key: FileKey,
   name: Text,
+  // A writer's number is its position here.
   sources: Map<End, Source> = Map(),
-  // A writer that was last seen before this look may have been overwritten.
+  // A writer's data may be gone if it was last seen before the first of these looks, and is gone if
+  // that was before the second.
   overwritten_at: Int = 0,
+  erased_at: Int = 0,
   intakes: Map<End, Intake> = Map(),
   // The modification times that the latest spell of writing accounts for.
   written: Span? = none,
@@ -65,40 +72,73 @@ pub type History {
 
 pub fn History.new(key: FileKey, name: Str) -> History { History { key, name } }
 
-// 0 if the reader can't get the writer's data, 1 if it may, and 2 if it does.
-spec fn Intake.link(self, writer: End) -> Int {
-  is_sure = @writers.get(writer) else return 0
-  if is_sure { 2 } else { 1 }
+// 0 if the reader can't get this writer's data, 1 if it may, and 2 if it does.
+spec fn Intake.link(self, number: Int) -> Int {
+  if @sure.has(number) { 2 } else if @doubtful.has(number) { 1 } else { 0 }
 }
 
-spec fn link(intakes: Map<End, Intake>, writer: End, reader: End) -> Int {
-  if intakes.get(reader) is some(intake) { intake.link(writer) } else { 0 }
+spec fn link(intakes: Map<End, Intake>, number: Int, reader: End) -> Int {
+  if intakes.get(reader) is some(intake) { intake.link(number) } else { 0 }
 }
 
-spec fn is_writing(usage: Usage, writer: End) -> Bool {
-  any each in usage.writers { each.end == writer }
+spec fn is_writing(sources: Map<End, Source>, usage: Usage, number: Int) -> Bool {
+  any writer in usage.writers { sources.position(writer.end) == number }
+}
+
+// Each writer keeps its number, and the new numbers are just those of this look's new writers.
+spec fn only_gains_writers(
+  before: Map<End, Source>,
+  after: Map<End, Source>,
+  usage: Usage,
+) -> Bool {
+  every writer: End {
+    if before.has(writer) {
+      after.position(writer) == before.position(writer)
+    } else {
+      after.has(writer) == any each in usage.writers { each.end == writer }
+    }
+  }
+}
+
+// The writer has been seen, and the file hasn't been found empty after it.
+spec fn is_left(sources: Map<End, Source>, erased_at: Int, number: Int) -> Bool {
+  0 <= number < sources.size and sources.value_at(number).last >= erased_at
+}
+
+// What a look does to the link from a writer to a reader that has the file open.
+spec fn History.may_relink(
+  self,
+  usage: Usage,
+  number: Int,
+  reader: End,
+  before: Map<End, Intake>,
+  erased_at: Int,
+) -> Bool {
+  (was, now) = (link(before, number, reader), link(@intakes, number, reader))
+  if is_writing(@sources, usage, number) {
+    now == 2
+  } else if is_left(@sources, erased_at, number) {
+    now >= was and (before.has(reader) or now > 0)
+  } else {
+    now == was
+  }
 }
 
 // A look that isn't added is one at which no step had the file open. `is_written_next` says whether
 // a step has it open for writing at the look after this one.
 pub fn History.add(edit self, now: Occasion, usage: Usage, is_written_next: Bool) {
-  // The sources are the writers seen so far, and none is dropped unless the file is found empty.
-  claim every writer: End {
-    has_come = (old @sources).has(writer) or is_writing(usage, writer)
-    @sources.has(writer) == has_come or (has_come and usage.writers.any(each => each.finds_empty))
-  }
+  claim only_gains_writers(old @sources, @sources, usage)
+  claim @erased_at == old @erased_at or usage.writers.any(writer => writer.finds_empty)
 
-  claim every writer: End {
+  // A reader gains nothing unless it has the file open, so data never goes back in time. If it has,
+  // it's sure of this look's writers, and if it's new, it misses no earlier one that's left.
+  claim every number: Int {
     every reader: End {
-      (before, after) = (link(old @intakes, writer, reader), link(@intakes, writer, reader))
-      has_come = (old @sources).has(writer) or is_writing(usage, writer)
-      is_reading = usage.readers.has(reader)
-
-      // Data never goes back in time, and a later look never weakens a link.
-      (if has_come and is_reading { after >= before } else { after == before })
-        // No link is missed because the writer came earlier, and a look that sees both is sure.
-        and (not (has_come and is_reading and not (old @intakes).has(reader)) or after > 0)
-        and (not (is_writing(usage, writer) and is_reading) or after == 2)
+      if usage.readers.has(reader) {
+        @may_relink(usage, number, reader, old @intakes, old @erased_at)
+      } else {
+        link(@intakes, number, reader) == link(old @intakes, number, reader)
+      }
     }
   }
 
@@ -109,14 +149,13 @@ pub fn History.add(edit self, now: Occasion, usage: Usage, is_written_next: Bool
       @intakes.has(other) == ((old @intakes).has(other) or usage.readers[..at].has(other))
     }
 
-    invariant every writer: End {
+    invariant every number: Int {
       every other: End {
-        (before, after) = (link(old @intakes, writer, other), link(@intakes, writer, other))
-        is_done = usage.readers[..at].has(other)
-        (if @sources.has(writer) and is_done { after >= before } else { after == before })
-          and (not (@sources.has(writer) and is_done and not (old @intakes).has(other))
-            or after > 0)
-          and (not (is_writing(usage, writer) and is_done) or after == 2)
+        if usage.readers[..at].has(other) {
+          @may_relink(usage, number, other, old @intakes, old @erased_at)
+        } else {
+          link(@intakes, number, other) == link(old @intakes, number, other)
+        }
       }
     }
 
@@ -148,9 +187,7 @@ fn History.judge_modification(edit self, now: Occasion, usage: Usage, is_written
 }
 
 fn History.add_writers(edit self, now: Occasion, usage: Usage) {
-  claim every writer: End {
-    @sources.has(writer) == ((old @sources).has(writer) or is_writing(usage, writer))
-  }
+  claim only_gains_writers(old @sources, @sources, usage)
 
   for writer in usage.writers {
     opened = if @sources.get(writer.end) is some(source) and source.last == now.number - 1 {
@@ -177,7 +214,7 @@ fn History.overwrite(edit self, now: Occasion, usage: Usage) {
     opened = @sources[writer.end].opened
     if not writer.appends { @overwritten_at = max(@overwritten_at, opened) }
     if writer.finds_empty {
-      @sources.retain((_, source) => source.last >= opened)
+      @erased_at = max(@erased_at, opened)
       @has_unseen_data = false
       @emptied = now.time
     }
@@ -189,18 +226,9 @@ fn History.add_reader(edit self, look: Int, usage: Usage, reader: End) {
     @intakes.has(other) == ((old @intakes).has(other) or other == reader)
   }
 
-  claim every writer: End {
-    every other: End {
-      (before, after) = (link(old @intakes, writer, other), link(@intakes, writer, other))
-      if other != reader {
-        after == before
-      } else if is_writing(usage, writer) {
-        after == 2
-      } else if @sources.has(writer) {
-        after >= before and ((old @intakes).has(reader) or after > 0)
-      } else {
-        after == before
-      }
+  claim every number: Int {
+    @may_relink(usage, number, reader, old @intakes, @erased_at) and every other: End {
+      other == reader or link(@intakes, number, other) == link(old @intakes, number, other)
     }
   }
 
@@ -209,114 +237,44 @@ fn History.add_reader(edit self, look: Int, usage: Usage, reader: End) {
   intake.last = look
   if has_just_opened {
     // Another reader may have taken what was in a pipe.
-    intake.link_earlier(
-      @sources,
-      sure_from: if @key.kind == :file { @overwritten_at } else { look },
-    )
+    sure_from = if @key.kind == :file { @overwritten_at } else { look }
+    intake.link_earlier(@sources, @erased_at, sure_from)
     has_writer = @has_unseen_data or @sources.any((writer, _) => accounts_for(writer, reader))
     if not has_writer { intake.came_first = true }
   }
 
   if @has_unseen_data { intake.gets_unseen_data = true }
   if usage.writers.any(writer => accounts_for(writer.end, reader)) { intake.met_writer = true }
-  intake.link_present(usage)
+  intake.link_present(@sources, usage)
 }
 
 // A writer's data is only sure to be there if it was last seen at the look `sure_from`, or later.
-fn Intake.link_earlier(edit self, sources: Map<End, Source>, sure_from: Int) {
-  claim every writer: End {
-    before = (old self).link(writer)
-    if sources.has(writer) { @link(writer) >= max(before, 1) } else { @link(writer) == before }
+fn Intake.link_earlier(edit self, sources: Map<End, Source>, erased_at: Int, sure_from: Int) {
+  claim every number: Int {
+    was = (old self).link(number)
+    if is_left(sources, erased_at, number) {
+      @link(number) >= max(was, 1)
+    } else {
+      @link(number) == was
+    }
   }
 
-  for writer, source in sources {
-    @writers[writer] = source.last >= sure_from or (@writers.get(writer) else false)
+  for number in 0..sources.size {
+    last = sources.value_at(number).last
+    if last < erased_at { continue }
+    if last >= sure_from { @sure.add(number) } else { @doubtful.add(number) }
   }
 }
 
-fn Intake.link_present(edit self, usage: Usage) {
-  claim every writer: End {
-    @link(writer) == if is_writing(usage, writer) { 2 } else { (old self).link(writer) }
+fn Intake.link_present(edit self, sources: Map<End, Source>, usage: Usage) {
+  claim every number: Int {
+    @link(number) == if is_writing(sources, usage, number) { 2 } else { (old self).link(number) }
   }
 
-  for writer in usage.writers { @writers[writer.end] = true }
+  for writer in usage.writers {
+    @sure.add(sources.position(writer.end) else panic("a look's writers are added first"))
+  }
 }
 
 // A descriptor that's open for both doesn't account for what it reads.
 fn accounts_for(writer: End, reader: End) -> Bool { writer != reader and not writer.may_be_idle }
-
-// What the readers in one channel have in common.
-data Supply { name: Text, writers: List<End> = [], outside: Outside? = none }
-
-fn Intake.supply(self) -> Supply {
-  claim result.has_all_of(self)
-  claim every end in result.writers {
-    any writer, is_sure in @writers { stands_for(end, writer, is_sure) }
-  }
-
-  writers = @writers.map((writer, is_sure) => End { ..writer, may_be_lost: not is_sure })
-  Supply { name: @name, writers }
-}
-
-spec fn stands_for(end: End, writer: End, is_sure: Bool) -> Bool {
-  end == End { ..writer, may_be_lost: not is_sure }
-}
-
-spec fn are_linked(intakes: Map<End, Intake>, writers: [End], reader: End) -> Bool {
-  intakes.get(reader) is some(intake) and every end in writers {
-    any writer, is_sure in intake.writers { stands_for(end, writer, is_sure) }
-  }
-}
-
-spec fn Supply.has_all_of(self, intake: Intake) -> Bool {
-  every writer, is_sure in intake.writers { @writers.any(end => stands_for(end, writer, is_sure)) }
-}
-
-// Readers share a channel only if they have the same writers, so that no route joins a pair that
-// shared no data. What comes from outside has channels of its own.
-pub fn History.channels(self) -> List<Channel> {
-  // A channel joins a writer to a reader just if they're linked.
-  claim every channel in result {
-    every reader in channel.readers { are_linked(@intakes, channel.writers, reader) }
-  }
-
-  claim every reader, intake in @intakes {
-    every writer, is_sure in intake.writers {
-      any channel in result {
-        channel.readers.has(reader) and channel.writers.any(end => stands_for(end, writer, is_sure))
-      }
-    }
-  }
-
-  // A step may open a pipe again by another number, as by /dev/fd/63, after its writer has gone.
-  fed_steps = Set.of(@intakes.filter_map((reader, intake) => {
-    if intake.met_writer { reader.step } else { none }
-  }))
-
-  var groups = Map<Supply, List<End>>()
-  for reader, intake in @intakes {
-    invariant every supply, readers in groups {
-      every each in readers { are_linked(@intakes, supply.writers, each) }
-    }
-
-    invariant every done, taken in @intakes {
-      _rest.has(done)
-        or taken.writers.is_empty()
-        or any supply, readers in groups { readers.has(done) and supply.has_all_of(taken) }
-    }
-
-    name = intake.name
-    if not intake.writers.is_empty() { groups.get_or_insert(intake.supply(), []).push(reader) }
-    if @key.kind == :file and intake.came_first {
-      groups.get_or_insert(Supply { name, outside: :input_file }, []).push(reader)
-    }
-
-    if intake.gets_unseen_data or (@key.kind != :file and not fed_steps.has(reader.step)) {
-      groups.get_or_insert(Supply { name, outside: :unseen_writer }, []).push(reader)
-    }
-  }
-
-  groups.map((Supply { name, writers, outside }, readers) => {
-    Channel { file: @key.id, name, kind: @key.kind, writers, readers, outside }
-  })
-}

@@ -145,6 +145,28 @@ test "a time that a step accounted for isn't judged again by a later writer" {
   expect outline([[sort], [], [], [], [], [], [later[0]], [later[1]]]) == ["mismatch 1 9"]
 }
 
+test "steps that each read what all before them wrote aren't listed for each pair" {
+  appending = Descriptor { ..file, appends: true }
+  looks = List<List<Process>>.filled_by(2000, at => {
+    setting = if at == 700 { "sv" } else { "C" }
+    is_writer = at % 2 == 0
+    [
+      if is_writer {
+        process(at, "sort", setting, [appending])
+      } else {
+        Process { ..join, pid: at }
+      },
+    ]
+  })
+
+  job = watched(looks)
+  pairs = 1000 * 1001 / 2
+  expect job.channels.sum(channel => channel.writers.size * channel.readers.size) == pairs
+  expect job.channels.sum(channel => channel.writers.size + channel.readers.size) < pairs / 10
+  expect findings.examine(job).mismatches.map(trace => (Int(trace.source()), Int(trace.consumer())))
+    == List.filled_by(650, at => (700, 701 + 2 * at))
+}
+
 const piped_sort = process(1, "sort", "sv", [writes(1, 7)])
 const piped_join = process(9, "join", "C", [reads(0, 7)])
 
