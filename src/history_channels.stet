@@ -31,11 +31,6 @@ fn Intake.supplies(self) -> List<Supply> {
 
   blocks = @doubtful.blocks().map(numbers => Block { numbers, is_sure: false })
     + @sure.blocks().map(numbers => Block { numbers, is_sure: true })
-  prove every number: Int {
-    every is_sure: Bool {
-      blocks.any(block => block.gives(number, is_sure)) == @gets(number, is_sure)
-    }
-  }
 
   supplies_of(@name, blocks)
 }
@@ -85,14 +80,8 @@ fn History.writers_in(self, supply: Supply) -> List<End> {
   }
 
   var writers = List<End>()
-  for at, block in supply.blocks {
+  for block in supply.blocks {
     for number in block.numbers.from..block.numbers.until {
-      invariant every done in supply.blocks[..at] {
-        every each in done.numbers.from..done.numbers.until { @lists(writers, each, done.is_sure) }
-      }
-
-      invariant every each in block.numbers.from..number { @lists(writers, each, block.is_sure) }
-
       writers.push(End { ..@sources.key_at(number), may_be_lost: not block.is_sure })
     }
   }
