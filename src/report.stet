@@ -52,9 +52,12 @@ fn steps_section(job: Job) -> Text {
 
 fn connections_section(job: Job) -> Text {
   shared = job.channels.filter(channel => joins_steps(channel))
-  section("Connections", shared.map(channel => {
+  lines = shared.map(channel => {
     "{names_at(job, channel.writers)} -> {channel.name} -> {names_at(job, channel.readers)}"
-  }))
+  })
+
+  // In a watch, a step that opens a file twice may be in two of its channels.
+  section("Connections", Set.of(lines).keys())
 }
 
 fn joins_steps(channel: Channel) -> Bool {
@@ -114,7 +117,8 @@ fn channel_line(job: Job, trace: Trace, at: Size) -> Text {
 }
 
 fn descriptor_of(ends: [End], step: Size) -> Text {
-  own = ends.filter(end => end.step == step)
+  // A shell's input is its lowest descriptor, which a watch may have seen last.
+  own = ends.filter(end => end.step == step).sorted_by(end => end.descriptor)
   end = own.first_where(end => end.is_certain()) else own[0]
   var text = "fd {end.descriptor}"
   if end.may_be_idle { text.add(" (inherited, and may be unused)") }

@@ -186,6 +186,16 @@ test "a reader that has met a writer may open the pipe again without one" {
   expect outline([[piped_sort, piped_join], [again]]) == ["mismatch 1 9"]
 }
 
+test "a step that opens a pipe twice is listed once, and a shell is traced by its standard input" {
+  shell = process(2, "bash", "C", [reads(0, 7), writes(1, 8), reads(63, 7)])
+  early = Process { ..shell, descriptors: [reads(63, 7)] }
+  late = process(9, "join", "C", [reads(0, 8)])
+  job = watched([[piped_sort, early], each([piped_sort, shell, late], [shell, late])])
+  text = report.text_of(job, findings.examine(job))
+  expect text.count("sort[1] -> pipe:[7] -> bash[2]\n") == 1
+  expect text.contains(" -> pipe:[7] -> fd 0\n  bash[2] may preserve it\n")
+}
+
 test "a named pipe that reuses a file's inode isn't taken for it" {
   expect outline([[sort], [piped_join]]) == ["unseen 9"]
 }
