@@ -5,7 +5,8 @@
   since a look can't tell. So `{ sort a; sleep 1; } > f; join f b` gives only a possible mismatch.
 - Should data be kept from going back in time inside a step? For now rule 14 is about each file or
   pipe on a trace, since a step's roles apply to all that it ever had open. So a trace may enter a
-  step by a file that it opened late, and leave by one that it had closed by then.
+  step by a file that it opened late, and leave by one that it had written before then. If that step
+  both reads and writes one file, the trace may even pass through that file twice.
 
 ## Rules that must always hold
 1. A step's locale comes from LC_ALL, or else the category's own variable, or else LANG, or else is
@@ -34,10 +35,11 @@
 15. A watch that's stopped before the job ends is never clean.
 
 ## Other rules
-- A file that a step depends on, and that no running step writes, is listed as "not checked" and
-  leaves the result alone. A pipe or a socket whose writer can't be seen makes it uncertain.
-- A writer that has finished or is outside the job is missed while a step of the job has the same
-  pipe open for writing. So `(sort f; sleep 9) | join` is clean once sort has finished. Such a pipe
+- At one look, a file that a step depends on, and that no running step writes, is listed as "not
+  checked" and leaves the result alone. A pipe or a socket whose writer can't be seen makes it
+  uncertain.
+- A writer that no look has seen is missed while a step of the job has the same pipe open for
+  writing. So one look calls `(sort f; sleep 9) | join` clean once sort has finished. Such a pipe
   doesn't count as one whose writer can't be seen, in rule 10 or elsewhere.
 - Standard error and an inherited standard input can give a certain mismatch. So
   `sort | while read l; do join a b; done` is one if their locales differ.
@@ -102,5 +104,6 @@
   step still has it open.
 - A modification time in the future counts once the watch gets there. One that's set back to before
   the file's latest spell of writing counts as a writer that can't be seen.
+- Where a reader has 64 writers or more, its connections may be split over several lines.
 - A file is shown by the name that it had when it was last opened for writing before its reader
   came, so `sort a > f; mv f g; join g b` is traced through `f`.

@@ -27,10 +27,55 @@ The report lists the steps with their settings, then the connections, and then w
 
 | Exit code | Result |
 |-|-|
-| 0 | No mismatch among the running steps |
+| 0 | No mismatch among the running steps, or for a watch, the steps that were seen |
 | 1 | At least one mismatch |
 | 2 | An error, such as a bad table or a pid that isn't there |
-| 3 | Uncertain: a command is unknown, a process can't be read, or a mismatch can't be ruled out |
+| 3 | Uncertain: a command is unknown, a process can't be read, a mismatch can't be ruled out, or a watch was stopped |
+
+## Watching a job from start to end
+
+One look never sees two steps that run in turn, as in `sort ledger > f; join f bank`. For such a
+job, start a watch straight after it:
+
+    ./nightly.sh &
+    tmp/main --watch --table commands.table $!
+
+It looks about 20 times a second until none of the job's processes is left, and then prints one
+report. SIGINT or SIGTERM stops it early and leaves the job running. The report then says that it
+was stopped before the job ended, and the result is never clean. Don't pipe the report into one of
+the job's own processes, since each would wait for the other.
+
+- **The job.** A process that's been seen in the job stays in it, with its descendants, even after
+  its parent exits.
+- **Steps** are listed in the order first seen. A process begins a new one when its command line or
+  environment changes, so two may have one pid. A step that only one look saw is left out if another
+  replaces it, as with `env`. A step's roles apply to everything that it was ever seen holding open.
+- **A file,** even if renamed, carries data from a writer to each reader that has it open at the
+  same look or a later one. Say that a writer has closed it, and a second one opens it before the
+  reader does. If a look before the reader comes finds it empty, with the second writer holding it,
+  the first one's data is gone. Otherwise its route stands if the second appends, and is only
+  possible if it doesn't.
+- **A file has a writer that can't be seen** if it was modified during the watch, and no step had it
+  open for writing at the two looks before that or the two after. That writer doesn't append. If its
+  data may reach a step that's known to depend on it, the job is uncertain. A file that's read
+  before it has any writer is listed as "not checked".
+- **A pipe** connects a writer and a reader that any one look sees together. A writer that had
+  closed it earlier gives only a possible route. A reader that's never seen together with a writer
+  has one that can't be seen.
+
+A watch has these limits:
+- What happens wholly between two looks is missed: a short step, a file that's only open for a
+  moment, or a child whose parent exits before a look has seen it.
+- A seen writer can hide an unseen one, by having the file or pipe open near the same time, or by
+  changing the file again before a look has seen its modification time.
+- A new file that reuses a deleted one's inode is taken for it.
+- Modification times are trusted. An unseen writer that sets an old one, as `cp -p` may, is missed.
+  A clock that jumps, or a disk whose times are coarse or come from another machine, can hide a
+  writer or make one up. A file in /proc may seem to have just been modified.
+- A look reads one process after another, so a file that one closes just as another opens it may
+  seem to be shared. Looks are slower than 20 a second in a job with hundreds of processes at once.
+- Its memory doesn't grow with the number of looks, but it keeps a few kilobytes for each step, and
+  a record of each file and pipe.
 
 ## The table
 
@@ -105,14 +150,15 @@ These rules have limits:
 
 ## What it can't see
 
-It takes one look at the job, and may call it clean though it has missed:
+Without `--watch` it takes one look at the job, and may call it clean though it has missed:
 - Steps that have finished or haven't started, and files that aren't open just then.
 - Steps whose parent has exited, as in `(sort | join &)`, unless you give their pids too.
 - A writer that's outside the job or has finished, if a step in the job also has the pipe or file
   open for writing, even a shell or a `sleep`.
 - Settings that a program changes after it starts, unless its row says `utc`.
 
-A file that a step depends on and no running step writes is listed as "not checked".
+A file that a step depends on and no running step writes is listed as "not checked". What follows
+holds for a watch too, and it also misses settings that a program changes.
 
 An open descriptor is taken to carry data, and a step's roles apply to all of its inputs and
 outputs. So a MISMATCH may be traced through standard error, or a standard input that's never read.
@@ -129,32 +175,42 @@ Proved, given what was read from /proc and the table, and within the limits abov
   then LANG, and otherwise are C. Empty variables are ignored.
 - A command gets a row's roles just if it matches that row and can't match any above it, by the
   rules for words and options above. If the first row that it may match is in doubt, it's unknown.
-- Each process is one step, with the row for its own command line, or with none if its name is
-  marked as a possible title. Steps are connected just where they have the same file open, and no
-  descriptor is lost or made up. Its direction, and whether it may be unused, follow the rules in
-  NOTES.md.
+- At one look, each process is one step, with the row for its own command line, or with none if its
+  name is marked as a possible title. Steps are connected just where they have the same file open,
+  and no descriptor is lost or made up. Its direction, and whether it may be unused, follow the
+  rules in NOTES.md.
+- As a watch adds a look to a file's or a pipe's record, a reader only gains a writer if it has the
+  file open at that look, and the writer has been seen by then. So no data goes back in time. A
+  reader is sure of each writer that it's seen with. When it's first seen, it gains every earlier
+  writer whose data isn't marked as gone. No later look takes one away, and the connections made
+  from that record join just those writers and readers.
 - A step whose row says `utc` is compared as UTC, whatever its own zone is.
 - Every mismatch is found, and nothing else is called one. Each has a real route from its producer
   to its consumer, through steps that preserve the convention. None has a step that relays, an
-  unknown command or a descriptor that may be unused on its route.
+  unknown command, a descriptor that may be unused or data that's marked as maybe gone on its route.
 - Every other mismatch that can't be ruled out is found as a possible one, with a route that data
   may take, and nothing else is. That includes a difference that may pass through a shell, or any
   step that relays.
-- Every socket, and every pipe or file that no step is known to have open for writing, is found if
-  its data may reach a step that's known to depend on it, and not otherwise. That includes a
-  shell's standard input, but none of its other inputs.
-- The verdict is clean just if there's no mismatch, certain or possible, no such pipe or socket, no
-  unknown command and no process that's marked as unreadable.
+- Whatever is marked as having an unseen writer, or as not checked, is found if its data may reach a
+  step that's known to depend on it, and not otherwise. That includes a shell's standard input, but
+  none of its other inputs. At one look, the marks are on every socket, and every pipe or file that
+  no step is known to have open for writing.
+- The verdict is clean just if there's no mismatch, certain or possible, no such unseen writer, no
+  unknown command, no process that's marked as unreadable, and no watch that was stopped.
 
 Proved of the whole program:
-- A process that's found to be in the job is a step, unless it's this program or its status says
-  that it's gone or has finished. If every try at reading it fails, it's marked as unreadable.
+- At one look, a process that's found to be in the job is a step, unless it's this program or its
+  status says that it's gone or has finished. If every try at reading it fails, it's marked as
+  unreadable.
+- A watch counts as stopped unless its last wait ended without a signal, and it then found none of
+  the job's processes left.
 - Unless it stops at the command line or exits with 2, it prints just the report on the job that it
-  read, and exits with the code for that job's verdict. The report's words are only tested.
+  read or watched, and exits with the code for that job's verdict. The report's words are only
+  tested.
 - It changes no file, sends no signal, runs no program, and doesn't use the network or its standard
-  input. The only files that it reads are the table that you name; a process's `stat`, `cmdline`,
-  `environ` and `fdinfo` in /proc; and regular files that aren't empty, for time zones. If a zone
-  file is swapped for a pipe just then, the pipe may be opened, but isn't read.
+  input. The only files that it reads are the table that you name; a process's or a thread's `stat`,
+  `cmdline`, `environ` and `fdinfo` in /proc; and regular files that aren't empty, for time zones.
+  If a zone file is swapped for a pipe just then, the pipe may be opened, but isn't read.
 
 The proofs are about runs that end, and don't rule out a crash. Indexes and sums that the compiler
 can't prove safe are checked at run time.
@@ -162,14 +218,19 @@ can't prove safe are checked at run time.
 Only tested:
 - Finding the job's processes, and making sense of their files in /proc, including their variables
   and the kind and direction of each descriptor.
+- In a watch: which processes are in the job or are only exiting, where a step begins and which are
+  left out, and that each look reaches the records of its files, in order. Also which earlier
+  writers are certain, possible or gone, what a reader gains by opening a file again, which writers
+  can't be seen, which files are "not checked", and that memory doesn't grow with the looks.
 - That a name with a blank is marked as a possible title, and nothing after the blank is shown.
 - Reading the table, and the supplied table's rows.
 - What locale names and time zones mean.
 - That each producer and consumer get just one trace, along a shortest route.
 - That the report prints every finding, with the right steps, settings and descriptors.
 
-The tests use a made-up /proc, real processes that are watched for opened files and signals, and a
-plain model of the rules. They generate jobs, process trees, environments, titles, rows and
-spellings of options, and read the reports on generated jobs back line by line. The rows for wc, and
-for date with a file, are held against the real commands. A process that belongs to another user or
-is in a container is only simulated.
+The tests use a made-up /proc, real processes that are watched for opened files and signals, and
+plain models of the rules for one look and for a watch. They generate jobs, process trees,
+environments, titles, rows, spellings of options and a file's readers and writers over time, and
+read the reports on generated jobs back line by line. The rows for wc, and for date with a file, are
+held against the real commands. A process that belongs to another user or is in a container is only
+simulated.
