@@ -1,6 +1,5 @@
 // A slow and plain version of the ticket's rules for one file or pipe. It keeps every look, and
 // goes through them for each pair of steps. It shares no code with the real one, which keeps none.
-import arrays
 import random
 import ./commands
 import ./findings { Findings }
@@ -21,12 +20,13 @@ data Hold { step: StepNumber, mode: Mode, first: LookNumber, length: Length }
 
 data Story {
   is_pipe: Bool,
-  holds: [Hold; 6],
-  empty_at: [Bool; 12],
+  holds: Holds,
+  empty_at: List<LookNumber>,
   // The file is modified just before each of these looks.
   changes: Changes,
 }
 
+type Holds = List<Hold> where it.size <= 6
 type Changes = List<LookNumber> where it.size <= 3
 
 fn Story.has_open(self, step: Int, mode: Mode, look: Int) -> Bool {
@@ -48,6 +48,8 @@ fn all_writers() -> List<(Int, Mode)> {
 fn Story.is_written(self, look: Int) -> Bool {
   all_writers().any(((step, mode)) => @has_open(step, mode, look))
 }
+
+fn Story.is_empty(self, look: Int) -> Bool { @empty_at.any(each => each == look) }
 
 fn Story.opened_at(self, step: Int, mode: Mode, look: Int) -> Int {
   if @has_open(step, mode, look - 1) { @opened_at(step, mode, look - 1) } else { look }
@@ -75,7 +77,7 @@ fn Story.fate(self, written: Int, opened: Int) -> Fate {
   for (step, mode) in all_writers() {
     for look in @looks_with(step, mode) {
       if look >= opened or @opened_at(step, mode, look) <= written { continue }
-      if @empty_at[look - 1] { return :gone }
+      if @is_empty(look) { return :gone }
       if mode != :appending { fate = :possible }
     }
   }
@@ -127,7 +129,7 @@ fn Story.watched(self) -> Findings {
       open = Mode.all.filter(mode => @has_open(step, mode, look)).map(mode => Descriptor {
         ..if mode == :reading { reads(0, 7, kind) } else { writes(Int(mode), 7, kind) },
         appends: mode == :appending,
-        is_empty: @empty_at[look - 1],
+        is_empty: @is_empty(look),
         modified,
       })
 
@@ -167,13 +169,13 @@ test "so they are when the holds are spread evenly" {
   for _ in 0..2000 {
     compare_with_model(Story {
       is_pipe: rng.below(5) == 0,
-      holds: arrays.map([0; 6], _ => Hold {
+      holds: List.filled_by(6, _ => Hold {
         step: rng.below(4),
         mode: Mode.all[rng.below(3)],
         first: 1 + rng.below(last_look),
         length: 1 + rng.below(3),
       }),
-      empty_at: arrays.map([0; 12], _ => rng.below(4) == 0),
+      empty_at: all_looks().filter(_ => rng.below(4) == 0).map(look => LookNumber(look)),
       changes: List.filled_by(rng.below(4), _ => LookNumber(1 + rng.below(last_look))),
     })
   }
