@@ -1,18 +1,18 @@
 # Notes
 
 ## Open questions
-- Does a step that only inherits a file count as a second writer that opens it? For now it does,
-  since a look can't tell. So `{ sort a; sleep 1; } > f; join f b` gives only a possible mismatch.
-- Should data be kept from going back in time inside a step? For now rule 14 is about each file or
-  pipe on a trace, since a step's roles apply to all that it ever had open. So a trace may enter a
-  step by a file that it opened late, and leave by one that it had written before then. If that step
-  both reads and writes one file, the trace may even pass through that file twice.
+- Is a finding with other settings a repeat? For now it isn't, since hiding it would break rule 2.
+  So a loop that gives each round a locale of its own gets a finding for each, even with `--brief`.
+- Is a finding with other steps between its two commands a repeat? For now it is, since a loop that
+  passes a file on makes a longer route in each round, and rule 17 would break. So
+  `sort | cat | join` may be counted under an earlier `sort | join` with the same settings.
 
 ## Rules that must always hold
 1. A step's locale comes from LC_ALL, or else the category's own variable, or else LANG, or else is
    C. An empty variable is ignored.
 2. No mismatch is missed: if data carries a producer's convention to a step that depends on it, and
-   their settings differ, the report says so.
+   their settings differ, the report says so. A brief one may only count it, under a mismatch in the
+   same convention, between the same two commands with the same settings.
 3. No false alarm: a mismatch is flagged only if data carries the convention that way.
 4. Each trace is a real route, from the producer to the consumer, through steps that preserve the
    convention, or for a possible mismatch, that may.
@@ -31,8 +31,12 @@
 13. A mismatch between steps that were seen to share data is never missed because they ran at
     different times.
 14. Data never goes back in time: no trace leads from a writer to a reader that had closed the file
-    or pipe before that writer opened it.
+    or pipe before that writer opened it. This is about each file or pipe on a trace, and not about
+    what happens inside a step.
 15. A watch that's stopped before the job ends is never clean.
+16. The exit code and the Result line are the same with `--brief` as without it.
+17. More rounds of the same loop don't add lines to a brief report, but for the files that weren't
+    checked.
 
 ## Other rules
 - At one look, a file that a step depends on, and that no running step writes, is listed as "not
@@ -107,3 +111,13 @@
 - Where a reader has 64 writers or more, its connections may be split over several lines.
 - A file is shown by the name that it had when it was last opened for writing before its reader
   came, so `sort a > f; mv f g; join g b` is traced through `f`.
+
+## Other rules for a brief report
+- A command is what the report calls it, so `sort -m` isn't `sort`. One that's unknown isn't the same
+  as one of that name that has a row.
+- Settings are the same if they're shown alike and mean the same. So `LANG=C` isn't `LC_ALL=C`.
+- A possible mismatch is never counted under a certain one, or the other way around.
+- Writers that can't be seen are alike if one command depends on them, for one convention and with
+  one setting.
+- The reason that a step can't be read may name its own folder in /proc. That pid is ignored too. A
+  number in a command's or a file's name isn't.
