@@ -68,6 +68,11 @@ A watch has these limits:
   moment, or a child whose parent exits before a look has seen it.
 - A seen writer can hide an unseen one, by having the file or pipe open near the same time, or by
   changing the file again before a look has seen its modification time.
+- A step that only inherits a file counts as a second writer, since a look can't tell. So
+  `{ sort a; sleep 1; } > f; join f b` gives only a possible mismatch.
+- Data never goes back in time through a file or a pipe on a trace, but may seem to inside a step.
+  A trace may enter a step by a file that it opened late, and leave by one that it had written
+  before then. If that step both reads and writes one file, the trace may pass through it twice.
 - A new file that reuses a deleted one's inode is taken for it.
 - Modification times are trusted. An unseen writer that sets an old one, as `cp -p` may, is missed.
   A clock that jumps, or a disk whose times are coarse or come from another machine, can hide a
@@ -180,10 +185,10 @@ Proved, given what was read from /proc and the table, and within the limits abov
   and no descriptor is lost or made up. Its direction, and whether it may be unused, follow the
   rules in NOTES.md.
 - As a watch adds a look to a file's or a pipe's record, a reader only gains a writer if it has the
-  file open at that look, and the writer has been seen by then. So no data goes back in time. A
-  reader is sure of each writer that it's seen with. When it's first seen, it gains every earlier
-  writer whose data isn't marked as gone. No later look takes one away, and the connections made
-  from that record join just those writers and readers.
+  file open at that look, and the writer has been seen by then. So no data goes back in time
+  through it. A reader is sure of each writer that it's seen with. When it's first seen, it gains
+  every earlier writer whose data isn't marked as gone. No later look takes one away, and the
+  connections made from that record join just those writers and readers.
 - A step whose row says `utc` is compared as UTC, whatever its own zone is.
 - Every mismatch is found, and nothing else is called one. Each has a real route from its producer
   to its consumer, through steps that preserve the convention. None has a step that relays, an
