@@ -1,19 +1,30 @@
 // Words the findings for a person.
 import printf
 import unicode
-import ./conventions { Convention }
+import ./conventions { Choice, Convention }
 import ./findings { Findings }
 import ./flows { Trace }
 import ./jobs { Channel, End, Job, Step }
+import ./repeats { Group }
 
-pub fn text_of(job: Job, found: Findings) -> Text {
-  var sections: List<Text> = [steps_section(job), connections_section(job)]
-  for trace in found.mismatches { sections.push(clash_section(job, "MISMATCH", trace)) }
-  for trace in found.doubts {
-    sections.push(clash_section(job, "POSSIBLE MISMATCH", trace))
-  }
+// A brief report has no steps or connections, and says a repeated finding once.
+pub type Detail = full | brief
 
-  for trace in found.unseen_writers { sections.push(unseen_writer_section(job, trace)) }
+pub fn text_of(job: Job, found: Findings, detail: Detail = :full) -> Text {
+  var sections = List<Text>()
+  if detail == :full { sections += [steps_section(job), connections_section(job)] }
+  sections += trace_sections(job, found.mismatches, detail, trace => {
+    clash_section(job, "MISMATCH", trace)
+  })
+
+  sections += trace_sections(job, found.doubts, detail, trace => {
+    clash_section(job, "POSSIBLE MISMATCH", trace)
+  })
+
+  sections += trace_sections(job, found.unseen_writers, detail, trace => {
+    unseen_writer_section(job, trace)
+  })
+
   sections.push(gaps_section(job))
   sections.push(input_files_section(job, found.input_files))
   if job.coverage == :stopped_watch {
@@ -34,9 +45,9 @@ fn section(heading: Str, items: [Text]) -> Text {
 }
 
 // Arguments may hold passwords, so only those that the table names are shown.
-fn name_of(step: Step) -> Text {
-  "{step.listing.row()?.title() else step.process.command}[{step.process.pid}]"
-}
+fn command_of(step: Step) -> Text { step.listing.row()?.title() else step.process.command }
+
+fn name_of(step: Step) -> Text { "{command_of(step)}[{step.process.pid}]" }
 
 fn origin_of(step: Step, convention: Convention) -> Text { step.choice(convention).origin }
 
@@ -66,6 +77,52 @@ fn joins_steps(channel: Channel) -> Bool {
 
 fn names_at(job: Job, ends: [End]) -> Text {
   Set.of(ends.map(end => end.step)).keys().map(step => name_of(job.steps[step])).join(", ")
+}
+
+// Which of the items are printed. A full report leaves none out.
+fn shown<T, K: Key + Copy>(items: [T], detail: Detail, key_of: pure fn(T) -> K) -> List<Group> {
+  match detail {
+    :full => List.filled_by(items.size, at => Group { first: at })
+    :brief => repeats.groups_of(items, key_of)
+  }
+}
+
+fn more_like_it(group: Group) -> Text { "and {group.left_out.with_commas()} more like it" }
+
+// The step at one end of a trace, without its pid.
+data Party { command: Text, is_known: Bool, setting: Choice }
+
+// What a trace has in common with its repeats. The route between its ends is no part of that, since
+// it gets longer with each round of a loop that passes a file on.
+data Likeness { convention: Convention, producer: Party?, consumer: Party }
+
+fn party_of(step: Step, convention: Convention) -> Party {
+  Party {
+    command: command_of(step),
+    is_known: step.listing is :listed(_),
+    setting: step.choice(convention),
+  }
+}
+
+fn likeness_of(job: Job, trace: Trace) -> Likeness {
+  convention = trace.convention
+  Likeness {
+    convention,
+    producer: job.steps.get(trace.source()).map(step => party_of(step, convention)),
+    consumer: party_of(job.steps[trace.consumer()], convention),
+  }
+}
+
+fn trace_sections(
+  job: Job,
+  traces: [Trace],
+  detail: Detail,
+  section_of: fn(Trace) -> Text,
+) -> List<Text> {
+  shown(traces, detail, trace => likeness_of(job, trace)).map(group => {
+    text = section_of(traces[group.first])
+    if group.left_out == 0 { text } else { text + line("  {more_like_it(group)}") }
+  })
 }
 
 fn clash_section(job: Job, label: Str, trace: Trace) -> Text {

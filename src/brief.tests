@@ -1,0 +1,134 @@
+// Tests of the brief report.
+import ./conventions { Choice }
+import ./findings
+import ./jobs { Job, Process }
+import ./report
+import ./sample_jobs { job_of, process, reads, supplied_table, writes }
+
+fn brief_on(job: Job) -> Text { report.text_of(job, findings.examine(job), :brief) }
+
+// Each stage is a command and its setting. Pids count from 1, and a stage writes to the pipe that
+// has its pid for a number.
+type Stages = List<(Text, Text)>
+
+fn processes_in(pipelines: [Stages]) -> List<Process> {
+  var processes = List<Process>()
+  for stages in pipelines {
+    for at, (command, setting) in stages {
+      pid = processes.size + 1
+      var descriptors: List<jobs.Descriptor> = [writes(1, pid)]
+      if at > 0 { descriptors.push(reads(0, pid - 1)) }
+      processes.push(process(pid, command, setting, descriptors))
+    }
+  }
+
+  processes
+}
+
+fn brief_on_pipelines(pipelines: [Stages]) -> Text { brief_on(job_of(processes_in(pipelines))) }
+
+const sort_join: Stages = [("sort", "sv"), ("join", "C")]
+
+test "a repeated mismatch is printed once, and the result counts them all" {
+  expect brief_on_pipelines(List.filled(1201, sort_join)) == """
+    MISMATCH in sort order: sort[1] to join[2]
+      sort[1] produces it with sv
+        fd 1 -> pipe:[1] -> fd 0
+      join[2] depends on it with C
+      and 1,200 more like it
+
+    Result: 1,201 mismatches
+
+    """
+}
+
+test "a clean job's brief report is its result" {
+  expect brief_on_pipelines([[("sort", "C"), ("join", "C")]])
+    == "Result: no mismatch among the running steps\n"
+}
+
+// Each heading, and each count of repeats.
+fn outline(text: Str) -> List<Text> {
+  kept = text.lines().filter(line => line.starts_with("  and ") or not line.starts_with(" "))
+  kept.filter(line => not line.is_empty()).map(line => Text(line))
+}
+
+test "a mismatch with another command or setting is no repeat, and keeps its place" {
+  other: Stages = each(
+    [("merge", "sv"), ("join", "C")],
+    [("sort", "sv"), ("merge", "C")],
+    [("sort", "de"), ("join", "C")],
+    [("sort", "sv"), ("join", "de")],
+    [("sort", "C"), ("join", "sv")],
+  )
+
+  expect outline(brief_on_pipelines([sort_join, other, sort_join])) == [
+    "MISMATCH in sort order: sort[1] to join[2]",
+    "  and 1 more like it",
+    "MISMATCH in sort order: {other[0].0}[3] to {other[1].0}[4]",
+    "Result: 3 mismatches",
+  ]
+}
+
+test "nor is one whose setting is only shown alike, or only means the same" {
+  var processes = processes_in([sort_join, sort_join])
+  processes[2].choices.order = each(
+    Choice { meaning: :exact("de"), origin: "sv" },
+    Choice { meaning: :exact("sv"), origin: "LANG=sv" },
+  )
+
+  expect brief_on(job_of(processes)).count("MISMATCH in") == 2
+}
+
+test "nor is one in another convention" {
+  expect outline(brief_on_pipelines(List.filled(2, [("date", "sv"), ("load", "C")]))) == [
+    "MISMATCH in text encoding: date[1] to load[2]",
+    "  and 1 more like it",
+    "MISMATCH in time zone: date[1] to load[2]",
+    "  and 1 more like it",
+    "Result: 4 mismatches",
+  ]
+}
+
+test "a command goes by its row, and one that's unknown isn't taken for one that has a row" {
+  var processes = processes_in(List.filled(3, [("sort", "?"), ("join", "C")]))
+  processes[2].arguments = ["-m"]
+  processes[4].arguments = ["-um"]
+  text = brief_on(jobs.connect(processes, supplied_table()))
+  expect outline(text)[..3]
+    == ["sort[1] to join[2]", "sort -m[3] to join[4]", "sort[5] to join[6]"].map(
+      ends => "POSSIBLE MISMATCH in sort order: {ends}"
+    )
+}
+
+test "the steps in between don't matter, unless they make it only possible" {
+  by_cat: Stages = [("sort", "sv"), ("cat", "de"), ("join", "C")]
+  by_shell: Stages = [("sort", "sv"), ("bash", "de"), ("join", "C")]
+  expect outline(brief_on_pipelines([by_shell, by_cat, sort_join, by_shell, by_shell])) == [
+    "MISMATCH in sort order: sort[4] to join[6]",
+    "  and 1 more like it",
+    "POSSIBLE MISMATCH in sort order: sort[1] to join[3]",
+    "  and 2 more like it",
+    "Result: 2 mismatches",
+  ]
+}
+
+test "the count comes after the line about settings that can't be compared" {
+  expect brief_on_pipelines(List.filled(2, [("sort", "?"), ("join", "C")]))
+    .ends_with("can't be compared.\n  and 1 more like it\n\nResult: uncertain\n")
+}
+
+test "writers that can't be seen are alike if one command depends on them with one setting" {
+  readers = [("join", "C"), ("join", "sv"), ("merge", "C"), ("join", "C")]
+  job = job_of(List.filled_by(readers.size, at => {
+    process(at + 1, readers[at].0, readers[at].1, [reads(at, 7 + at)])
+  }))
+
+  expect outline(brief_on(job)) == [
+    "UNCERTAIN sort order: join[1] depends on a writer that can't be seen",
+    "  and 1 more like it",
+    "UNCERTAIN sort order: join[2] depends on a writer that can't be seen",
+    "UNCERTAIN sort order: merge[3] depends on a writer that can't be seen",
+    "Result: uncertain",
+  ]
+}
