@@ -1,7 +1,7 @@
 // Tests of the brief report.
 import ./conventions { Choice }
 import ./findings
-import ./jobs { Job, Process }
+import ./jobs { Descriptor, Job, Process }
 import ./report
 import ./sample_jobs { job_of, process, reads, supplied_table, writes }
 
@@ -16,7 +16,7 @@ fn processes_in(pipelines: [Stages]) -> List<Process> {
   for stages in pipelines {
     for at, (command, setting) in stages {
       pid = processes.size + 1
-      var descriptors: List<jobs.Descriptor> = [writes(1, pid)]
+      var descriptors: List<Descriptor> = [writes(1, pid)]
       if at > 0 { descriptors.push(reads(0, pid - 1)) }
       processes.push(process(pid, command, setting, descriptors))
     }
@@ -131,4 +131,56 @@ test "writers that can't be seen are alike if one command depends on them with o
     "UNCERTAIN sort order: merge[3] depends on a writer that can't be seen",
     "Result: uncertain",
   ]
+}
+
+test "uncertain steps that differ only in their pid are listed once" {
+  commands: List<Text> = ["tac", "rev", "tac", "tac[1]", "tac", "tac"]
+  var processes = List.filled_by(commands.size, at => process(at + 1, commands[at], "{at}", []))
+  processes[4].may_be_title = true
+  expect brief_on(job_of(processes)) == """
+    UNCERTAIN steps
+      tac[1] isn't in the table (and 2 more like it)
+      rev[2] isn't in the table
+      tac[1][4] isn't in the table
+      tac[5] is unknown, since its name may be a title
+
+    Result: uncertain
+
+    """
+}
+
+test "so are those that can't be read, though the reason has their pid too" {
+  reasons = [(1, "fdinfo/1"), (2, "fdinfo/1"), (3, "environ"), (4, "fdinfo/4"), (5, "fdinfo/1")]
+  job = job_of(reasons.map(((pid, file)) => {
+    Process { ..process(pid, "cat", "?", []), trouble: "/proc/{pid}/{file}: access is denied" }
+  }))
+
+  expect brief_on(job) == """
+    UNCERTAIN steps
+      cat[1] can't be read: /proc/1/fdinfo/1: access is denied (and 2 more like it)
+      cat[3] can't be read: /proc/3/environ: access is denied
+      cat[4] can't be read: /proc/4/fdinfo/4: access is denied
+
+    Result: uncertain
+
+    """
+}
+
+test "each file that isn't checked is listed, once for each command and convention" {
+  readers = [("join", 7), ("join", 2), ("merge", 7), ("load", 7), ("join", 7)]
+  job = job_of(List.filled_by(readers.size, at => {
+    process(at + 1, readers[at].0, "{at}", [reads(3, readers[at].1, :file)])
+  }))
+
+  expect brief_on(job) == """
+    Not checked, since no running step writes them
+      file:[7]: join[1] depends on its sort order (and 1 more like it)
+      file:[2]: join[2] depends on its sort order
+      file:[7]: merge[3] depends on its sort order
+      file:[7]: load[4] depends on its text encoding
+      file:[7]: load[4] depends on its time zone
+
+    Result: no mismatch among the running steps
+
+    """
 }

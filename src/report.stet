@@ -25,8 +25,8 @@ pub fn text_of(job: Job, found: Findings, detail: Detail = :full) -> Text {
     unseen_writer_section(job, trace)
   })
 
-  sections.push(gaps_section(job))
-  sections.push(input_files_section(job, found.input_files))
+  sections.push(gaps_section(job, detail))
+  sections.push(input_files_section(job, found.input_files, detail))
   if job.coverage == :stopped_watch {
     sections.push(line("UNCERTAIN watch: it was stopped before the job ended"))
   }
@@ -183,10 +183,25 @@ fn descriptor_of(ends: [End], step: Size) -> Text {
   text
 }
 
-fn gaps_section(job: Job) -> Text {
-  section("UNCERTAIN steps", job.steps.flat_map(step => {
-    gaps_in(step).map(gap => "{name_of(step)} {gap}")
+// A line of a list. Its repeats are those that read the same without their pids.
+data Item { text: Text, without_pid: Text }
+
+fn list_section(heading: Str, items: [Item], detail: Detail) -> Text {
+  section(heading, shown(items, detail, item => item.without_pid).map(group => {
+    text = items[group.first].text
+    if group.left_out == 0 { text } else { "{text} ({more_like_it(group)})" }
   }))
+}
+
+fn gaps_section(job: Job, detail: Detail) -> Text {
+  items = job.steps.flat_map(step => gaps_in(step).map(gap => gap_item(step, gap)))
+  list_section("UNCERTAIN steps", items, detail)
+}
+
+fn gap_item(step: Step, gap: Str) -> Item {
+  // The reason that it can't be read may have its pid too, as in /proc/4321/environ.
+  reason = gap.replace("/proc/{step.process.pid}/", "/proc/PID/")
+  Item { text: "{name_of(step)} {gap}", without_pid: "{command_of(step)}[PID] {reason}" }
 }
 
 fn gaps_in(step: Step) -> List<Text> {
@@ -202,11 +217,19 @@ fn gaps_in(step: Step) -> List<Text> {
   gaps
 }
 
-fn input_files_section(job: Job, traces: [Trace]) -> Text {
-  section("Not checked, since no running step writes them", traces.map(trace => {
-    file = job.channels[trace.source() - job.steps.size].name
-    "{file}: {name_of(job.steps[trace.consumer()])} depends on its {trace.convention.title}"
-  }))
+fn input_files_section(job: Job, traces: [Trace], detail: Detail) -> Text {
+  items = traces.map(trace => input_file_item(job, trace))
+  list_section("Not checked, since no running step writes them", items, detail)
+}
+
+fn input_file_item(job: Job, trace: Trace) -> Item {
+  file = job.channels[trace.source() - job.steps.size].name
+  consumer = job.steps[trace.consumer()]
+  need = "depends on its {trace.convention.title}"
+  Item {
+    text: "{file}: {name_of(consumer)} {need}",
+    without_pid: "{file}: {command_of(consumer)}[PID] {need}",
+  }
 }
 
 fn verdict_line(job: Job, found: Findings) -> Text {
