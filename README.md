@@ -82,6 +82,36 @@ A watch has these limits:
 - Its memory doesn't grow with the number of looks, but it keeps a few kilobytes for each step, and
   a record of each file and pipe.
 
+## A brief report
+
+A job that loops may give the same finding hundreds of times. `--brief` says it once, and leaves out
+the steps and the connections. It works with or without `--watch`:
+
+    tmp/main --watch --brief --table commands.table $!
+
+The first finding of each kind is printed in its usual place, with the number that were left out:
+
+    MISMATCH in sort order: sort[4322] to join[4324]
+      sort[4322] produces it with LC_ALL=sv_SE.UTF-8
+        fd 1 -> /job/branch1 -> fd 3
+      join[4324] depends on it with LC_ALL=C
+      and 149 more like it
+
+    UNCERTAIN steps
+      tac[4326] isn't in the table (and 149 more like it)
+
+    Result: 150 mismatches
+
+- A mismatch repeats another if it's in the same convention, between the same two commands, with the
+  same two settings. Its pids, files and pipes may differ, and so may the steps in between. So once
+  you've mended the one that's shown, run it again, or leave out `--brief` to see every route.
+- Possible mismatches are counted in the same way, apart from the certain ones. So are writers that
+  can't be seen, by the command that depends on them.
+- Under "UNCERTAIN steps" and "Not checked", a line repeats another if only their pids differ. So
+  each file that wasn't checked is still listed.
+
+The exit code and the Result line are the same as without `--brief`, so that line counts the repeats.
+
 ## The table
 
 [commands.table](commands.table) is one to start from. After the header, each row has a command's

@@ -1,4 +1,4 @@
-// neighbors [--watch] --table FILE PID...
+// neighbors [--watch] [--brief] --table FILE PID...
 import cli
 import file_details
 import io
@@ -10,7 +10,7 @@ import ./findings { Verdict }
 import ./inspection
 import ./jobs { Job }
 import ./process_tree { NothingRunning }
-import ./report
+import ./report { Detail }
 import ./watch
 
 // Checks a running job for sort orders, text encodings and time zones that clash. Exits with 0 if
@@ -18,6 +18,7 @@ import ./watch
 data Options {
   commands: cli.File,  // says which commands produce, preserve or depend on each convention
   watch: Bool,         // keep looking until the job ends, or until SIGINT or SIGTERM
+  brief: Bool,         // leave out the steps and connections, and say a repeated finding once
   pids: Pids,          // the job is these processes and their descendants
 }
 
@@ -61,9 +62,9 @@ fn report_error(message: Str) -> u8 {
   io.report(error_exit_code, "neighbors: {system.unquoted_line(message)}")
 }
 
-fn print_report(job: Job) -> u8 {
+fn print_report(job: Job, detail: Detail) -> u8 {
   // The exit code is the README's for the job's verdict.
-  claim result == 2 or io.printed() == report.text_of(job, findings.examine(job)).bytes
+  claim result == 2 or io.printed() == report.text_of(job, findings.examine(job), detail).bytes
   claim if result != 2 {
     verdict = findings.examine(job).verdict
     (result == 0) == (verdict == :clean)
@@ -74,7 +75,7 @@ fn print_report(job: Job) -> u8 {
   claim result != 2 or io.write_stdout failed _
 
   found = findings.examine(job)
-  io.write_stdout(report.text_of(job, found)) catch e {
+  io.write_stdout(report.text_of(job, found, detail)) catch e {
     return report_error("the report is incomplete: {e.unquoted()}")
   }
 
@@ -86,10 +87,13 @@ fn check(options: Options) -> u8 {
 
   known = commands.parse(io.read_text(options.commands.path()))
   roots = options.pids.map(pid => Int(pid))
-  if not options.watch { return print_report(read_job(known, roots)) }
+  detail: Detail = if options.brief { :brief } else { :full }
+  if not options.watch { return print_report(read_job(known, roots), detail) }
 
   // The signals are caught until the report is out, since some senders repeat theirs.
-  sockets.receive_signals([:int, :term], stop => print_report(watch.watch_job(known, roots, stop)))
+  sockets.receive_signals([:int, :term], stop => {
+    print_report(watch.watch_job(known, roots, stop), detail)
+  })
 }
 
 fn main() -> u8 {
@@ -136,11 +140,15 @@ fn main() -> u8 {
 
   // Unless it stops at the command line or an error, it prints the report on the job that it read,
   // and nothing else, and exits with that report's code.
-  claim result == 2 or cli.read<Options> failed _ or any print_report(job) returned code {
-    code == result and io.printed() == report.text_of(job, findings.examine(job)).bytes
+  claim result == 2 or cli.read<Options> failed _ or any print_report(job, detail) returned code {
+    code == result and io.printed() == report.text_of(job, findings.examine(job), detail).bytes
   }
 
-  claim before print_report(job) {
+  claim before print_report(_, detail) {
+    any cli.read<Options>(_, _, _, _, _) returned options { options.brief == (detail == :brief) }
+  }
+
+  claim before print_report(job, _) {
     any read_job returned seen { seen == job } or any watch.watch_job returned seen { seen == job }
   }
 

@@ -43,6 +43,48 @@ test "a mismatch exits with 1" with scenarios {
   })
 }
 
+test "--brief says a repeated mismatch once" with scenarios {
+  with_job("join", "LC_ALL=C", () => {
+    add_process(502, 500, "join", "LC_ALL=C")
+    open(502, 0, "/names", "00")
+    expect run_command("--brief --table table 500") == CommandResult {
+      exit_code: 1,
+      stdout: """
+        MISMATCH in sort order: sort[500] to join[501]
+          sort[500] produces it with LANG=sv_SE.UTF-8
+            fd 1 -> /names -> fd 3
+          join[501] depends on it with LC_ALL=C
+          and 1 more like it
+
+        Result: 2 mismatches
+
+        """,
+    }
+
+    expect run_command("--help").stdout.contains("\n  --brief ")
+  })
+}
+
+test "--brief lists steps once that can't be read for the same reason" with scenarios {
+  with_job("tac", "", () => {
+    add_process(502, 500, "tac")
+    file = each("cmdline", "environ", "fd")
+    scenarios.main_host()
+      .edit_disk(disk => { disk.denied = ["/proc/501/{file}", "/proc/502/{file}"] })
+
+    expect run_command("--brief --table table 500") == CommandResult {
+      exit_code: 3,
+      stdout: """
+        UNCERTAIN steps
+          short[501] can't be read: /proc/501/{file}: access is denied (and 1 more like it)
+
+        Result: uncertain
+
+        """,
+    }
+  })
+}
+
 test "a clean job exits with 0" with scenarios {
   with_job("join", "LANG=sv_SE.utf8 LC_ALL= TZ=JST-9", () => {
     result = run_command("-t table 500")
@@ -234,6 +276,20 @@ test "a watch that's stopped is never clean, and leaves another watch alone" wit
   })
 }
 
+test "a brief watch says if it was stopped" with scenarios {
+  with_shell(() => {
+    (stopped, whole) =
+      (start_command("--watch --brief -t table 500"), start_command("--watch --brief -t table 500"))
+    run_steps_in_turn("LANG=sv_SE.UTF-8")
+    stopped.signal(:term)
+    expect (stopped.wait_for_exit(100ms), stopped.stdout())
+      == (3, "UNCERTAIN watch: it was stopped before the job ended\n\nResult: uncertain\n")
+    finish(500)
+    expect (whole.wait_for_exit(100ms), whole.stdout())
+      == (0, "Result: no mismatch among the steps that were seen\n")
+  })
+}
+
 test "a process that may be in the job is a doubt, but doesn't keep a watch going" with scenarios {
   with_shell(() => {
     put(77, "stat", "77 (sh) S")
@@ -301,5 +357,7 @@ test "a job that's read from /proc has the findings and the exit code of its pro
     result = run_command("-t table {roots.join(" ")}")
     expect headings_in(result.stdout) == headings_in(expected)
     expect (result.exit_code, result.stderr) == (code, "")
+    brief = run_command("--brief -t table {roots.join(" ")}")
+    expect (brief.exit_code, brief.stdout.lines().last()) == (code, result.stdout.lines().last())
   })
 }
