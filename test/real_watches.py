@@ -26,15 +26,16 @@ STOPPED = "UNCERTAIN watch: it was stopped before the job ended"
 class Watch:
     """A job in a folder of its own, and the watch that's started straight after it."""
 
-    def __init__(self, script):
+    def __init__(self, script, options=("--watch",), after=0):
         self.script, self.folder = script, tempfile.mkdtemp(dir=".")
         for name in ["a", "f"]:
             self.append(name)
         self.job = subprocess.Popen(
             ["bash", "-c", f"sleep 0.5; {script}"], cwd=self.folder, stdin=DEVNULL, stdout=DEVNULL,
             stderr=DEVNULL, env={"PATH": os.environ["PATH"]}, start_new_session=True)
+        time.sleep(after)
         self.watcher = subprocess.Popen(
-            [PROGRAM, "--watch", "-t", TABLE, str(self.job.pid)], stdin=DEVNULL, stdout=PIPE,
+            [PROGRAM, *options, "-t", TABLE, str(self.job.pid)], stdin=DEVNULL, stdout=PIPE,
             stderr=PIPE, text=True)
 
     def append(self, name):
@@ -177,6 +178,83 @@ def test_an_unknown_step_that_has_finished():
 def test_short_steps():
     for _ in range(5):
         Watch("for i in {1..1000}; do cat a; done").ends_with(0)
+
+
+def brief(script):
+    return Watch(script, ["--watch", "--brief"])
+
+
+def thrice(script):
+    return f"for i in 1 2 3; do {script}; done"
+
+
+def repeats_in(report):
+    return [int(count) for count in re.findall(r"^  and (\d+) more like it$", report, re.M)]
+
+
+def test_a_brief_report_of_a_loop():
+    for name, first in [("f", "f"), ("f$i", "f1")]:
+        watch = brief(thrice(f"{EN_SORT} > {name}; {C_JOIN} {name}"))
+        assert without_pids(watch.ends_with(1, MISMATCH)) == f"""{MISMATCH}
+  sort produces it with {EN}
+    fd 1 -> {os.path.realpath(watch.folder)}/{first} -> fd 3
+  join depends on it with {C}
+  and 2 more like it
+
+Result: 3 mismatches
+"""
+
+
+def test_a_full_report_of_a_loop():
+    report = Watch(thrice(f"{EN_SORT} > f; {C_JOIN} f")).ends_with(1, *[MISMATCH] * 3)
+    assert report.startswith("Steps\n") and "\nConnections\n" in report, report
+    assert "more like it" not in report and report.endswith("\nResult: 3 mismatches\n"), report
+
+
+def test_a_loop_that_appends():
+    report = brief(thrice(f"{EN_SORT} >> f; {C_JOIN} f")).ends_with(1, MISMATCH)
+    assert report.endswith("\n  and 5 more like it\n\nResult: 6 mismatches\n"), report
+
+
+def test_a_loop_over_a_file_that_is_not_checked():
+    report = brief(thrice(f"{EN_SORT} | {C} join - a")).ends_with(1, MISMATCH)
+    assert (repeats_in(report), not_checked(report)) == ([2], ["a"]), report
+    assert "depends on its sort order (and 2 more like it)\n\nResult" in report, report
+
+
+def test_mismatches_that_are_not_repeats():
+    watch = brief(f"{EN_SORT} > f; {C_JOIN} f; sleep 0.5 | {C} comm f -")
+    report = watch.ends_with(1, MISMATCH, "MISMATCH in sort order: sort to comm")
+    assert report.count(f" depends on it with {C}\n") == 2 and "more like it" not in report, report
+
+
+def test_a_loop_with_an_unknown_step():
+    report = brief(thrice("sleep 0.5 | tac")).ends_with(3, "UNCERTAIN steps")
+    assert without_pids(report) == (
+        "UNCERTAIN steps\n  tac isn't in the table (and 2 more like it)\n\nResult: uncertain\n")
+
+
+def test_a_loop_whose_reader_comes_late():
+    watch = brief(thrice(f"{EN_SORT} | (sleep 1; {C} join - <(sleep 0.5))"))
+    assert repeats_in(watch.ends_with(3, POSSIBLE, UNSEEN)) == [2, 2]
+
+
+def test_a_brief_report_of_steps_that_agree():
+    report = brief(f"{EN_SORT} > f; {EN_JOIN} f").ends_with(0)
+    assert report == "Result: no mismatch among the steps that were seen\n", report
+
+
+def test_a_brief_watch_that_is_terminated():
+    watch = brief("sleep 6")
+    time.sleep(1)
+    watch.watcher.terminate()
+    watch.ends_with(3, STOPPED)
+
+
+def test_a_brief_report_of_one_look():
+    script = f"for i in 1 2; do sleep 3 | {EN} sort | {C} join - a & done; wait"
+    report = Watch(script, ["--brief"], after=1.5).ends_with(1, MISMATCH)
+    assert repeats_in(report) == [1] and report.endswith("\nResult: 2 mismatches\n"), report
 
 
 def python_step(code):
