@@ -36,7 +36,8 @@
 15. A watch that's stopped before the job ends is never clean.
 16. The exit code and the Result line are the same with `--brief` as without it.
 17. More rounds of the same loop don't add lines to a brief report, but for the files that weren't
-    checked.
+    checked. A finding that first comes in a later round is still printed, and gains its count with
+    its first repeat.
 
 ## Other rules
 - At one look, a file that a step depends on, and that no running step writes, is listed as "not

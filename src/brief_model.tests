@@ -122,7 +122,8 @@ test "a loop that passes a file on has ever longer routes, and still one finding
     """
 }
 
-// Data may need a round for each of the two files to come around, so early rounds can find more.
+// Data may need a round for each of the two files to come around, so early rounds can find more. A
+// finding gains its count with its first repeat, however late that comes.
 test "more rounds of a loop add no lines" (drawn: DrawnJob, appends: Bool, is_in_turn: Bool) {
   body = processes_of(drawn).map(step => {
     Process { ..step, descriptors: step.descriptors.map(each => Descriptor { ..each, appends }) }
@@ -132,7 +133,9 @@ test "more rounds of a loop add no lines" (drawn: DrawnJob, appends: Bool, is_in
     brief_on_loop(rounds, round => {
       processes = in_round(body, round)
       if is_in_turn { processes.map(step => List.filled(1, step)) } else { [processes] }
-    }).lines().size
+    })
+      .lines()
+      .count(line => not line.starts_with("  and "))
   })
 
   expect sizes[1] == sizes[0]
