@@ -6,6 +6,9 @@
 - Is a finding with other steps between its two commands a repeat? For now it is, since a loop that
   passes a file on makes a longer route in each round, and rule 17 would break. So
   `sort | cat | join` may be counted under an earlier `sort | join` with the same settings.
+- Should a long trace be shortened in a brief report? For now it's printed whole, since rule 4
+  outranks rule 17. So if a loop passes a file on, and only a step after the loop depends on it, that
+  one trace grows with the rounds.
 
 ## Rules that must always hold
 1. A step's locale comes from LC_ALL, or else the category's own variable, or else LANG, or else is
@@ -37,7 +40,7 @@
 16. The exit code and the Result line are the same with `--brief` as without it.
 17. More rounds of the same loop don't add lines to a brief report, but for the files that weren't
     checked. A finding that first comes in a later round is still printed, and gains its count with
-    its first repeat.
+    its first repeat. A trace that runs through all of the rounds is printed whole.
 
 ## Other rules
 - At one look, a file that a step depends on, and that no running step writes, is listed as "not

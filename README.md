@@ -111,6 +111,7 @@ The first finding of each kind is printed in its usual place, with the number th
   each file that wasn't checked is still listed.
 
 The exit code and the Result line are the same as without `--brief`, so that line counts the repeats.
+A trace is never shortened, so one that runs through every round of a loop is long.
 
 ## The table
 

@@ -113,6 +113,13 @@ test "the steps in between don't matter, unless they make it only possible" {
   ]
 }
 
+test "a long trace is printed whole, as in the full report" {
+  stages: Stages = sort_join[..1] + List.filled(100, ("cat", "C")) + sort_join[1..]
+  job = job_of(processes_in([stages]))
+  expect brief_on(job).count(" preserves it\n") == 100
+  expect report.text_of(job, findings.examine(job)).ends_with("\n\n{brief_on(job)}")
+}
+
 test "the count comes after the line about settings that can't be compared" {
   expect brief_on_pipelines(List.filled(2, [("sort", "?"), ("join", "C")]))
     .ends_with("can't be compared.\n  and 1 more like it\n\nResult: uncertain\n")
