@@ -110,8 +110,8 @@ The first finding of each kind is printed in its usual place, with the number th
 - Under "UNCERTAIN steps" and "Not checked", a line repeats another if only their pids differ. So
   each file that wasn't checked is still listed.
 
-The exit code and the Result line are the same as without `--brief`, so that line counts the repeats.
-A trace is never shortened, so one that runs through every round of a loop is long.
+The exit code and the Result line are the same as without `--brief`, so that line counts the
+repeats. A trace is never shortened, so one that runs through every round of a loop is long.
 
 ## The table
 
@@ -233,6 +233,10 @@ Proved, given what was read from /proc and the table, and within the limits abov
   no step is known to have open for writing.
 - The verdict is clean just if there's no mismatch, certain or possible, no such unseen writer, no
   unknown command, no process that's marked as unreadable, and no watch that was stopped.
+- In a brief report, traces only count as alike if they have the same convention, and at each end
+  the same command and a setting that means the same. Of a list of findings or lines, just the first
+  of those that count as alike is picked, in order and with the right number left out.
+- A brief report ends with the same Result line as a full one.
 
 Proved of the whole program:
 - At one look, a process that's found to be in the job is a step, unless it's this program or its
@@ -241,8 +245,8 @@ Proved of the whole program:
 - A watch counts as stopped unless its last wait ended without a signal, and it then found none of
   the job's processes left.
 - Unless it stops at the command line or exits with 2, it prints just the report on the job that it
-  read or watched, and exits with the code for that job's verdict. The report's words are only
-  tested.
+  read or watched, and exits with the code for that job's verdict, with or without `--brief`. The
+  report is brief just if that was given. Its words are only tested.
 - It changes no file, sends no signal, runs no program, and doesn't use the network or its standard
   input. The only files that it reads are the table that you name; a process's or a thread's `stat`,
   `cmdline`, `environ` and `fdinfo` in /proc; and regular files that aren't empty, for time zones.
@@ -263,10 +267,12 @@ Only tested:
 - What locale names and time zones mean.
 - That each producer and consumer get just one trace, along a shortest route.
 - That the report prints every finding, with the right steps, settings and descriptors.
+- That a brief report prints what was picked and nothing else, which of its lines count as alike,
+  and that more rounds of a loop don't add to it.
 
 The tests use a made-up /proc, real processes that are watched for opened files and signals, and
-plain models of the rules for one look and for a watch. They generate jobs, process trees,
-environments, titles, rows, spellings of options and a file's readers and writers over time, and
-read the reports on generated jobs back line by line. The rows for wc, and for date with a file, are
-held against the real commands. A process that belongs to another user or is in a container is only
-simulated.
+plain models of the rules for one look, for a watch and for a brief report. They generate jobs,
+process trees, environments, titles, rows, spellings of options and a file's readers and writers
+over time, and read the reports on generated jobs back line by line. The rows for wc, and for date
+with a file, are held against the real commands. A process that belongs to another user or is in a
+container is only simulated.

@@ -11,6 +11,9 @@ import ./repeats { Group }
 pub type Detail = full | brief
 
 pub fn text_of(job: Job, found: Findings, detail: Detail = :full) -> Text {
+  // The Result line is the same in both kinds of report.
+  claim result.ends_with(verdict_line(job, found))
+
   var sections = List<Text>()
   if detail == :full { sections += [steps_section(job), connections_section(job)] }
   sections += trace_sections(job, found.mismatches, detail, trace => {
@@ -105,6 +108,17 @@ fn party_of(step: Step, convention: Convention) -> Party {
 }
 
 fn likeness_of(job: Job, trace: Trace) -> Likeness {
+  // So no finding is counted under one in another convention, or with other commands or settings.
+  claim result.convention == trace.convention
+  claim (result.producer is none) == (trace.source() >= job.steps.size)
+  claim if result.producer is some(producer) {
+    producer.command == command_of(job.steps[trace.source()])
+      and producer.setting.meaning == job.steps[trace.source()].meaning(trace.convention)
+  }
+
+  claim result.consumer.command == command_of(job.steps[trace.consumer()])
+    and result.consumer.setting.meaning == job.steps[trace.consumer()].meaning(trace.convention)
+
   convention = trace.convention
   Likeness {
     convention,
