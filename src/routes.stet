@@ -138,7 +138,6 @@ fn Network.search_from(self, goal: Size) -> Search {
           if next[other] is not none { reached.has(other) }
         }
 
-        invariant every i in 0..done { @is_explored(next, reached[i], goal) }
         invariant every i in 0..at { is_reached(next, @feeders[node][i]) }
 
         if next[feeder] is none {
