@@ -206,7 +206,12 @@ table has. So a program that's run by a path with a space counts as unknown too.
 
 ## What's proved, and what's tested
 
-Proved, given what was read from /proc and the table, and within the limits above:
+The proofs start from what was read from /proc and the table, and hold within the limits above. For
+one look, they cover the way from there to the exit code. For a watch they have a gap: turning its
+looks into steps and connections is only tested, but for the one rule below about a file's record.
+So in a watch, "every mismatch" means every one among the steps and connections that it recorded.
+
+Proved:
 - The locale for sorting, and the one for encoding, come from LC_ALL, then LC_COLLATE or LC_CTYPE,
   then LANG, and otherwise are C. Empty variables are ignored.
 - A command gets a row's roles just if it matches that row and can't match any above it, by the
@@ -215,11 +220,11 @@ Proved, given what was read from /proc and the table, and within the limits abov
   name is marked as a possible title. Steps are connected just where they have the same file open,
   and no descriptor is lost or made up. Its direction, and whether it may be unused, follow the
   rules in NOTES.md.
-- As a watch adds a look to a file's or a pipe's record, a reader only gains a writer if it has the
-  file open at that look, and the writer has been seen by then. So no data goes back in time
-  through it. A reader is sure of each writer that it's seen with. When it's first seen, it gains
-  every earlier writer whose data isn't marked as gone. No later look takes one away, and the
-  connections made from that record join just those writers and readers.
+- A watch keeps a record of each file and pipe, which links its readers to its writers. A reader is
+  linked for certain to each writer that it's seen with. When it's first seen, it's also linked to
+  each earlier writer whose data isn't marked as gone. It's never linked to one that's first seen
+  after it last had the file open. No link is lost later, and the record's connections are just
+  those links.
 - A step whose row says `utc` is compared as UTC, whatever its own zone is.
 - Every mismatch is found, and nothing else is called one. Each has a real route from its producer
   to its consumer, through steps that preserve the convention. None has a step that relays, an
@@ -233,42 +238,46 @@ Proved, given what was read from /proc and the table, and within the limits abov
   no step is known to have open for writing.
 - The verdict is clean just if there's no mismatch, certain or possible, no such unseen writer, no
   unknown command, no process that's marked as unreadable, and no watch that was stopped.
-- In a brief report, traces only count as alike if they have the same convention, and at each end
-  the same command and a setting that means the same. Of a list of findings or lines, just the first
-  of those that count as alike is picked, in order and with the right number left out.
+- A brief report has two rules. Traces are only alike if they have the same convention, and at each
+  end the same command and a setting that means the same. Of things that are alike, just the first
+  is picked, in order and with the right number left out. Each rule is proved by itself. That the
+  report follows them, and so hides no other finding, is only tested.
 - A brief report ends with the same Result line as a full one.
 
 Proved of the whole program:
 - At one look, a process that's found to be in the job is a step, unless it's this program or its
   status says that it's gone or has finished. If every try at reading it fails, it's marked as
   unreadable.
-- A watch counts as stopped unless its last wait ended without a signal, and it then found none of
-  the job's processes left.
+- A watch only counts as complete if it found none of the job's processes left, and no signal came
+  while it waited for that last look.
 - Unless it stops at the command line or exits with 2, it prints just the report on the job that it
   read or watched, and exits with the code for that job's verdict, with or without `--brief`. The
-  report is brief just if that was given. Its words are only tested.
+  report is brief just if that was given. Its words are only tested, even in the Result line.
 - It changes no file, sends no signal, runs no program, and doesn't use the network or its standard
   input. The only files that it reads are the table that you name; a process's or a thread's `stat`,
   `cmdline`, `environ` and `fdinfo` in /proc; and regular files that aren't empty, for time zones.
   If a zone file is swapped for a pipe just then, the pipe may be opened, but isn't read.
 
-The proofs are about runs that end, and don't rule out a crash. Indexes and sums that the compiler
-can't prove safe are checked at run time.
+The proofs are about runs that end. They don't rule out a crash, or limit time or memory. Indexes
+and sums that the compiler can't prove safe are checked at run time.
 
 Only tested:
 - Finding the job's processes, and making sense of their files in /proc, including their variables
   and the kind and direction of each descriptor.
-- In a watch: which processes are in the job or are only exiting, where a step begins and which are
-  left out, and that each look reaches the records of its files, in order. Also which earlier
-  writers are certain, possible or gone, what a reader gains by opening a file again, which writers
-  can't be seen, which files are "not checked", and that memory doesn't grow with the looks.
+- A watch's steps: which processes are in the job or are only exiting, where a step begins and which
+  are left out, and that each has its own row and settings, or is marked as unreadable.
+- A watch's connections: that each descriptor reaches its file's record, in the right direction and
+  in the order of the looks, and that every record is used. Also which descriptors may be unused,
+  which earlier writers are certain, possible or gone, what a reader gains by opening a file again,
+  which writers can't be seen, and which files are "not checked".
+- That a signal stops a watch, and that its memory doesn't grow with the looks.
 - That a name with a blank is marked as a possible title, and nothing after the blank is shown.
 - Reading the table, and the supplied table's rows.
 - What locale names and time zones mean.
 - That each producer and consumer get just one trace, along a shortest route.
 - That the report prints every finding, with the right steps, settings and descriptors.
-- That a brief report prints what was picked and nothing else, which of its lines count as alike,
-  and that more rounds of a loop don't add to it.
+- Which lines of a brief report's lists are alike, that it counts certain and possible mismatches
+  apart, and that more rounds of a loop don't add to it.
 
 The tests use a made-up /proc, real processes that are watched for opened files and signals, and
 plain models of the rules for one look, for a watch and for a brief report. They generate jobs,
