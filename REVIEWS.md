@@ -96,3 +96,75 @@ These give a false alarm, or hide something:
 - **A TZ with summer time and no dates** is given the dates `M3.2.0,M11.1.0`. POSIX leaves that
   open, and this C library changed the clocks at other hours. So `CET-1CEST` is said to agree with
   `CET-1CEST,M3.2.0,M11.1.0`, though they differ for 20 hours of 2027.
+
+## 2027-01-09, a second review
+I read the code, and ran the built program on about 65 real jobs, many of them ten times, looking
+where the review above didn't. They had more busy steps than the machine's 4 cores, commands caught
+as they start, shared locks and logs, two-way and unusual descriptors, a zone file replaced in use,
+the other locale variables, and a suspended watch. I also tried tables in other encodings, odd pids,
+a full output, a path of 5,000 bytes and a step with 10,000 open files. A job with 40,000 unknown
+commands took 73 MB, and its report came 1.5 s after it ended. Nothing panicked. I didn't try
+another user's process or a container. The code is unchanged, so the two bugs above are still open.
+
+Jobs are written and watched as above, with the supplied table.
+
+### Bugs, worst first
+1. **A sound job that starts bash on a busy machine is uncertain at random, for a false reason.**
+   - Input, with 40 more variables in its environment, `VAR0=value0` to `VAR39=value39`:
+
+         for k in {1..8}; do for i in {1..2000}; do bash -c :; done & done; wait
+
+   - Right: exit 0 every time. Its only commands are bash and sleep, which are in the table, and a
+     running bash still has its starting environment. With `dash -c :` it was clean in 5 runs of 5.
+   - It did: exit 3 in 8 runs of 10, with
+     `bash[8359] can't be read: it has overwritten its starting environment`. Eight loops that each
+     ran a two-line `#!/bin/bash` script 1,000 times gave the same in 2 runs of 10. One loop alone
+     never did.
+2. **A large `mkdir -p` makes a sound job uncertain, even on an idle machine.**
+   - Input: `mkdir -p out/{1..10000}/x; true`, which takes under a second.
+   - Right: exit 0. The supplied table says that mkdir cares about nothing, and this one neither
+     starts another program nor hides its environment. `mkdir o{1..20000}; true` was always clean.
+   - It did: exit 3 in 10 runs of 10, with
+     `mkdir[…] can't be read: it has no command line, or kept changing`. With 3000 in place of
+     10000, that came in 2 runs of 5. So it did with 30000, at one look without `--watch`.
+3. **A comment straight after a cell gets the table refused.** This is minor.
+   - Input: the row `tac - preserves preserves# reverses`.
+   - Right: it loads. README.md says that "`#` starts a comment", and asks for no space before it.
+   - It did: exit 2, with `expected three cells, but "-" is left over`.
+
+### For the owner to decide
+These exit with 0 at one look, with a `sleep` in front to keep them running. I ran the same commands
+on real data, with locales made by localedef, and each went wrong:
+
+| Job | What went wrong | Why it's clean |
+|-|-|-|
+| `LC_TIME=xx sort \| join - a`, with `LANG=en_US.UTF-8` | It joined 2 of 3 rows. | One locale that isn't installed, in any category, puts all of sort in C. Only names are read. |
+| `LC_NUMERIC=de_DE.UTF-8 sort -n \| sort -n -c` | `1.000` was out of order. | LC_NUMERIC plays no part in a sort order. |
+| `LC_TIME=de_DE.ISO-8859-1 date -f - +%B \| grep …`, with `LANG=de_DE.UTF-8` | grep missed `März`. | LC_TIME plays no part in an encoding. |
+| `EN sort \| C sort -s -k2,2 \| C comm - a` | It matched 2 of 3 rows. | A stable sort keeps the earlier order among ties, and the table has no row for it. |
+
+These also exit with 0, despite a mismatch:
+- **A suspended watch counts as a whole one.** I sent it SIGSTOP after 0.3 s, and SIGCONT 5 s later.
+  It missed all of `sleep 2 | EN sort - a > f; sleep 2 | C join - f`, and said nothing of the gap.
+- **One look reads a zone file as it is now.** Two `date -f -` in a pipeline had one file as their
+  TZ, and it changed from Tokyo to UTC between their starts. A watch did find the mismatch.
+- **A row with `sort –m` (an en dash) or `sort "-m"` loads and never applies.** With either in place
+  of `sort -m`, the job `sleep 15 | EN sort | C sort -m - a` is clean.
+
+These give a false alarm, or are hard to live with:
+- **grep on a busy machine makes a sound job uncertain.** It reads its own `maps` in /proc as it
+  starts, which then has a writer that can't be seen. README.md allows that for a file in /proc, but
+  this job names none, and exited with 3 in 9 runs of 10:
+  `for k in {1..8}; do for i in {1..1000}; do grep x a; done & done; wait`.
+  Most of those reports also named a shared library. In other jobs, "Not checked" said that join
+  depends on the sort order of libc.so.6.
+- **So does `env` before a short command.** With `env LC_ALL=C cat a` in those eight loops, and 500
+  rounds, all 10 runs said that env isn't in the table. No look saw the command that replaced it.
+- **A step's own socket pair has a writer that can't be seen.** A script with a `depends` row is
+  uncertain if it only runs Python's `asyncio.run(asyncio.sleep(1))`.
+- **A locale's alias gives a certain mismatch** with its full name, as `LANG=swedish` does with
+  `LANG=sv_SE.ISO-8859-1`.
+- **A mismatch may show the same setting at both ends.** If only TZDIR differs, both lines say
+  `TZ=Asia/Tokyo`, and nothing says why they clash.
+- **A watch's cost grows with the machine's other processes.** Watching `sleep 3` took 3% of a core,
+  and 54% beside 3,000 idle processes that weren't in the job.
