@@ -21,14 +21,16 @@ MISMATCH = "MISMATCH in sort order: sort to join"
 POSSIBLE = f"POSSIBLE {MISMATCH}"
 UNSEEN = "UNCERTAIN sort order: join depends on a writer that can't be seen"
 STOPPED = "UNCERTAIN watch: it was stopped before the job ended"
+TOTAL = f"{EN} sort - a | {C} join - total"
+MERGED = "sort -m - b$i total | grep -v x | head"
 
 
 class Watch:
     """A job in a folder of its own, and the watch that's started straight after it."""
 
-    def __init__(self, script, options=("--watch",), after=0):
+    def __init__(self, script, options=("--watch",), after=0, files=()):
         self.script, self.folder = script, tempfile.mkdtemp(dir=".")
-        for name in ["a", "f"]:
+        for name in ["a", "f", *files]:
             self.append(name)
         self.job = subprocess.Popen(
             ["bash", "-c", f"sleep 0.5; {script}"], cwd=self.folder, stdin=DEVNULL, stdout=DEVNULL,
@@ -180,8 +182,8 @@ def test_short_steps():
         Watch("for i in {1..1000}; do cat a; done").ends_with(0)
 
 
-def brief(script):
-    return Watch(script, ["--watch", "--brief"])
+def brief(script, **options):
+    return Watch(script, ["--watch", "--brief"], **options)
 
 
 def thrice(script):
@@ -214,6 +216,20 @@ def test_a_full_report_of_a_loop():
 def test_a_loop_that_appends():
     report = brief(thrice(f"{EN_SORT} >> f; {C_JOIN} f")).ends_with(1, MISMATCH)
     assert report.endswith("\n  and 5 more like it\n\nResult: 6 mismatches\n"), report
+
+
+def running_total(rounds, body):
+    script = f"for ((i=1;i<={rounds};i++)); do sleep 0.15 | {body} > new; mv new total; done"
+    return brief(script, files=["total", *(f"b{i + 1}" for i in range(rounds))])
+
+
+def test_a_running_total():
+    report = running_total(30, TOTAL).ends_with(1, MISMATCH)
+    assert repeats_in(report) == [464] and report.endswith("\nResult: 465 mismatches\n"), report
+
+
+def test_a_sound_running_total():
+    running_total(30, MERGED).ends_with(0)
 
 
 def test_a_loop_over_a_file_that_is_not_checked():
@@ -332,7 +348,8 @@ while time.monotonic() < end:
     assert sizes[1] - sizes[0] < 500, sizes
 
 
-tests = [test for name, test in list(globals().items()) if name.startswith("test_")]
-with ThreadPoolExecutor(6) as pool:
-    for result in [pool.submit(test) for test in tests]:
-        result.result()
+if __name__ == "__main__":
+    tests = [test for name, test in list(globals().items()) if name.startswith("test_")]
+    with ThreadPoolExecutor(6) as pool:
+        for result in [pool.submit(test) for test in tests]:
+            result.result()
