@@ -1,13 +1,11 @@
 // Holds the brief report against a plain model that shortens the full report's text, and against
 // loops that go on for longer.
-import ./commands
 import ./drawn_jobs { DrawnJob, processes_of }
 import ./findings
 import ./jobs { Descriptor, Job, Process }
 import ./report
-import ./sample_jobs { job_of, process, reads, sample_table, writes }
-import ./sample_looks { look_at, time_of }
-import ./timelines { Timeline }
+import ./sample_jobs { job_of, process, reads, writes }
+import ./sample_looks { watched }
 
 type Lines = List<Text>
 
@@ -77,13 +75,7 @@ test "a brief report is the full one without its steps, its connections and its 
 
 // `looks_in` gives what each look at a round sees.
 fn brief_on_loop(rounds: Int, looks_in: fn(Int) -> List<List<Process>>) -> Text {
-  known = commands.parse(sample_table)
-  var timeline = Timeline.new(time_of(0))
-  for at, processes in List.filled_by(rounds, round => looks_in(round)).join([]) {
-    timeline.add(look_at(at + 1, processes), known)
-  }
-
-  job = timeline.finish(known, :whole_watch)
+  job = watched(List.filled_by(rounds, round => looks_in(round)).join([]))
   report.text_of(job, findings.examine(job), :brief)
 }
 

@@ -2,15 +2,8 @@ import ./findings
 import ./flows { Trace }
 import ./jobs { Descriptor, Process }
 import ./report
-import ./sample_jobs { process, reads, reads_and_writes, sample_table, writes }
-import ./sample_looks { look_at, time_of }
-
-fn watched(looks: [List<Process>]) -> Job {
-  known = commands.parse(sample_table)
-  var timeline = Timeline.new(time_of(0))
-  for at, processes in looks { timeline.add(look_at(at + 1, processes), known) }
-  timeline.finish(known, :whole_watch)
-}
+import ./sample_jobs { process, reads, reads_and_writes, writes }
+import ./sample_looks { time_of, watched }
 
 // Each finding as its kind and the pids along its route.
 fn outline(looks: [List<Process>]) -> List<Text> {
