@@ -80,7 +80,12 @@ A watch has these limits:
 - A look reads one process after another, so a file that one closes just as another opens it may
   seem to be shared. Looks are slower than 20 a second in a job with hundreds of processes at once.
 - Its memory doesn't grow with the number of looks, but it keeps a few kilobytes for each step, and
-  a record of each file and pipe.
+  a record of each file and pipe. When the job ends, it needs about 100 bytes for each finding
+  or file that's "not checked", counting the repeats that `--brief` leaves out. A loop that passes a
+  file on may have one for each pair of its rounds. So 1,000 rounds take about 50 MB, and twice as
+  many take four times that.
+- The report is put together in memory, and takes a few times its own size. Without `--brief`, such
+  a loop's report grows with the cube of its rounds, and would be gigabytes for 1,000.
 
 ## A brief report
 
@@ -270,7 +275,7 @@ Only tested:
   in the order of the looks, and that every record is used. Also which descriptors may be unused,
   which earlier writers are certain, possible or gone, what a reader gains by opening a file again,
   which writers can't be seen, and which files are "not checked".
-- That a signal stops a watch, and that its memory doesn't grow with the looks.
+- That a signal stops a watch, and how its memory grows.
 - That a name with a blank is marked as a possible title, and nothing after the blank is shown.
 - Reading the table, and the supplied table's rows.
 - What locale names and time zones mean.
@@ -285,3 +290,6 @@ process trees, environments, titles, rows, spellings of options and a file's rea
 over time, and read the reports on generated jobs back line by line. The rows for wc, and for date
 with a file, are held against the real commands. A process that belongs to another user or is in a
 container is only simulated.
+
+The scripts in slow/ take minutes, so the gate doesn't run them. Run each in an empty folder, with
+the built program's path in PROGRAM.

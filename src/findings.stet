@@ -30,7 +30,7 @@ spec fn is_input_file(job: Job, convention: Convention, route: [Size]) -> Bool {
 }
 
 pub fn examine(job: Job) -> Findings {
-  claim every trace in result.mismatches { flows.is_mismatch(job, trace.convention, trace.route) }
+  claim every trace in result.mismatches { trace.shows_mismatch(job) }
   claim every convention: Convention {
     every route: Route {
       if flows.is_mismatch(job, convention, route) {
@@ -41,13 +41,8 @@ pub fn examine(job: Job) -> Findings {
 
   // Each mismatch that can't be ruled out is a doubt, unless it's among the certain ones.
   claim every trace in result.doubts {
-    flows.may_be_mismatch(job, trace.convention, trace.route)
-      and not flows.is_traced(
-        result.mismatches,
-        trace.convention,
-        trace.route[0],
-        trace.route[trace.route.size - 1],
-      )
+    trace.shows_possible_mismatch(job)
+      and not flows.is_traced(result.mismatches, trace.convention, trace.source, trace.consumer)
   }
 
   claim every convention: Convention {
@@ -61,10 +56,15 @@ pub fn examine(job: Job) -> Findings {
 
   // What comes from outside the job is all listed, under the right heading.
   claim every trace in result.unseen_writers {
-    has_unseen_writer(job, trace.convention, trace.route)
+    trace.shows_outside_input(job)
+      and job.channels[trace.source - job.steps.size].outside == :unseen_writer
   }
 
-  claim every trace in result.input_files { is_input_file(job, trace.convention, trace.route) }
+  claim every trace in result.input_files {
+    trace.shows_outside_input(job)
+      and job.channels[trace.source - job.steps.size].outside == :input_file
+  }
+
   claim every convention: Convention {
     every route: Route {
       if has_unseen_writer(job, convention, route) {
@@ -85,9 +85,11 @@ pub fn examine(job: Job) -> Findings {
 
   // Nobody is told of a certain mismatch on the word of a shell or an unknown command.
   claim every trace in result.mismatches {
-    every node in trace.route {
-      if node < job.steps.size {
-        job.steps[node].listing is :listed(row) and not row.roles.of(trace.convention).relays
+    every route: Route {
+      every node in route {
+        if trace.may_follow(job, route) and node < job.steps.size {
+          job.steps[node].listing is :listed(row) and not row.roles.of(trace.convention).relays
+        }
       }
     }
   }
@@ -146,9 +148,9 @@ pub fn examine(job: Job) -> Findings {
 fn is_understood(step: Step) -> Bool { step.listing is :listed(_) and step.process.trouble is none }
 
 fn ends_of(trace: Trace) -> (Convention, Size, Size) {
-  (trace.convention, trace.source(), trace.consumer())
+  (trace.convention, trace.source, trace.consumer)
 }
 
 fn starts_at_input_file(job: Job, trace: Trace) -> Bool {
-  job.channels[trace.source() - job.steps.size].outside == :input_file
+  job.channels[trace.source - job.steps.size].outside == :input_file
 }

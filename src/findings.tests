@@ -1,7 +1,6 @@
+import ./flows { routes_of }
 import ./jobs { Process }
 import ./sample_jobs { job_of, pipeline, process, reads, writes }
-
-fn routes_of(traces: [Trace]) -> List<List<Size>> { traces.map(trace => trace.route) }
 
 test "known steps that agree where it matters are clean" {
   expect examine(pipeline([("sort", "C"), ("cat", "?"), ("join", "C")])).verdict == :clean
@@ -35,33 +34,37 @@ test "a process that can't be read isn't harmless" {
 }
 
 test "settings that can't be compared leave a doubt" {
-  found = examine(pipeline([("sort", "?"), ("join", each("C", "?"))]))
+  job = pipeline([("sort", "?"), ("join", each("C", "?"))])
+  found = examine(job)
   expect found.verdict == :uncertain
-  expect routes_of(found.doubts) == [[0, 2, 1]]
+  expect routes_of(job, found.doubts) == [[0, 2, 1]]
 }
 
 test "a descriptor that may be idle leaves a doubt" {
-  found = examine(job_of([
+  job = job_of([
     process(1, "sort", "sv", [writes(1, 7)]),
     process(2, "cat", "C", [reads(63, 7)]),
     Process { ..process(3, "join", "C", [reads(63, 7)]), parent: 2 },
-  ]))
+  ])
+  found = examine(job)
   expect found.verdict == :uncertain
-  expect routes_of(found.doubts) == [[0, 3, 2]]
+  expect routes_of(job, found.doubts) == [[0, 3, 2]]
 }
 
 test "a writer that can't be seen matters only if a step depends on its data" {
   first = process(1, "cat", "C", [reads(0, 7, each(:pipe, :socket)), writes(1, 8)])
-  found = examine(job_of([first, process(2, "join", "C", [reads(0, 8)])]))
+  job = job_of([first, process(2, "join", "C", [reads(0, 8)])])
+  found = examine(job)
   expect found.verdict == :uncertain
-  expect routes_of(found.unseen_writers) == [[2, 0, 3, 1]]
+  expect routes_of(job, found.unseen_writers) == [[2, 0, 3, 1]]
   expect examine(job_of([first, process(2, "wc", "C", [reads(0, 8)])])).verdict == :clean
 }
 
 test "an input file is noted" {
-  found = examine(job_of([process(1, "join", "C", [reads(3, 7, :file)])]))
+  job = job_of([process(1, "join", "C", [reads(3, 7, :file)])])
+  found = examine(job)
   expect found.verdict == :clean
-  expect routes_of(found.input_files) == [[1, 0]]
+  expect routes_of(job, found.input_files) == [[1, 0]]
 }
 
 test "a file may have a writer that can't be seen" {
@@ -69,15 +72,16 @@ test "a file may have a writer that can't be seen" {
   job.channels[0].outside = :unseen_writer
   found = examine(job)
   expect found.verdict == :uncertain
-  expect (routes_of(found.unseen_writers), found.input_files) == ([[1, 0]], [])
+  expect (routes_of(job, found.unseen_writers), found.input_files) == ([[1, 0]], [])
 }
 
 test "a shell may pass on its standard input, though no step writes it" {
   kind: jobs.Kind = each(:pipe, :socket, :file)
-  found = examine(job_of([
+  job = job_of([
     process(1, "bash", "C", [reads(0, 7, kind), writes(1, 8), reads(3, 9, kind)]),
     process(2, "join", "C", [reads(0, 8)]),
-  ]))
+  ])
+  found = examine(job)
   expect found.verdict == if kind == :file { :clean } else { :uncertain }
-  expect routes_of(found.unseen_writers + found.input_files) == [[2, 0, 3, 1]]
+  expect routes_of(job, found.unseen_writers + found.input_files) == [[2, 0, 3, 1]]
 }

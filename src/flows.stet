@@ -4,13 +4,10 @@ import ./conventions { Agreement, Convention }
 import ./jobs { Channel, End, Job, Step }
 import ./routes { Network, Route }
 
-// A route alternates between steps and channels, and ends at a step. The steps are its first
-// nodes, and the channels are numbered after them.
-pub data Trace { convention: Convention, route: Route }
-
-pub fn Trace.source(self) -> Size { @route[0] }
-
-pub fn Trace.consumer(self) -> Size { @route[@route.size - 1] }
+// Data carries a convention from one node to another. The steps are the first nodes, and the
+// channels are numbered after them. A loop may have a trace for each pair of its rounds, through
+// all those between, so a trace doesn't keep its route. `routes_of` finds the ones to be printed.
+pub data Trace { convention: Convention, outlook: Outlook, source: Size, consumer: Size }
 
 // What's known to happen, or all that can't be ruled out.
 pub type Outlook = certain | possible
@@ -65,7 +62,8 @@ spec fn preserves(job: Job, convention: Convention, outlook: Outlook, node: Int)
   }
 }
 
-// Data carries the convention along the route, from another node to a step that depends on it.
+// Data carries the convention along the route, from another node to a step that depends on it. A
+// route alternates between steps and channels.
 pub spec fn carries(job: Job, convention: Convention, outlook: Outlook, route: [Size]) -> Bool {
   if route.size == 0 { return false }
   consumer = route[route.size - 1]
@@ -76,6 +74,35 @@ pub spec fn carries(job: Job, convention: Convention, outlook: Outlook, route: [
       sends(job, convention, outlook, route[i - 1], route[i], job.channels.size)
         and (route[i] == consumer or preserves(job, convention, outlook, route[i]))
     }
+}
+
+pub spec fn Trace.may_follow(self, job: Job, route: [Size]) -> Bool {
+  carries(job, @convention, @outlook, route)
+    and route[0] == @source
+    and route[route.size - 1] == @consumer
+}
+
+pub spec fn Trace.has_route(self, job: Job) -> Bool {
+  any route: Route { @may_follow(job, route) }
+}
+
+// In each of these, the trace has a route, and whichever one is printed is of the right kind.
+pub spec fn Trace.shows_mismatch(self, job: Job) -> Bool {
+  @has_route(job) and every route: Route {
+    if @may_follow(job, route) { is_mismatch(job, @convention, route) }
+  }
+}
+
+pub spec fn Trace.shows_possible_mismatch(self, job: Job) -> Bool {
+  @has_route(job) and every route: Route {
+    if @may_follow(job, route) { may_be_mismatch(job, @convention, route) }
+  }
+}
+
+pub spec fn Trace.shows_outside_input(self, job: Job) -> Bool {
+  @has_route(job) and every route: Route {
+    if @may_follow(job, route) { is_outside_input(job, @convention, route) }
+  }
 }
 
 pub spec fn is_mismatch(job: Job, convention: Convention, route: [Size]) -> Bool {
@@ -138,16 +165,13 @@ pub proof fn a_shell_hides_no_difference(
 // One of the traces is about this convention, and joins these two nodes.
 pub spec fn is_traced(traces: [Trace], convention: Convention, from: Int, to: Int) -> Bool {
   any trace in traces {
-    trace.convention == convention
-      and trace.route.size > 0
-      and trace.route[0] == from
-      and trace.route[trace.route.size - 1] == to
+    trace.convention == convention and trace.source == from and trace.consumer == to
   }
 }
 
 // Traces each producer to each step that depends on the convention and has another setting.
 pub fn mismatches(job: Job) -> List<Trace> {
-  claim every trace in result { is_mismatch(job, trace.convention, trace.route) }
+  claim every trace in result { trace.shows_mismatch(job) }
   claim every convention: Convention {
     every route: Route {
       if is_mismatch(job, convention, route) {
@@ -167,7 +191,7 @@ pub fn mismatches(job: Job) -> List<Trace> {
 // unknown command, a step that relays, a descriptor that may be idle, data that may be lost, or
 // settings that can't be compared.
 pub fn possible_mismatches(job: Job) -> List<Trace> {
-  claim every trace in result { may_be_mismatch(job, trace.convention, trace.route) }
+  claim every trace in result { trace.shows_possible_mismatch(job) }
   claim every convention: Convention {
     every route: Route {
       if may_be_mismatch(job, convention, route) {
@@ -185,7 +209,7 @@ pub fn possible_mismatches(job: Job) -> List<Trace> {
 
 // Traces each channel that's fed from outside the job to each step that's known to depend on it.
 pub fn outside_inputs(job: Job) -> List<Trace> {
-  claim every trace in result { is_outside_input(job, trace.convention, trace.route) }
+  claim every trace in result { trace.shows_outside_input(job) }
   claim every convention: Convention {
     every route: Route {
       if is_outside_input(job, convention, route) {
@@ -208,8 +232,9 @@ fn traces_in(
   is_source: pure fn(Convention, Size, Size) -> Bool,
 ) -> List<Trace> {
   claim every trace in result {
-    carries(job, trace.convention, outlook, trace.route)
-      and is_source(trace.convention, trace.source(), trace.consumer())
+    trace.outlook == outlook
+      and trace.has_route(job)
+      and is_source(trace.convention, trace.source, trace.consumer)
   }
 
   claim every convention: Convention {
@@ -234,8 +259,9 @@ fn traces_of(
 ) -> List<Trace> {
   claim every trace in result {
     trace.convention == convention
-      and carries(job, convention, outlook, trace.route)
-      and is_source(convention, trace.source(), trace.consumer())
+      and trace.outlook == outlook
+      and trace.has_route(job)
+      and is_source(convention, trace.source, trace.consumer)
   }
 
   claim every route: Route {
@@ -250,8 +276,9 @@ fn traces_of(
   for consumer in 0..job.steps.size {
     invariant every trace in traces {
       trace.convention == convention
-        and carries(job, convention, outlook, trace.route)
-        and is_source(convention, trace.source(), trace.consumer())
+        and trace.outlook == outlook
+        and trace.has_route(job)
+        and is_source(convention, trace.source, trace.consumer)
     }
 
     invariant every route: Route {
@@ -263,18 +290,50 @@ fn traces_of(
     }
 
     if not roles_of(job.steps[consumer], convention, outlook).depends { continue }
-    found = network.routes_to(consumer, node => is_source(convention, node, consumer))
+    found = network.sources_of(consumer, node => is_source(convention, node, consumer))
     prove every route: Route {
       if carries(job, convention, outlook, route) and route[route.size - 1] == consumer {
         network.is_route(route, consumer)
       }
     }
 
-    prove every route in found { carries(job, convention, outlook, route) }
-    traces += found.map(route => Trace { convention, route })
+    traces += found.map(source => Trace { convention, outlook, source, consumer })
   }
 
   traces
+}
+
+spec fn are_routes_of(job: Job, traces: [Trace], routes: [Route]) -> Bool {
+  every at in 0..min(traces.size, routes.size) {
+    if traces[at].has_route(job) { traces[at].may_follow(job, routes[at]) }
+  }
+}
+
+// Finds a shortest route for each trace. Those in a row that have one consumer share a search.
+pub fn routes_of(job: Job, traces: [Trace]) -> List<Route> {
+  claim result.size == traces.size and are_routes_of(job, traces, result)
+
+  var routes = List<Route>()
+  while routes.size < traces.size {
+    invariant routes.size <= traces.size and are_routes_of(job, traces, routes)
+
+    Trace { convention, outlook, .. } = traces[routes.size]
+    network = network_of(job, convention, outlook)
+    while traces.get(routes.size) is some(first)
+        and (first.convention, first.outlook) == (convention, outlook) {
+      invariant routes.size <= traces.size and are_routes_of(job, traces, routes)
+
+      routes += network.routes_to(first.consumer, leading_sources(traces[routes.size..]))
+    }
+  }
+
+  routes
+}
+
+// The sources of the first trace, and of those straight after it that differ in nothing else.
+fn leading_sources(traces: [Trace]) -> List<Size> {
+  end = traces.find_where(trace => trace != Trace { ..traces[0], source: trace.source })
+  traces[..end else traces.size].map(trace => trace.source)
 }
 
 pub fn agreement_of(a: Step, b: Step, convention: Convention) -> Agreement {

@@ -124,7 +124,7 @@ fn examine(stages: [Stage], convention: Convention) -> findings.Findings {
 fn pairs_of(traces: [Trace], convention: Convention) -> List<(Int, Int)> {
   traces
     .filter(trace => trace.convention == convention)
-    .map(trace => (Int(trace.source()), Int(trace.consumer())))
+    .map(trace => (Int(trace.source), Int(trace.consumer)))
     .sorted()
 }
 

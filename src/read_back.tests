@@ -42,10 +42,10 @@ fn names_for_end(job: Job, node: Size, file: Str, writes: Bool) -> List<Text> {
   open.map(each => "fd {each.number} (inherited, and may be unused)")
 }
 
-fn step_line(job: Job, trace: Trace, at: Size) -> Text {
-  process = job.steps[trace.route[at]].process
+fn step_line(job: Job, trace: Trace, route: [Size], at: Size) -> Text {
+  process = job.steps[route[at]].process
   setting = process.choices.of(trace.convention).origin
-  (is_first, is_last) = (at == 0, at == trace.route.size - 1)
+  (is_first, is_last) = (at == 0, at == route.size - 1)
   role = match (process.command[..], is_first, is_last) {
     ("mystery", true, _) => "is unknown, and may produce it with {setting}"
     ("mystery", _, true) => "is unknown, and may depend on it with {setting}"
@@ -60,26 +60,27 @@ fn step_line(job: Job, trace: Trace, at: Size) -> Text {
 }
 
 fn check_route(job: Job, trace: Trace, lines: [Text]) {
-  expect lines.size == trace.route.size
-  for at, node in trace.route {
+  route = flows.routes_of(job, [trace])[0]
+  expect lines.size == route.size
+  for at, node in route {
     if node < job.steps.size {
-      expect lines[at] == step_line(job, trace, at)
+      expect lines[at] == step_line(job, trace, route, at)
       continue
     }
 
     [writer, file, reader] = lines[at].trim().split_text(" -> ").list() else panic("it's a hop")
     expect file == file_at(job, node)
-    expect names_for_end(job, trace.route[at + 1], file, writes: false).has(reader)
+    expect names_for_end(job, route[at + 1], file, writes: false).has(reader)
     expect if at == 0 {
       writer == "?"
     } else {
-      names_for_end(job, trace.route[at - 1], file, writes: true).has(writer)
+      names_for_end(job, route[at - 1], file, writes: true).has(writer)
     }
   }
 }
 
 fn check_clash(job: Job, label: Str, trace: Trace, section: [Text]) {
-  ends = [trace.route[0], trace.route[trace.route.size - 1]]
+  ends = [trace.source, trace.consumer]
   between = ends.map(end => label_at(job, end)).join(" to ")
   expect section[0] == "{label} in {title_of(trace.convention)}: {between}"
   if ends.any(end => job.steps[end].process.choices.of(trace.convention).meaning == :unknown) {
@@ -134,7 +135,7 @@ test "the report has every finding, with the right steps and descriptors, and no
 
   for trace in found.unseen_writers {
     section = next(edit sections)
-    consumer = label_at(job, trace.route[trace.route.size - 1])
+    consumer = label_at(job, trace.consumer)
     expect section[0]
       == "UNCERTAIN {title_of(trace.convention)}: {consumer} depends on a writer that can't be seen"
     check_route(job, trace, section[1..])
@@ -150,8 +151,8 @@ test "the report has every finding, with the right steps and descriptors, and no
     edit sections,
     "Not checked, since no running step writes them",
     found.input_files.map(trace => {
-      consumer = label_at(job, trace.route[trace.route.size - 1])
-      "{file_at(job, trace.route[0])}: {consumer} depends on its {title_of(trace.convention)}"
+      consumer = label_at(job, trace.consumer)
+      "{file_at(job, trace.source)}: {consumer} depends on its {title_of(trace.convention)}"
     }),
   )
 

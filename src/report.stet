@@ -6,6 +6,7 @@ import ./findings { Findings }
 import ./flows { Trace }
 import ./jobs { Channel, End, Job, Step }
 import ./repeats { Group }
+import ./routes { Route }
 
 // A brief report has no steps or connections, and says a repeated finding once.
 pub type Detail = full | brief
@@ -16,16 +17,16 @@ pub fn text_of(job: Job, found: Findings, detail: Detail = :full) -> Text {
 
   var sections = List<Text>()
   if detail == :full { sections += [steps_section(job), connections_section(job)] }
-  sections += trace_sections(job, found.mismatches, detail, trace => {
-    clash_section(job, "MISMATCH", trace)
+  sections += trace_sections(job, found.mismatches, detail, (trace, route) => {
+    clash_section(job, "MISMATCH", trace, route)
   })
 
-  sections += trace_sections(job, found.doubts, detail, trace => {
-    clash_section(job, "POSSIBLE MISMATCH", trace)
+  sections += trace_sections(job, found.doubts, detail, (trace, route) => {
+    clash_section(job, "POSSIBLE MISMATCH", trace, route)
   })
 
-  sections += trace_sections(job, found.unseen_writers, detail, trace => {
-    unseen_writer_section(job, trace)
+  sections += trace_sections(job, found.unseen_writers, detail, (trace, route) => {
+    unseen_writer_section(job, trace, route)
   })
 
   sections.push(gaps_section(job, detail))
@@ -110,20 +111,20 @@ fn party_of(step: Step, convention: Convention) -> Party {
 fn likeness_of(job: Job, trace: Trace) -> Likeness {
   // So no finding is counted under one in another convention, or with other commands or settings.
   claim result.convention == trace.convention
-  claim (result.producer is none) == (trace.source() >= job.steps.size)
+  claim (result.producer is none) == (trace.source >= job.steps.size)
   claim if result.producer is some(producer) {
-    producer.command == command_of(job.steps[trace.source()])
-      and producer.setting.meaning == job.steps[trace.source()].meaning(trace.convention)
+    producer.command == command_of(job.steps[trace.source])
+      and producer.setting.meaning == job.steps[trace.source].meaning(trace.convention)
   }
 
-  claim result.consumer.command == command_of(job.steps[trace.consumer()])
-    and result.consumer.setting.meaning == job.steps[trace.consumer()].meaning(trace.convention)
+  claim result.consumer.command == command_of(job.steps[trace.consumer])
+    and result.consumer.setting.meaning == job.steps[trace.consumer].meaning(trace.convention)
 
   convention = trace.convention
   Likeness {
     convention,
-    producer: job.steps.get(trace.source()).map(step => party_of(step, convention)),
-    consumer: party_of(job.steps[trace.consumer()], convention),
+    producer: job.steps.get(trace.source).map(step => party_of(step, convention)),
+    consumer: party_of(job.steps[trace.consumer], convention),
   }
 }
 
@@ -131,18 +132,21 @@ fn trace_sections(
   job: Job,
   traces: [Trace],
   detail: Detail,
-  section_of: fn(Trace) -> Text,
+  section_of: fn(Trace, Route) -> Text,
 ) -> List<Text> {
-  shown(traces, detail, trace => likeness_of(job, trace)).map(group => {
-    text = section_of(traces[group.first])
+  groups = shown(traces, detail, trace => likeness_of(job, trace))
+  routes = flows.routes_of(job, groups.map(group => traces[group.first]))
+  List.filled_by(groups.size, at => {
+    group = groups[at]
+    text = section_of(traces[group.first], routes[at])
     if group.left_out == 0 { text } else { text + line("  {more_like_it(group)}") }
   })
 }
 
-fn clash_section(job: Job, label: Str, trace: Trace) -> Text {
-  (producer, consumer) = (job.steps[trace.source()], job.steps[trace.consumer()])
+fn clash_section(job: Job, label: Str, trace: Trace, route: Route) -> Text {
+  (producer, consumer) = (job.steps[trace.source], job.steps[trace.consumer])
   heading = "{label} in {trace.convention.title}: {name_of(producer)} to {name_of(consumer)}"
-  var lines = route_lines(job, trace)
+  var lines = route_lines(job, trace.convention, route)
   if flows.agreement_of(producer, consumer, trace.convention) == :unsure {
     lines.push("These two settings can't be compared.")
   }
@@ -150,41 +154,41 @@ fn clash_section(job: Job, label: Str, trace: Trace) -> Text {
   section(heading, lines)
 }
 
-fn unseen_writer_section(job: Job, trace: Trace) -> Text {
-  consumer = name_of(job.steps[trace.consumer()])
+fn unseen_writer_section(job: Job, trace: Trace, route: Route) -> Text {
+  consumer = name_of(job.steps[trace.consumer])
   heading = "UNCERTAIN {trace.convention.title}: {consumer} depends on a writer that can't be seen"
-  section(heading, route_lines(job, trace))
+  section(heading, route_lines(job, trace.convention, route))
 }
 
-fn route_lines(job: Job, trace: Trace) -> List<Text> {
-  List.filled_by(trace.route.size, at => {
-    if trace.route[at] < job.steps.size {
-      step_line(job, trace, at)
+fn route_lines(job: Job, convention: Convention, route: Route) -> List<Text> {
+  List.filled_by(route.size, at => {
+    if route[at] < job.steps.size {
+      step_line(job, convention, route, at)
     } else {
-      channel_line(job, trace, at)
+      channel_line(job, route, at)
     }
   })
 }
 
-fn step_line(job: Job, trace: Trace, at: Size) -> Text {
-  step = job.steps[trace.route[at]]
-  setting = origin_of(step, trace.convention)
+fn step_line(job: Job, convention: Convention, route: Route, at: Size) -> Text {
+  step = job.steps[route[at]]
+  setting = origin_of(step, convention)
   (role, possible_role) = if at == 0 {
     ("produces it with {setting}", "may produce it with {setting}")
-  } else if at == trace.route.size - 1 {
+  } else if at == route.size - 1 {
     ("depends on it with {setting}", "may depend on it with {setting}")
   } else {
     ("preserves it", "may preserve it")
   }
 
   :listed(row) = step.listing else return "{name_of(step)} is unknown, and {possible_role}"
-  "{name_of(step)} {if row.roles.of(trace.convention).relays { possible_role } else { role }}"
+  "{name_of(step)} {if row.roles.of(convention).relays { possible_role } else { role }}"
 }
 
-fn channel_line(job: Job, trace: Trace, at: Size) -> Text {
-  channel = job.channels[trace.route[at] - job.steps.size]
-  writer = if at == 0 { "?" } else { descriptor_of(channel.writers, trace.route[at - 1]) }
-  "  {writer} -> {channel.name} -> {descriptor_of(channel.readers, trace.route[at + 1])}"
+fn channel_line(job: Job, route: Route, at: Size) -> Text {
+  channel = job.channels[route[at] - job.steps.size]
+  writer = if at == 0 { "?" } else { descriptor_of(channel.writers, route[at - 1]) }
+  "  {writer} -> {channel.name} -> {descriptor_of(channel.readers, route[at + 1])}"
 }
 
 fn descriptor_of(ends: [End], step: Size) -> Text {
@@ -200,16 +204,17 @@ fn descriptor_of(ends: [End], step: Size) -> Text {
 // A line of a list. Its repeats are those that read the same without their pids.
 data Item { text: Text, without_pid: Text }
 
-fn list_section(heading: Str, items: [Item], detail: Detail) -> Text {
-  section(heading, shown(items, detail, item => item.without_pid).map(group => {
-    text = items[group.first].text
+// There may be millions of repeats, so only the lines that are printed are kept.
+fn list_section<T>(heading: Str, things: [T], detail: Detail, item_of: pure fn(T) -> Item) -> Text {
+  section(heading, shown(things, detail, thing => item_of(thing).without_pid).map(group => {
+    text = item_of(things[group.first]).text
     if group.left_out == 0 { text } else { "{text} ({more_like_it(group)})" }
   }))
 }
 
 fn gaps_section(job: Job, detail: Detail) -> Text {
   items = job.steps.flat_map(step => gaps_in(step).map(gap => gap_item(step, gap)))
-  list_section("UNCERTAIN steps", items, detail)
+  list_section("UNCERTAIN steps", items, detail, item => item)
 }
 
 fn gap_item(step: Step, gap: Str) -> Item {
@@ -232,13 +237,14 @@ fn gaps_in(step: Step) -> List<Text> {
 }
 
 fn input_files_section(job: Job, traces: [Trace], detail: Detail) -> Text {
-  items = traces.map(trace => input_file_item(job, trace))
-  list_section("Not checked, since no running step writes them", items, detail)
+  list_section("Not checked, since no running step writes them", traces, detail, trace => {
+    input_file_item(job, trace)
+  })
 }
 
 fn input_file_item(job: Job, trace: Trace) -> Item {
-  file = job.channels[trace.source() - job.steps.size].name
-  consumer = job.steps[trace.consumer()]
+  file = job.channels[trace.source - job.steps.size].name
+  consumer = job.steps[trace.consumer]
   need = "depends on its {trace.convention.title}"
   Item {
     text: "{file}: {name_of(consumer)} {need}",

@@ -43,16 +43,15 @@ pub fn Network.add_hub(edit self, hub: Size, senders: [Size], receivers: [Size])
   for receiver in receivers { @feeders[receiver].push(hub) }
 }
 
-// Returns a shortest route to `goal` from each other node that's wanted and has one.
-pub fn Network.routes_to(self, goal: Size, is_wanted: pure fn(Size) -> Bool) -> List<Route> {
-  claim every found in result {
-    @is_route(found, goal) and found[0] != goal and is_wanted(found[0])
-  }
+pub spec fn Network.has_route(self, start: Int, goal: Int) -> Bool {
+  any route: Route { @is_route(route, goal) and route[0] == start }
+}
 
+// Returns each other node that's wanted and has a route to `goal`, nearest first.
+pub fn Network.sources_of(self, goal: Size, is_wanted: pure fn(Size) -> Bool) -> List<Size> {
+  claim every node in result { @has_route(node, goal) and node != goal and is_wanted(node) }
   claim every route: Route {
-    if @is_route(route, goal) and route[0] != goal and is_wanted(route[0]) {
-      any found in result { found[0] == route[0] }
-    }
+    if @is_route(route, goal) and route[0] != goal and is_wanted(route[0]) { result.has(route[0]) }
   }
 
   search = @search_from(goal)
@@ -62,22 +61,16 @@ pub fn Network.routes_to(self, goal: Size, is_wanted: pure fn(Size) -> Bool) -> 
     no_route_is_missed(self, search.next, route, goal, 0)
   }
 
-  var routes = List<Route>()
-  for at, start in search.reached {
-    invariant every found in routes {
-      @is_route(found, goal) and found[0] != goal and is_wanted(found[0])
-    }
+  search.reached.filter(node => node != goal and is_wanted(node))
+}
 
-    invariant every node in search.reached[..at] {
-      if node != goal and is_wanted(node) {
-        any found in routes { found[0] == node }
-      }
-    }
+// Returns a shortest route to `goal` from each of `starts`, which must all have one.
+pub fn Network.routes_to(self, goal: Size, starts: [Size]) -> List<Route> {
+  claim result.size == starts.size
+  claim every at, route in result { @is_route(route, goal) and route[0] == starts[at] }
 
-    if start != goal and is_wanted(start) { routes.push(@route_from(search.next, start, goal)) }
-  }
-
-  routes
+  search = @search_from(goal)
+  starts.map(start => @route_from(search.next, start, goal))
 }
 
 data Search {
@@ -115,10 +108,18 @@ spec fn Network.is_exhausted(self, next: [Size?], goal: Int) -> Bool {
   }
 }
 
+// It has a route that's no longer than this list, which is how a proof knows that one fits a Route.
+spec fn Network.has_route_within(self, start: Int, goal: Int, reached: [Size]) -> Bool {
+  any route: Route {
+    @is_route(route, goal) and route[0] == start and route.size <= reached.size
+  }
+}
+
 // Searches breadth first, against the flow of the data.
 fn Network.search_from(self, goal: Size) -> Search {
   claim @points_onward(result.next, goal)
   claim @is_exhausted(result.next, goal)
+  claim every node in result.reached { @has_route(node, goal) }
   claim every node in 0..result.next.size {
     if result.next[node] is not none { result.reached.has(node) }
   }
@@ -127,7 +128,10 @@ fn Network.search_from(self, goal: Size) -> Search {
   var next = List<Size?>.filled(@feeders.size, none)
   next[goal] = goal
   var done = 0
+  proof is_a_start(self, [goal], goal, reached)
   while done < reached.size {
+    invariant every each in reached { @has_route_within(each, goal, reached) }
+
     // The nodes before `done` are explored, so all of them are once the queue runs out.
     invariant every i in 0..done { @is_explored(next, reached[i], goal) }
 
@@ -138,11 +142,13 @@ fn Network.search_from(self, goal: Size) -> Search {
           if next[other] is not none { reached.has(other) }
         }
 
+        invariant every each in reached { @has_route_within(each, goal, reached) }
         invariant every i in 0..at { is_reached(next, @feeders[node][i]) }
 
         if next[feeder] is none {
           next[feeder] = node
           reached.push(feeder)
+          proof a_feeder_has_a_route(self, feeder, node, goal, reached)
         }
       }
     }
@@ -173,4 +179,29 @@ proof fn no_route_is_missed(network: Network, next: [Size?], route: [Size], goal
   decreases route.size - at
 
   if at + 1 < route.size { no_route_is_missed(network, next, route, goal, at + 1) }
+}
+
+proof fn is_a_start(network: Network, route: Route, goal: Int, reached: List<Size>) {
+  require network.is_route(route, goal), route.size <= reached.size
+  claim network.has_route_within(route[0], goal, reached)
+}
+
+proof fn a_feeder_has_a_route(
+  network: Network,
+  feeder: Size,
+  node: Int,
+  goal: Int,
+  reached: List<Size>,
+) {
+  require reached.size > 0, network.has_route_within(node, goal, reached[1..])
+  require network.feeds(feeder, node), node == goal or network.lets_through(node)
+  claim network.has_route_within(feeder, goal, reached)
+
+  prove every route: Route {
+    if network.is_route(route, goal) and route[0] == node and route.size < reached.size {
+      network.has_route_within(feeder, goal, reached)
+    }
+  } by {
+    is_a_start(network, [feeder] + route, goal, reached)
+  }
 }

@@ -16,8 +16,8 @@ fn outline(looks: [List<Process>]) -> List<Text> {
 }
 
 fn lines(job: Job, label: Str, traces: [Trace]) -> List<Text> {
-  traces.map(trace => {
-    pids = trace.route.filter_map(node => job.steps.get(node)?.process.pid)
+  flows.routes_of(job, traces).map(route => {
+    pids = route.filter_map(node => job.steps.get(node)?.process.pid)
     "{label} {pids.map(pid => "{pid}").join(" ")}"
   })
 }
@@ -156,7 +156,7 @@ test "steps that each read what all before them wrote aren't listed for each pai
   pairs = 1000 * 1001 / 2
   expect job.channels.sum(channel => channel.writers.size * channel.readers.size) == pairs
   expect job.channels.sum(channel => channel.writers.size + channel.readers.size) < pairs / 10
-  expect findings.examine(job).mismatches.map(trace => (Int(trace.source()), Int(trace.consumer())))
+  expect findings.examine(job).mismatches.map(trace => (Int(trace.source), Int(trace.consumer)))
     == List.filled_by(650, at => (700, 701 + 2 * at))
 }
 

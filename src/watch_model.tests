@@ -143,7 +143,7 @@ fn Story.watched(self) -> Findings {
 }
 
 fn pairs_of(traces: [Trace]) -> List<(Int, Int)> {
-  traces.map(trace => (Int(trace.source()), Int(trace.consumer()))).sorted()
+  traces.map(trace => (Int(trace.source), Int(trace.consumer))).sorted()
 }
 
 fn consumers_of(traces: [Trace]) -> List<Int> { pairs_of(traces).map(pair => pair.1).sorted() }
