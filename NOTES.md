@@ -1,14 +1,7 @@
 # Notes
 
 ## Open questions
-- Is a finding with other settings a repeat? For now it isn't, since hiding it would break rule 2.
-  So a loop that gives each round a locale of its own gets a finding for each, even with `--brief`.
-- Is a finding with other steps between its two commands a repeat? For now it is, since a loop that
-  passes a file on makes a longer route in each round, and rule 17 would break. So
-  `sort | cat | join` may be counted under an earlier `sort | join` with the same settings.
-- Should a long trace be shortened in a brief report? For now it's printed whole, since rule 4
-  outranks rule 17. So if a loop passes a file on, and only a step after the loop depends on it,
-  that one trace grows with the rounds.
+None.
 
 ## Rules that must always hold
 1. A step's locale comes from LC_ALL, or else the category's own variable, or else LANG, or else is
@@ -120,6 +113,8 @@
 - A command is what the report calls it, so `sort -m` isn't `sort`. One that's unknown isn't the
   same as one of that name that has a row.
 - Settings are the same if they're shown alike and mean the same. So `LANG=C` isn't `LC_ALL=C`.
+- A finding with other settings isn't a repeat, so a loop that gives each round a locale of its own
+  gets a finding for each.
 - A possible mismatch is never counted under a certain one, or the other way around.
 - Writers that can't be seen are alike if one command depends on them, for one convention and with
   one setting.
