@@ -21,6 +21,7 @@ MISMATCH = "MISMATCH in sort order: sort to join"
 POSSIBLE = f"POSSIBLE {MISMATCH}"
 UNSEEN = "UNCERTAIN sort order: join depends on a writer that can't be seen"
 STOPPED = "UNCERTAIN watch: it was stopped before the job ended"
+GAP = "UNCERTAIN watch: it didn't look at the job for more than 2 seconds"
 TOTAL = f"{EN} sort - a | {C} join - total"
 MERGED = "sort -m - b$i total | grep -v x | head"
 
@@ -265,6 +266,28 @@ def test_a_brief_watch_that_is_terminated():
     time.sleep(1)
     watch.watcher.terminate()
     watch.ends_with(3, STOPPED)
+
+
+def suspended(after, seconds, script):
+    watch = brief(script)
+    time.sleep(after)
+    watch.watcher.send_signal(signal.SIGSTOP)
+    time.sleep(seconds)
+    watch.watcher.send_signal(signal.SIGCONT)
+    return watch
+
+
+def test_a_watch_that_is_suspended_until_the_job_has_ended():
+    watch = suspended(0.3, 5, f"sleep 2 | {EN} sort - a > f; sleep 2 | {C} join - f")
+    assert watch.ends_with(3, GAP) == f"{GAP}\n\nResult: uncertain\n"
+
+
+def test_a_mismatch_before_the_watch_is_suspended():
+    suspended(2.5, 3, f"{EN_SORT} > f; {C_JOIN} f; sleep 6").ends_with(1, MISMATCH, GAP)
+
+
+def test_a_watch_that_is_suspended_for_a_moment():
+    suspended(1, 0.5, "sleep 3").ends_with(0)
 
 
 def test_a_brief_report_of_one_look():
