@@ -29,7 +29,8 @@ None.
 14. Data never goes back in time: no trace leads from a writer to a reader that had closed the file
     or pipe before that writer opened it. This is about each file or pipe on a trace, and not about
     what happens inside a step.
-15. A watch that's stopped before the job ends is never clean.
+15. A watch that's stopped before the job ends, or that didn't look at the job for more than 2
+    seconds, is never clean.
 16. The exit code and the Result line are the same with `--brief` as without it.
 17. More rounds of the same loop don't add lines to a brief report, but for the files that weren't
     checked. A finding that first comes in a later round is still printed, and gains its count with
@@ -95,6 +96,8 @@ None.
 - A process that becomes unreadable, or readable again, begins a new step.
 - A process whose parent can't be found out is a step that can't be read, but doesn't keep the watch
   going unless it's known to be in the job. Nor do zombies or this program.
+- The time between two looks runs from the beginning of one to the end of the next, since a watch
+  may be held up in the middle of either.
 - If all of the job's processes are exiting at the first look, it has no running processes.
 - "Before" means at an earlier look. So a second writer that's first seen along with a reader takes
   nothing from that reader, and one that's seen along with the first writer takes nothing from it.

@@ -30,7 +30,7 @@ The report lists the steps with their settings, then the connections, and then w
 | 0 | No mismatch among the running steps, or for a watch, the steps that were seen |
 | 1 | At least one mismatch |
 | 2 | An error, such as a bad table or a pid that isn't there |
-| 3 | Uncertain: a command is unknown, a process can't be read, a mismatch can't be ruled out, or a watch was stopped |
+| 3 | Uncertain: a command is unknown, a process can't be read, a mismatch can't be ruled out, or a watch was stopped or held up |
 
 ## Watching a job from start to end
 
@@ -44,6 +44,11 @@ It looks about 20 times a second until none of the job's processes is left, and 
 report. SIGINT or SIGTERM stops it early and leaves the job running. The report then says that it
 was stopped before the job ended, and the result is never clean. Don't pipe the report into one of
 the job's own processes, since each would wait for the other.
+
+If more than 2 seconds pass between two looks, as when the watch is suspended or the machine sleeps,
+it carries on, but the result is never clean. The report then says once:
+
+    UNCERTAIN watch: it didn't look at the job for more than 2 seconds
 
 - **The job.** A process that's been seen in the job stays in it, with its descendants, even after
   its parent exits.
@@ -65,7 +70,9 @@ the job's own processes, since each would wait for the other.
 
 A watch has these limits:
 - What happens wholly between two looks is missed: a short step, a file that's only open for a
-  moment, or a child whose parent exits before a look has seen it.
+  moment, or a child whose parent exits before a look has seen it. If the watch is held up, that may
+  be as much as 2 seconds of the job, with nothing said.
+- A clock that's set forward by 2 seconds counts as a gap, and so may looks that each take a second.
 - A seen writer can hide an unseen one, by having the file or pipe open near the same time, or by
   changing the file again before a look has seen its modification time.
 - A step that only inherits a file counts as a second writer, since a look can't tell. So
@@ -242,7 +249,11 @@ Proved:
   none of its other inputs. At one look, the marks are on every socket, and every pipe or file that
   no step is known to have open for writing.
 - The verdict is clean just if there's no mismatch, certain or possible, no such unseen writer, no
-  unknown command, no process that's marked as unreadable, and no watch that was stopped.
+  unknown command, no process that's marked as unreadable, and no watch that was stopped or is
+  marked as having a gap.
+- A look marks a gap just if it ends more than 2 seconds after the one before it began, by the date
+  or by the monotonic clock, and the mark is kept. That every look is timed and counted, including
+  the one that finds the job ended, is only tested.
 - A brief report has two rules. Traces are only alike if they have the same convention, and at each
   end the same command and a setting that means the same. Of things that are alike, just the first
   is picked, in order and with the right number left out. Each rule is proved by itself. That the

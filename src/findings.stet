@@ -111,13 +111,14 @@ pub fn examine(job: Job) -> Findings {
     }
   }
 
-  claim if result.verdict == :clean { job.coverage != :stopped_watch }
+  claim if result.verdict == :clean { job.coverage != :stopped_watch and not job.has_gap }
 
   // An uncertain verdict has a reason.
   claim if result.verdict == :uncertain {
     result.doubts.size > 0
       or result.unseen_writers.size > 0
       or job.coverage == :stopped_watch
+      or job.has_gap
       or any step in job.steps {
         step.listing is not :listed(_) or step.process.trouble is not none
       }
@@ -134,6 +135,7 @@ pub fn examine(job: Job) -> Findings {
     and unseen_writers.is_empty()
     and job.steps.all(is_understood)
     and job.coverage != :stopped_watch
+    and not job.has_gap
   verdict: Verdict = if not mismatches.is_empty() {
     :mismatch
   } else if is_settled {

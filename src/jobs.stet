@@ -88,7 +88,13 @@ pub data Channel {
 // How much of the job's run was looked at.
 pub type Coverage = one_look | whole_watch | stopped_watch
 
-pub data Job { steps: List<Step>, channels: List<Channel>, coverage: Coverage = :one_look }
+pub data Job {
+  steps: List<Step>,
+  channels: List<Channel>,
+  coverage: Coverage = :one_look,
+  // More than 2 seconds passed between two looks of its watch.
+  has_gap: Bool = false,
+}
   where every channel in channels {
     channel.writers.all(end => end.step < steps.size)
       and channel.readers.all(end => end.step < steps.size)

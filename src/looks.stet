@@ -1,5 +1,6 @@
 // What a watch sees at each look, and which step each process is at the time.
 import ./commands { Table }
+import ./instants { Instant }
 import ./jobs { Descriptor, End, FileId, Kind, Process, Step }
 import ./process_tree { Identity }
 
@@ -24,8 +25,9 @@ fn Sighting.image(self) -> read Image? {
 }
 
 pub data Look {
-  // When it was finished, so nothing that it saw is later.
-  time: Moment,
+  // All that it saw was between these.
+  began: Instant,
+  ended: Instant,
   sightings: Map<Identity, Sighting>,
 }
 
@@ -96,7 +98,7 @@ pub fn Cast.take_in(edit self, look: Look, next: read Look?, known: Table) -> Sn
     @current[identity] = current
   }
 
-  Snapshot { time: look.time, files }
+  Snapshot { time: look.ended.date, files }
 }
 
 // A step that only one look saw is left out if another replaces it, unless it couldn't be read.

@@ -35,6 +35,10 @@ pub fn text_of(job: Job, found: Findings, detail: Detail = :full) -> Text {
     sections.push(line("UNCERTAIN watch: it was stopped before the job ended"))
   }
 
+  if job.has_gap {
+    sections.push(line("UNCERTAIN watch: it didn't look at the job for more than 2 seconds"))
+  }
+
   sections.push(verdict_line(job, found))
   sections.filter(section => not section.is_empty()).join("\n")
 }

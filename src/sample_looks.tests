@@ -1,5 +1,6 @@
 // Helpers for building a watch's looks in tests.
 import ./commands
+import ./instants { Instant }
 import ./jobs { Job, Process }
 import ./looks { Image, Look, Sighting }
 import ./process_tree { Identity }
@@ -8,6 +9,10 @@ import ./timelines { Timeline }
 
 // The watch starts at time_of(0), and its first look is number 1.
 pub fn time_of(look: Int) -> Moment { Moment.from_seconds(1000) + 50ms * look }
+
+pub fn instant_of(look: Int) -> Instant {
+  Instant { date: time_of(look), monotonic: MonotonicTime.distant_past() + 50ms * look }
+}
 
 // The process's setting stands for its environment.
 pub fn seen(process: Process) -> Sighting {
@@ -20,7 +25,8 @@ pub fn seen(process: Process) -> Sighting {
 
 pub fn look_of(number: Int, sightings: [(Int, Sighting)]) -> Look {
   Look {
-    time: time_of(number),
+    began: instant_of(number),
+    ended: instant_of(number),
     sightings: Map.of(sightings, ((pid, sighting)) => (Identity { pid, started: 1 }, sighting)),
   }
 }

@@ -7,6 +7,10 @@ import ./looks { Cast, FileKey, Look, Snapshot }
 // A modification time is judged by this many looks after it.
 const looks_ahead = 2
 
+// A watch may be held up within a look too, so this runs from one's beginning to the next one's
+// end.
+const longest_gap = 2s
+
 pub type Timeline {
   cast: Cast = Cast.new(),
   // It waits for the next look, which may leave some of its steps out.
@@ -15,6 +19,7 @@ pub type Timeline {
   waiting: List<Snapshot> = [],
   last_recorded: Occasion,
   histories: Map<FileKey, History> = Map(),
+  has_gap: Bool = false,
 }
 
 pub fn Timeline.new(start: Moment) -> Timeline {
@@ -31,18 +36,30 @@ pub fn Timeline.new(start: Moment) -> Timeline {
 }
 
 pub fn Timeline.add(edit self, take look: Look, known: Table) {
-  if @latest.take() is some(earlier) { @waiting.push(@cast.take_in(earlier, look, known)) }
+  // A gap is more than 2 seconds by either clock, and is never forgotten.
+  claim @latest?.began == (old look).began
+  claim @has_gap
+    == (old @has_gap
+      or (old @latest is some(before)
+        and ((old look).ended.date - before.began.date > 2s
+          or (old look).ended.monotonic - before.began.monotonic > 2s)))
+
+  if @latest.take() is some(earlier) {
+    if look.ended.since(earlier.began) > longest_gap { @has_gap = true }
+    @waiting.push(@cast.take_in(earlier, look, known))
+  }
+
   @latest = look
   if @waiting.size > looks_ahead { @record_next() }
 }
 
 pub fn Timeline.finish(take self, known: Table, coverage: Coverage) -> Job {
-  claim result.coverage == coverage
+  claim result.coverage == coverage and result.has_gap == old @has_gap
 
   if @latest.take() is some(last) { @waiting.push(@cast.take_in(last, none, known)) }
   while not @waiting.is_empty() { @record_next() }
   channels = @histories.map((_, history) => history.channels()).join([])
-  Job { steps: @cast.steps, channels, coverage }
+  Job { steps: @cast.steps, channels, coverage, has_gap: @has_gap }
 }
 
 fn Timeline.record_next(edit self) {

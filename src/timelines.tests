@@ -2,8 +2,8 @@ import ./findings
 import ./flows { Trace }
 import ./jobs { Descriptor, Process }
 import ./report
-import ./sample_jobs { process, reads, reads_and_writes, writes }
-import ./sample_looks { time_of, watched }
+import ./sample_jobs { process, reads, reads_and_writes, sample_table, writes }
+import ./sample_looks { instant_of, look_at, time_of, watched }
 
 // Each finding as its kind and the pids along its route.
 fn outline(looks: [List<Process>]) -> List<Text> {
@@ -191,4 +191,14 @@ test "a step that opens a pipe twice is listed once, and a shell is traced by it
 
 test "a named pipe that reuses a file's inode isn't taken for it" {
   expect outline([[sort], [piped_join]]) == ["unseen 9"]
+}
+
+test "a gap runs from the beginning of one look to the end of the next" {
+  known = commands.parse(sample_table)
+  end = each(40, 41)
+  var timeline = Timeline.new(time_of(0))
+  timeline.add(Look { ..look_at(20, []), began: instant_of(0) }, known)
+  timeline.add(Look { ..look_at(21, []), ended: instant_of(end) }, known)
+  timeline.add(look_at(42, []), known)
+  expect timeline.finish(known, :whole_watch).has_gap == (end == 41)
 }

@@ -3,6 +3,7 @@ import sockets { SignalQueue }
 import unix
 import ./commands { Table }
 import ./inspection
+import ./instants { Instant }
 import ./jobs { Job }
 import ./looks { Look, Sighting }
 import ./process_tree { Identity, NothingRunning, Roll }
@@ -27,29 +28,33 @@ pub fn watch_job(known: Table, roots: [Int], stop: SignalQueue) -> Job {
 
   // The job may have started this program, which isn't one of its steps.
   own_pid = unix.Process.pid()
-  var timeline = Timeline.new(Clock.now()), began = Clock.monotonic()
+  var began = instants.now()
+  var timeline = Timeline.new(began.date)
   var roll = process_tree.first_roll(roots)
-  first = look_at(roll, own_pid)
+  first = look_at(roll, own_pid, began)
   if first.sightings.all((_, sighting) => sighting is :exiting) { fail NothingRunning {} }
   timeline.add(first, known)
   loop {
-    pause = max(interval - (Clock.monotonic() - began), shortest_pause)
+    pause = max(interval - (Clock.monotonic() - began.monotonic), shortest_pause)
     signal = stop.next(wait: pause)
-    began = Clock.monotonic()
+    began = instants.now()
     roll = roll.next()
     has_ended = roll.members.all(member => member.pid == own_pid)
-    if not has_ended { timeline.add(look_at(roll, own_pid), known) }
+
+    // The look that finds the job ended sees nothing, but there may be a gap before it too.
+    if has_ended { roll.strays.clear() }
+    timeline.add(look_at(roll, own_pid, began), known)
     if signal is not none { return timeline.finish(known, :stopped_watch) }
     if has_ended { return timeline.finish(known, :whole_watch) }
   }
 }
 
-fn look_at(roll: Roll, own_pid: Int) -> Look {
+fn look_at(roll: Roll, own_pid: Int, began: Instant) -> Look {
   var sightings = Map<Identity, Sighting>()
   for process in (roll.members + roll.strays).sorted_by(each => each.pid) {
     if process.pid == own_pid { continue }
     if inspection.glimpse(process) is some(sighting) { sightings[process] = sighting }
   }
 
-  Look { time: Clock.now(), sightings }
+  Look { began, ended: instants.now(), sightings }
 }
