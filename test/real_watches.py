@@ -2,6 +2,7 @@
 """Watches real jobs with the built program, $PROGRAM. They mostly sleep, so several run at once."""
 import ctypes
 import os
+import random
 import re
 import shlex
 import signal
@@ -296,10 +297,50 @@ def test_a_brief_report_of_one_look():
     assert repeats_in(report) == [1] and report.endswith("\nResult: 2 mismatches\n"), report
 
 
-def python_step(code):
-    """Runs Python under the name of a command that cares about nothing."""
+def python_step(code, name="sleep"):
+    """Runs Python under a command's name, by default one that cares about nothing."""
     code = f"import ctypes, mmap, os, threading, time\n{code}"
-    return f"(PYTHONHOME={sys.base_prefix} exec -a sleep {sys.executable} -c {shlex.quote(code)})"
+    return f"(PYTHONHOME={sys.base_prefix} exec -a {name} {sys.executable} -c {shlex.quote(code)})"
+
+
+def test_large_sorts():
+    with open("big", "w") as big:
+        big.writelines(f"{number}\n" for number in random.sample(range(3_000_000), 3_000_000))
+
+    # The last job's files may get the inodes that sort's scratch files had.
+    reuse = "for i in 1 2 3; do sleep 0.3 | cat a - > g$i; done; sleep 0.3 | join - g1"
+    for script, code, *findings in [
+            (f"cat ../big | {C} sort | {C} grep x", 0),
+            (f"{C} sort -S 10M ../big | {C} grep x", 0),
+            (f"cat ../big | {EN} sort -S 10M | {C} join - a", 1, MISMATCH),
+            (f"{EN} sort -T . -S 10M ../big | wc -l; {reuse}", 0)]:
+        report = brief(script).ends_with(code, *findings)
+        assert not re.search(r"/sort\w{6}\b", report) and "more like it" not in report, report
+
+
+def test_a_scratch_file_that_is_deleted_while_it_is_open():
+    # With Python's -c, it gets the row for sort -c, which depends on what it reads.
+    step = python_step("""
+with open("sortAb12Cd", "w") as file:
+    file.write("a")
+file = open("sortAb12Cd")
+os.remove("sortAb12Cd")
+time.sleep(0.5)""", name="sort")
+    assert "Not checked" not in brief(step).ends_with(0)
+
+
+def test_an_input_whose_name_is_like_a_scratch_files():
+    watch = brief(f"sleep 1; sleep 0.5 | {C} sort -m - sortedfile")
+    time.sleep(0.7)
+    watch.append("sortedfile")
+    report = watch.ends_with(3, UNSEEN.replace("join", "sort -m"))
+    assert re.search(r"\? -> \S+/sortedfile -> fd 3\n", report), report
+
+
+def test_a_scratch_file_whose_writer_is_seen():
+    watch = brief(f"{EN_SORT} > sortedfile; sleep 0.5 | {C} sort -m - link")
+    os.symlink("sortedfile", f"{watch.folder}/link")
+    watch.ends_with(1, MISMATCH.replace("join", "sort -m"))
 
 
 def test_a_step_that_is_slow_to_exit_or_exec():
