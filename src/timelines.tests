@@ -202,3 +202,94 @@ test "a gap runs from the beginning of one look to the end of the next" {
   timeline.add(look_at(42, []), known)
   expect timeline.finish(known, :whole_watch).has_gap == (end == 41)
 }
+
+// Sort 2 holds the file, and passes its text encoding on to load.
+fn large_sort(held: Descriptor) -> List<Process> {
+  [process(2, "sort", "de", [writes(1, 8), held]), process(3, "load", "C", [reads(0, 8)])]
+}
+
+const scratch = Descriptor { ..reads(3, 7, :file), name: "/tmp/sortMt9UYu" }
+
+test "a scratch file has no writer that can't be seen, and any other file still does" {
+  var steps = large_sort(scratch)
+  edit held = steps[0].descriptors[1]
+  change = each(0..14)
+  match change {
+    0 => {}
+    1 => held.name = "/sortedfile"
+    2 => steps[0].arguments = ["-T", "/tmp", "sortMt9UYu.old"]
+    3 => steps[0].arguments = ["-m", each("sortMt9UYu", "./sortMt9UYu", "-osortMt9UYu")]
+    4 => held.name = each("/tmp/sortMt9UY", "/tmp/sortMt9UYuu", "/tmp/sort")
+    5 => held.name = each("/tmp/sortMt9U_u", "/tmp/sortMt9Ué", "/tmp/sortMt9UYé")
+    6 => held.name = each("/tmp/SortMt9UYu", "/tmp/asortMt9UYu")
+    7 => held.name = "/sortMt9UYu/f"
+    8 => held.number = each(0, 2)
+    9 => held.kind = :pipe
+    10 => held.kind = :socket
+    11 => steps[0].may_be_title = true
+    12 => steps[0].command = "merge"
+    else => steps[0].command = "cat"
+  }
+
+  is_new = each(true, false)
+  lines = outline([[], steps.map(step => if is_new { modified_after(0, step) } else { step })])
+  expect lines.any(line => line.starts_with("un") and line.ends_with(" 2 3")) == (change > 2)
+}
+
+// What one look sees of a file that sort is using.
+type ScratchUse = unopened | written | read_back | read_after_unseen_write
+type ScratchUses = List<ScratchUse> where it.size <= 4
+type Successor = ordinary(appends: Bool, is_empty: Bool) | scratch_file
+
+test "what comes after a sort is judged the same, even if it gets a scratch file's inode" (
+  uses: ScratchUses,
+  successor: Successor,
+  had_a_file_before: Bool,
+) {
+  outlines = [7, 70].map(inode => {
+    date = process(1, "date", "sv", [writes(1, 6)])
+    var looks: List<List<Process>> = [[], [], [], []]
+    if had_a_file_before { looks[0] = [process(8, "cat", "C", [file])] }
+    for each_use in uses {
+      held = Descriptor { ..scratch, can_write: each_use == :written }
+      var sorting = process(2, "sort", "sv", [reads(0, 6), held])
+      if each_use == :read_after_unseen_write { sorting = modified_after(looks.size, sorting) }
+      if each_use == :unopened { sorting.descriptors.truncate(1) }
+      looks.push([date, sorting])
+    }
+
+    match successor {
+      :ordinary(appends, is_empty) => {
+        output = Descriptor { ..writes(1, inode, :file), appends, is_empty }
+        looks.push([process(4, "cat", "C", [output])])
+        looks.push([
+          process(5, "merge", "C", [reads(3, inode, :file), writes(1, 8)]),
+          process(6, "load", "C", [reads(0, 8)]),
+        ])
+      }
+      :scratch_file => {
+        held = Descriptor { ..reads(3, inode, :file), name: "/tmp/sortZZZZZZ" }
+        looks.push(large_sort(held).map(step => Process { ..step, pid: step.pid + 10 }))
+      }
+    }
+
+    outline(looks)
+  })
+
+  expect outlines[0] == outlines[1]
+}
+
+test "a file that only passed for a scratch file keeps its writers when it's renamed" {
+  named = Descriptor { ..file, name: scratch.name }
+  writer = process(1, "sort", "sv", each([named], [named, Descriptor { ..named, number: 3 }]))
+  passing =
+    process(3, "sort", "C", [Descriptor { ..scratch, can_write: each(true, false), appends: true }])
+  expect outline([[writer], [passing], [second_sort(appends: true)], [join]]) == ["mismatch 1 9"]
+}
+
+test "a scratch file's writers still reach a step that reads it by another name" {
+  writer = process(1, "sort", "sv", [Descriptor { ..scratch, can_write: true }])
+  expect outline([[writer], [join]]) == ["mismatch 1 9"]
+  reader = modified_after(0, process(2, "sort", "C", [scratch]))
+  expect outline([[], [reader], [modified_after(0, join)]]) == ["unseen 9"]
+}

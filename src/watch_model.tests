@@ -5,7 +5,7 @@ import ./commands
 import ./findings { Findings }
 import ./flows { Trace }
 import ./jobs { Descriptor, Kind }
-import ./sample_jobs { process, reads, sample_table, writes }
+import ./sample_jobs { process, reads, writes }
 import ./sample_looks { look_at, time_of }
 import ./timelines { Timeline }
 
@@ -24,6 +24,8 @@ data Story {
   empty_at: List<LookNumber>,
   // The file is modified just before each of these looks.
   changes: Changes,
+  // These steps are named sort, and have it open as a scratch file, unless it's a pipe.
+  sorts: List<StepNumber>,
 }
 
 type Holds = List<Hold> where it.size <= 6
@@ -100,27 +102,35 @@ fn Story.fates(self, writer: Int, reader: Int) -> List<Fate> {
   fates
 }
 
+fn Story.is_sort(self, step: Int) -> Bool { @sorts.any(each => each == step) }
+
 fn Story.has_unseen_writer(self, reader: Int) -> Bool {
   looks = @looks_with(reader, :reading)
   if @is_pipe {
     return not looks.is_empty() and not looks.any(look => @is_written(look))
   }
 
-  looks.any(look => {
+  not @is_sort(reader) and looks.any(look => {
     opened = @opened_at(reader, :reading, look)
     @unseen_changes().any(change => change <= look and @fate(change - 1, opened) != :gone)
   })
 }
 
 fn Story.is_unchecked(self, reader: Int) -> Bool {
-  not @is_pipe and @looks_with(reader, :reading).any(look => {
+  not @is_pipe and not @is_sort(reader) and @looks_with(reader, :reading).any(look => {
     not all_looks().any(each => each <= look and (@is_written(each) or @unseen_changes().has(each)))
   })
 }
 
 // Each step produces a sort order of its own, depends on it, and passes none on.
+const model_table = """
+  command  order             encoding  timezone
+  merge    depends,produces  -         -
+  sort     depends,produces  -         -
+  """
+
 fn Story.watched(self) -> Findings {
-  known = commands.parse(sample_table)
+  known = commands.parse(model_table)
   kind: Kind = if @is_pipe { :pipe } else { :file }
   var timeline = Timeline.new(time_of(0))
   for look in all_looks() {
@@ -128,12 +138,14 @@ fn Story.watched(self) -> Findings {
     processes = List.filled_by(4, step => {
       open = Mode.all.filter(mode => @has_open(step, mode, look)).map(mode => Descriptor {
         ..if mode == :reading { reads(0, 7, kind) } else { writes(Int(mode), 7, kind) },
+        number: Int(mode) + if @is_sort(step) { 3 } else { 0 },
+        name: "/tmp/sortAb12Cd",
         appends: mode == :appending,
         is_empty: @is_empty(look),
         modified,
       })
 
-      process(step + 1, "merge", "setting{step}", open)
+      process(step + 1, if @is_sort(step) { "sort" } else { "merge" }, "setting{step}", open)
     })
 
     timeline.add(look_at(look, processes), known)
@@ -166,7 +178,7 @@ test "a watch's findings are those of the model" (story: Story) { compare_with_m
 // Drawn numbers lean to the ends of their ranges, so few of the stories above have steps in turn.
 test "so they are when the holds are spread evenly" {
   var rng = random.new(17)
-  for _ in 0..2000 {
+  for _ in 0..3000 {
     compare_with_model(Story {
       is_pipe: rng.below(5) == 0,
       holds: List.filled_by(6, _ => Hold {
@@ -177,6 +189,7 @@ test "so they are when the holds are spread evenly" {
       }),
       empty_at: all_looks().filter(_ => rng.below(4) == 0).map(look => LookNumber(look)),
       changes: List.filled_by(rng.below(4), _ => LookNumber(1 + rng.below(last_look))),
+      sorts: List.filled_by(rng.below(3), _ => StepNumber(rng.below(4))),
     })
   }
 }
