@@ -35,6 +35,7 @@ None.
 17. More rounds of the same loop don't add lines to a brief report, but for the files that weren't
     checked. A finding that first comes in a later round is still printed, and gains its count with
     its first repeat. A trace that runs through all of the rounds is printed whole.
+18. A watch doesn't call a sound job uncertain because of sort's scratch files.
 
 ## Other rules
 - At one look, a file that a step depends on, and that no running step writes, is listed as "not
@@ -106,6 +107,10 @@ None.
   for what's read, as at one look. It does count as a second writer, and for a modification time.
 - A file is "not checked" if a step opens it before it has any writer, even if one comes while the
   step still has it open.
+- Only a regular file is a scratch file. It stays one if it's deleted while it's open. Another step
+  that reads it is judged as usual, and one look treats it like any other file.
+- A file that was last written as a scratch file, and is then written under another name, is taken
+  for a new file with the same inode. So it doesn't have the scratch file's writers.
 - A modification time in the future counts once the watch gets there. One that's set back to before
   the file's latest spell of writing counts as a writer that can't be seen.
 - Where a reader has 64 writers or more, its connections may be split over several lines.

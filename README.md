@@ -64,6 +64,10 @@ it carries on, but the result is never clean. The report then says once:
   open for writing at the two looks before that or the two after. That writer doesn't append. If its
   data may reach a step that's known to depend on it, the job is uncertain. A file that's read
   before it has any writer is listed as "not checked".
+- **A scratch file** is one that a step named sort has open above descriptor 2, whose name is `sort`
+  and six ASCII letters or digits, and whose name none of that step's arguments ends with. That
+  step's reading it gives no writer that can't be seen, and isn't listed as "not checked". A writer
+  that's seen still connects to it.
 - **A pipe** connects a writer and a reader that any one look sees together. A writer that had
   closed it earlier gives only a possible route. A reader that's never seen together with a writer
   has one that can't be seen.
@@ -80,7 +84,11 @@ A watch has these limits:
 - Data never goes back in time through a file or a pipe on a trace, but may seem to inside a step.
   A trace may enter a step by a file that it opened late, and leave by one that it had written
   before then. If that step both reads and writes one file, the trace may pass through it twice.
-- A new file that reuses a deleted one's inode is taken for it.
+- A real input may pass for a scratch file, if its name is like `sortedfile` and sort gets it by a
+  link, a descriptor or `--files0-from`. A writer that can't be seen is then missed. A scratch file
+  that's deleted before a look has seen its name counts as an ordinary file.
+- A new file that reuses a deleted one's inode is taken for it, unless that was a scratch file. That
+  can give a false mismatch, even a certain one.
 - Modification times are trusted. An unseen writer that sets an old one, as `cp -p` may, is missed.
   A clock that jumps, or a disk whose times are coarse or come from another machine, can hide a
   writer or make one up. A file in /proc may seem to have just been modified.
@@ -285,7 +293,7 @@ Only tested:
 - A watch's connections: that each descriptor reaches its file's record, in the right direction and
   in the order of the looks, and that every record is used. Also which descriptors may be unused,
   which earlier writers are certain, possible or gone, what a reader gains by opening a file again,
-  which writers can't be seen, and which files are "not checked".
+  which writers can't be seen, and which files are "not checked" or are scratch files.
 - That a signal stops a watch, and how its memory grows.
 - That a name with a blank is marked as a possible title, and nothing after the blank is shown.
 - Reading the table, and the supplied table's rows.

@@ -68,9 +68,18 @@ pub type History {
   emptied: Moment? = none,
   // It may still have the data of a writer that can't be seen.
   has_unseen_data: Bool = false,
+  // It was only a scratch file when it was last written, which is when it got its name.
+  is_scratch: Bool = false,
 }
 
 pub fn History.new(key: FileKey, name: Str) -> History { History { key, name } }
+
+// Sort deletes its scratch files, and never renames one. So if one seems to be written under
+// another name, a new file has its inode. Another scratch file may only be seen once it has been
+// written.
+pub fn History.is_over(self, usage: Usage) -> Bool {
+  @is_scratch and @name != usage.name and (usage.is_only_scratch or not usage.writers.is_empty())
+}
 
 // 0 if the reader can't get this writer's data, 1 if it may, and 2 if it does.
 spec fn Intake.link(self, number: Int) -> Int {
@@ -184,6 +193,7 @@ fn History.judge_modification(edit self, now: Occasion, usage: Usage, is_written
   if @emptied is some(emptied) and time <= emptied { return }
   @has_unseen_data = true
   @name = usage.name
+  @is_scratch = usage.is_only_scratch
 }
 
 fn History.add_writers(edit self, now: Occasion, usage: Usage) {
@@ -194,6 +204,7 @@ fn History.add_writers(edit self, now: Occasion, usage: Usage) {
       source.opened
     } else {
       @name = usage.name
+      @is_scratch = usage.is_only_scratch
       now.number
     }
 
@@ -235,15 +246,16 @@ fn History.add_reader(edit self, look: Int, usage: Usage, reader: End) {
   has_just_opened = @intakes.get(reader)?.last != look - 1
   edit intake = @intakes.get_or_insert_by(reader, () => Intake { name: @name, last: look })
   intake.last = look
+  is_input = not usage.scratch_of.has(reader.step)
   if has_just_opened {
     // Another reader may have taken what was in a pipe.
     sure_from = if @key.kind == :file { @overwritten_at } else { look }
     intake.link_earlier(@sources, @erased_at, sure_from)
     has_writer = @has_unseen_data or @sources.any((writer, _) => accounts_for(writer, reader))
-    if not has_writer { intake.came_first = true }
+    if is_input and not has_writer { intake.came_first = true }
   }
 
-  if @has_unseen_data { intake.gets_unseen_data = true }
+  if is_input and @has_unseen_data { intake.gets_unseen_data = true }
   if usage.writers.any(writer => accounts_for(writer.end, reader)) { intake.met_writer = true }
   intake.link_present(@sources, usage)
 }

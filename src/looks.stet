@@ -42,6 +42,10 @@ pub data Usage {
   modified: Moment,
   writers: List<Writing> = [],
   readers: List<End> = [],
+  // The steps that have it open as a scratch file.
+  scratch_of: List<Size> = [],
+  // It's open in no other way, and nothing appends to it, as with one that sort has made.
+  is_only_scratch: Bool = true,
 }
 
 // A look, by its files.
@@ -51,9 +55,11 @@ pub data Snapshot { time: Moment, files: Map<FileKey, Usage> }
 data Current {
   step: Size,
   image: Image?,
-  // Its end of each file that it had open, by the descriptor's number.
-  ends: Map<(Int, FileId), End> = Map(),
+  // Each file that it had open, by the descriptor's number.
+  holds: Map<(Int, FileId), Hold> = Map(),
 }
+
+data Hold { end: End, is_scratch: Bool }
 
 pub type Cast {
   // In the order first seen.
@@ -81,18 +87,30 @@ pub fn Cast.take_in(edit self, look: Look, next: read Look?, known: Table) -> Sn
     }
 
     var current = last else panic("it has a step by now")
-    current.ends = Map.of(process.descriptors, descriptor => {
+    current.holds = Map.of(process.descriptors, descriptor => {
       key = (descriptor.number, descriptor.file)
+      before = current.holds.get(key)
 
       // A descriptor that was inherited doesn't come into use when the parent lets go of it.
-      end = current.ends.get(key) else End {
+      end = before?.end else End {
         step: current.step,
         descriptor: descriptor.number,
         may_be_idle: process.may_ignore(descriptor, held),
       }
 
-      add_use(edit files, descriptor, end)
-      (key, end)
+      // A sort that's interrupted deletes its files while they're open, and then they have no path.
+      has_path = descriptor.name.starts_with("/")
+      hold = Hold {
+        end,
+        is_scratch: if has_path {
+          is_scratch(process, descriptor)
+        } else {
+          before?.is_scratch == true
+        },
+      }
+
+      add_use(edit files, descriptor, hold)
+      (key, hold)
     })
 
     @current[identity] = current
@@ -119,7 +137,21 @@ fn step_of(process: Process, known: Table) -> Step {
   }
 }
 
-fn add_use(edit files: Map<FileKey, Usage>, descriptor: Descriptor, end: End) {
+// Sort keeps what won't fit in memory in files such as sortMt9UYu. It writes one too quickly to be
+// seen, and then reads it back.
+fn is_scratch(process: Process, descriptor: Descriptor) -> Bool {
+  if process.command != "sort" or process.may_be_title { return false }
+  name = commands.file_name(descriptor.name)
+  suffix = name.strip_prefix("sort") else return false
+  descriptor.kind == :file
+    and descriptor.number > 2
+    and suffix.size == 6
+    and suffix.bytes.all(byte => byte.is_letter() or byte.is_digit())
+    and not process.arguments.any(word => word.ends_with(name))
+}
+
+fn add_use(edit files: Map<FileKey, Usage>, descriptor: Descriptor, hold: Hold) {
+  end = hold.end
   edit usage = files.get_or_insert_by(
     FileKey { id: descriptor.file, kind: descriptor.kind },
     () => {
@@ -128,6 +160,8 @@ fn add_use(edit files: Map<FileKey, Usage>, descriptor: Descriptor, end: End) {
   )
 
   usage.modified = max(usage.modified, descriptor.modified)
+  if hold.is_scratch { usage.scratch_of.push(end.step) }
+  if not hold.is_scratch or descriptor.appends { usage.is_only_scratch = false }
   if descriptor.is_input() { usage.readers.push(end) }
   if descriptor.is_output() {
     usage.writers.push(Writing {

@@ -19,6 +19,8 @@ pub type Timeline {
   waiting: List<Snapshot> = [],
   last_recorded: Occasion,
   histories: Map<FileKey, History> = Map(),
+  // Those of scratch files whose inodes have been used again.
+  past_histories: List<History> = [],
   has_gap: Bool = false,
 }
 
@@ -58,7 +60,8 @@ pub fn Timeline.finish(take self, known: Table, coverage: Coverage) -> Job {
 
   if @latest.take() is some(last) { @waiting.push(@cast.take_in(last, none, known)) }
   while not @waiting.is_empty() { @record_next() }
-  channels = @histories.map((_, history) => history.channels()).join([])
+  channels = @past_histories.flat_map(history => history.channels())
+    + @histories.map((_, history) => history.channels()).join([])
   Job { steps: @cast.steps, channels, coverage, has_gap: @has_gap }
 }
 
@@ -76,6 +79,10 @@ fn Timeline.record_next(edit self) {
   for key, usage in snapshot.files {
     is_written_next = @waiting.first()?.files.get(key) is some(next) and not next.writers.is_empty()
     edit history = @histories.get_or_insert_by(key, () => History.new(key, usage.name))
+    if history.is_over(usage) {
+      @past_histories.push(replace(edit history, History.new(key, usage.name)))
+    }
+
     history.add(now, usage, is_written_next)
   }
 

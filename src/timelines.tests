@@ -236,6 +236,15 @@ test "a scratch file has no writer that can't be seen, and any other file still 
   expect lines.any(line => line.starts_with("un") and line.ends_with(" 2 3")) == (change > 2)
 }
 
+test "it's still one if it's deleted while it's open, but not if it's renamed" {
+  name = each("file:[7]", "/tmp/ledger")
+  looks = [scratch, Descriptor { ..scratch, name }].map(held => {
+    large_sort(held).map(step => modified_after(0, step))
+  })
+
+  expect outline(looks).has("unseen 2 3") == (name == "/tmp/ledger")
+}
+
 // What one look sees of a file that sort is using.
 type ScratchUse = unopened | written | read_back | read_after_unseen_write
 type ScratchUses = List<ScratchUse> where it.size <= 4

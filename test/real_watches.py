@@ -324,6 +324,7 @@ def test_a_scratch_file_that_is_deleted_while_it_is_open():
 with open("sortAb12Cd", "w") as file:
     file.write("a")
 file = open("sortAb12Cd")
+time.sleep(0.5)
 os.remove("sortAb12Cd")
 time.sleep(0.5)""", name="sort")
     assert "Not checked" not in brief(step).ends_with(0)
