@@ -30,16 +30,18 @@ MERGED = "sort -m - b$i total | grep -v x | head"
 class Watch:
     """A job in a folder of its own, and the watch that's started straight after it."""
 
-    def __init__(self, script, options=("--watch",), after=0, files=()):
+    def __init__(self, script, options=("--watch",), after=0, files=(), variables=None,
+                 table=TABLE):
         self.script, self.folder = script, tempfile.mkdtemp(dir=".")
         for name in ["a", "f", *files]:
             self.append(name)
         self.job = subprocess.Popen(
             ["bash", "-c", f"sleep 0.5; {script}"], cwd=self.folder, stdin=DEVNULL, stdout=DEVNULL,
-            stderr=DEVNULL, env={"PATH": os.environ["PATH"]}, start_new_session=True)
+            stderr=DEVNULL, env={"PATH": os.environ["PATH"], **(variables or {})},
+            start_new_session=True)
         time.sleep(after)
         self.watcher = subprocess.Popen(
-            [PROGRAM, *options, "-t", TABLE, str(self.job.pid)], stdin=DEVNULL, stdout=PIPE,
+            [PROGRAM, *options, "-t", table, str(self.job.pid)], stdin=DEVNULL, stdout=PIPE,
             stderr=PIPE, text=True)
 
     def append(self, name):
@@ -360,6 +362,33 @@ def test_a_step_that_carries_on_without_its_main_thread():
     step = python_step("threading.Thread(target=lambda: (time.sleep(1), os._exit(0))).start()\n"
                        "ctypes.CDLL(None).pthread_exit(0)")
     assert " can't be read: " in Watch(step).ends_with(3, "UNCERTAIN steps")
+
+
+def splitting_bash(seconds):
+    """Acts as a bash that's held up as it starts, with a NUL in place of one variable's `=`."""
+    return python_step(f"""
+libc = ctypes.CDLL(None)
+libc.getenv.restype = ctypes.c_void_p
+sign = ctypes.c_char.from_address(libc.getenv(b"PATH") - 1)
+time.sleep(0.2)
+sign.value = 0
+time.sleep({seconds})
+sign.value = b"="
+time.sleep(0.2)""", name="bash")
+
+
+def test_a_bash_that_is_held_up_as_it_starts():
+    brief(splitting_bash(0.12)).ends_with(0)
+
+
+def test_an_environment_that_stays_overwritten():
+    with open(TABLE) as supplied, open("with_perl", "w") as table:
+        table.write(f"{supplied.read()}perl - - -\n")
+    for name, script in [("perl", "perl -e '$0 = q(perl); sleep 2'; true"),
+                         ("bash", splitting_bash(0.5))]:
+        report = brief(script, table="with_perl").ends_with(3, "UNCERTAIN steps")
+        reason = "can't be read: it has overwritten its starting environment"
+        assert f"\n  {name} {reason}\n" in without_pids(report), report
 
 
 def test_a_job_can_start_its_own_watch():
