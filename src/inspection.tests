@@ -258,6 +258,23 @@ test "a process that's in an exec isn't unreadable to a watch" {
   expect glimpse(watched) == :in_exec
 }
 
+test "nor is a shell whose variables are split in other places at each read" (tries: [[u8; 2]; 3]) {
+  add_process(7, 3, "bash", "A=1 B=2")
+  status = stat_line(7, "bash", 3)
+  for splits in tries {
+    for split in splits {
+      environment = ["A=1\0B=2\0", "A\01\0B=2\0", "A=1\0B\02\0"][split % 3]
+      for contents in [status[..], "bash\0", environment] {
+        Fs.read.answer_next(:ok(copy contents.bytes))
+      }
+    }
+
+    Fs.read.answer_next(:ok(copy status.bytes))
+  }
+
+  expect glimpse(watched) is some(:seen(process, _)) and process.command == "bash"
+}
+
 test "one that has no command line for another reason is, or that's denied" {
   add_process(7, 3, "")
   match each(0..3) {
