@@ -14,6 +14,8 @@ None.
    convention, or for a possible mismatch, that may.
 5. A job with an unknown command, or a process that can't be read, is never called clean. A watch
    leaves out a step that one look saw and another step replaced, but not if it couldn't be read.
+   A shell that's starting is let off, but not if its environment stays overwritten for half a
+   second while it's being checked, or if we have no permission to read it.
 6. Checking a job, watching it or stopping the watch doesn't disturb it. Nothing is written,
    signaled or read from its pipes.
 7. A job is never called clean if a difference may pass through a shell's standard input, from
@@ -74,8 +76,8 @@ None.
   mismatch.
 - Each producer and consumer get one trace for each convention, along a shortest route.
 - A certain mismatch exits with 1, even if something else is uncertain. The report shows both.
-- A process that has overwritten its environment counts as one that can't be read. So does one whose
-  parent can't be found out, since it may belong to the job. Zombies and this program are left out.
+- A process whose parent can't be found out counts as one that can't be read, since it may belong to
+  the job. Zombies and this program are left out.
 - A row is an error if an earlier one hides it, by matching its words or by being one that they may
   match. So `sort -mu` or `sort -um` has to be above `sort -m`.
 - The spaces that a table mustn't have are Unicode's White_Space characters outside ASCII. A

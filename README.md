@@ -219,6 +219,13 @@ holds for a watch too, and it also misses settings that a program changes.
 An open descriptor is taken to carry data, and a step's roles apply to all of its inputs and
 outputs. So a MISMATCH may be traced through standard error, or a standard input that's never read.
 
+A process that has overwritten its starting environment can't be read. But bash does that for a
+moment as it starts. So a process whose name is `sh`, or ends with `bash`, is let off if it's seen
+to mend it or to end within half a second. One look waits for that. A watch passes over the process
+meanwhile, and counts from the look before the first that found it so. Neither knows how long it had
+been so before this program started. If bash or the watch is held up for nearly half a second just
+then, the job is still uncertain.
+
 A process goes by the name that it gives itself, after the last slash. A name with a space, tab or
 line break may be a title, as in `worker --key=abc`. It's cut at the first of those before its
 folder is dropped, and only what's left is shown. The step is an unknown command, whatever rows the
@@ -295,6 +302,7 @@ Only tested:
   which earlier writers are certain, possible or gone, what a reader gains by opening a file again,
   which writers can't be seen, and which files are "not checked" or are scratch files.
 - That a signal stops a watch, and how its memory grows.
+- That an overwritten environment is noticed, and when a shell is let off for one.
 - That a name with a blank is marked as a possible title, and nothing after the blank is shown.
 - Reading the table, and the supplied table's rows.
 - What locale names and time zones mean.

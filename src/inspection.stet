@@ -9,10 +9,12 @@ import zone
 import ./commands
 import ./conventions { Choice, PerConvention }
 import ./environment
+import ./instants
 import ./jobs { Descriptor, FileId, Kind, Process }
 import ./locales
 import ./looks { Image, Sighting }
 import ./process_tree { BadFormat, Identity, Status }
+import ./startups
 import ./zones { Lookup }
 
 const attempts = 3
@@ -63,6 +65,19 @@ pub fn inspect(pid: Int) -> Process? {
     or result?.trouble is not none
     or (last read_process(asked) returned whole and asked == pid and whole?.0 == result)
 
+  began = instants.now()
+  var process = try read_with_retries(pid)
+  while startups.may_be_starting(process) {
+    _ = tasks.sleep(pause_between_attempts)
+    later = read_with_retries(pid)
+    if not startups.is_momentary(began, instants.now()) { break }
+    process = try later
+  }
+
+  process
+}
+
+fn read_with_retries(pid: Int) -> Process? {
   var trouble = ""
   for attempt in 0..attempts {
     if attempt > 0 { _ = tasks.sleep(pause_between_attempts) }
@@ -140,6 +155,14 @@ fn image_of(pid: Int, status: Status) -> Image {
   }
 }
 
+// An environment that's being overwritten changes too, but keeps its size.
+fn is_same_program(a: Image, b: Image) -> Bool {
+  a == b
+    or ((a.started, a.environment.size) == (b.started, b.environment.size)
+      and a.command_line == b.command_line
+      and (environment.parse(a.environment) is none or environment.parse(b.environment) is none))
+}
+
 fn running_status(pid: Int) -> Status? {
   status = try process_tree.status_of(pid)
   if status.has_finished { none } else { status }
@@ -152,7 +175,7 @@ fn read_process(pid: Int) -> (Process, Image)? {
   choices = choices_of(pid, image.environment)
   if image.command_line.is_empty() { fail Changed {} }
   later = try running_status(pid)
-  if image != image_of(pid, later) { fail Changed {} }
+  if not is_same_program(image, image_of(pid, later)) { fail Changed {} }
 
   // An exec shows the new command line first, and the environment is empty for a while.
   if later.is_loading and image.environment.is_empty() { fail Changed {} }
@@ -168,7 +191,7 @@ fn read_process(pid: Int) -> (Process, Image)? {
     arguments: copy words[1..],
     choices: choices else unknown_choices(),
     descriptors,
-    trouble: if choices is none { "it has overwritten its starting environment" } else { none },
+    trouble: if choices is none { startups.overwritten } else { none },
   }
 
   (process, image)

@@ -3,6 +3,7 @@ import ./commands { Table }
 import ./instants { Instant }
 import ./jobs { Descriptor, End, FileId, Kind, Process, Step }
 import ./process_tree { Identity }
+import ./startups
 
 // What an exec, or another process taking the same pid, would change.
 pub data Image { started: Int, command_line: List<u8>, environment: List<u8> }
@@ -65,6 +66,9 @@ pub type Cast {
   // In the order first seen.
   pub readonly steps: List<Step> = [],
   current: Map<Identity, Current> = Map(),
+  last_began: Instant? = none,
+  // The shells that may have been starting at the last look, and how early that may have begun.
+  starting: Map<Identity, Instant> = Map(),
 }
 
 pub fn Cast.new() -> Cast { Cast {} }
@@ -73,9 +77,14 @@ pub fn Cast.new() -> Cast { Cast {} }
 pub fn Cast.take_in(edit self, look: Look, next: read Look?, known: Table) -> Snapshot {
   held = jobs.held_by(look.sightings.filter_map((_, sighting) => copy sighting.process()))
   var earlier = replace(edit @current, Map()), files = Map<FileKey, Usage>()
+  @note_starting(look)
   for identity, sighting in look.sightings {
     var last = earlier.swap_remove(identity)
-    process = sighting.process() else {
+
+    // The next look may be the last chance to see how long it lasted.
+    is_let_off = @starting.get(identity) is some(since)
+      and startups.is_momentary(since, next?.ended else look.ended)
+    process = (if is_let_off { none } else { sighting.process() }) else {
       if last.take() is some(current) { @current[identity] = current }
       continue
     }
@@ -117,6 +126,17 @@ pub fn Cast.take_in(edit self, look: Look, next: read Look?, known: Table) -> Sn
   }
 
   Snapshot { time: look.ended.date, files }
+}
+
+fn Cast.note_starting(edit self, look: Look) {
+  earlier = replace(edit @starting, Map())
+  for identity, sighting in look.sightings {
+    if sighting is :seen(process, _) and startups.may_be_starting(process) {
+      @starting[identity] = earlier.get(identity) else @last_began else look.began
+    }
+  }
+
+  @last_began = look.began
 }
 
 // A step that only one look saw is left out if another replaces it, unless it couldn't be read.
