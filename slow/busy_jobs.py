@@ -16,3 +16,4 @@ def check(rounds, command, variables=None):
 
 
 check(2000, "bash -c :", {f"VAR{number}": f"value{number}" for number in range(40)})
+check(1000, "grep x a")

@@ -364,6 +364,15 @@ def test_a_step_that_carries_on_without_its_main_thread():
     assert " can't be read: " in Watch(step).ends_with(3, "UNCERTAIN steps")
 
 
+def test_a_file_in_proc():
+    assert not_checked(brief("sleep 1 | join - /proc/self/maps").ends_with(0)) == ["maps"]
+
+
+def test_a_file_in_proc_whose_process_has_gone():
+    script = "sleep 0.3 & exec 3< /proc/$!/maps; wait; join <(sleep 1) - <&3"
+    assert "\n  file:[" in brief(script).ends_with(0)
+
+
 def splitting_bash(seconds):
     """Acts as a bash that's held up as it starts, with a NUL in place of one variable's `=`."""
     return python_step(f"""
