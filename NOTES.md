@@ -37,7 +37,7 @@ None.
 17. More rounds of the same loop don't add lines to a brief report, but for the files that weren't
     checked. A finding that first comes in a later round is still printed, and gains its count with
     its first repeat. A trace that runs through all of the rounds is printed whole.
-18. A watch doesn't call a sound job uncertain because of sort's scratch files.
+18. A watch doesn't call a sound job uncertain because of sort's scratch files, or a file in /proc.
 
 ## Other rules
 - At one look, a file that a step depends on, and that no running step writes, is listed as "not

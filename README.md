@@ -63,7 +63,8 @@ it carries on, but the result is never clean. The report then says once:
 - **A file has a writer that can't be seen** if it was modified during the watch, and no step had it
   open for writing at the two looks before that or the two after. That writer doesn't append. If its
   data may reach a step that's known to depend on it, the job is uncertain. A file that's read
-  before it has any writer is listed as "not checked".
+  before it has any writer is listed as "not checked". A file in /proc counts as one that was last
+  modified before the watch.
 - **A scratch file** is one that a step named sort has open above descriptor 2, whose name is `sort`
   and six ASCII letters or digits, and whose name none of that step's arguments ends with. That
   step's reading it gives no writer that can't be seen, and isn't listed as "not checked". A writer
@@ -91,7 +92,7 @@ A watch has these limits:
   can give a false mismatch, even a certain one.
 - Modification times are trusted. An unseen writer that sets an old one, as `cp -p` may, is missed.
   A clock that jumps, or a disk whose times are coarse or come from another machine, can hide a
-  writer or make one up. A file in /proc may seem to have just been modified.
+  writer or make one up.
 - A look reads one process after another, so a file that one closes just as another opens it may
   seem to be shared. Looks are slower than 20 a second in a job with hundreds of processes at once.
 - Its memory doesn't grow with the number of looks, but it keeps a few kilobytes for each step, and

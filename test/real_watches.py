@@ -69,7 +69,7 @@ def without_pids(report):
 
 
 def not_checked(report):
-    return re.findall(r"/(\w+): join\[", report.partition("\nNot checked")[2])
+    return re.findall(r"/(\w+): join\[", report.partition("Not checked, since")[2])
 
 
 def first_sort(report):
@@ -370,7 +370,7 @@ def test_a_file_in_proc():
 
 def test_a_file_in_proc_whose_process_has_gone():
     script = "sleep 0.3 & exec 3< /proc/$!/maps; wait; join <(sleep 1) - <&3"
-    assert "\n  file:[" in brief(script).ends_with(0)
+    assert not_checked(brief(script).ends_with(0)) == ["maps"]
 
 
 def splitting_bash(seconds):
