@@ -79,7 +79,11 @@ A watch has these limits:
   be as much as 2 seconds of the job, with nothing said.
 - A clock that's set forward by 2 seconds counts as a gap, and so may looks that each take a second.
 - A seen writer can hide an unseen one, by having the file or pipe open near the same time, or by
-  changing the file again before a look has seen its modification time.
+  changing the file again before a look has seen its modification time. A shell counts, so a quick
+  sort in `{ sleep 1; sort a; } > f` is missed.
+- A file that the job wrote before the watch began is only "not checked", so start it promptly.
+- A file that a step writes, closes and then reads by the same descriptor's number may be listed as
+  "not checked", though its writer was seen.
 - A step that only inherits a file counts as a second writer, since a look can't tell. So
   `{ sort a; sleep 1; } > f; join f b` gives only a possible mismatch.
 - Data never goes back in time through a file or a pipe on a trace, but may seem to inside a step.
@@ -96,9 +100,9 @@ A watch has these limits:
 - A look reads one process after another, so a file that one closes just as another opens it may
   seem to be shared. Looks are slower than 20 a second in a job with hundreds of processes at once.
 - Its memory doesn't grow with the number of looks, but it keeps a few kilobytes for each step, and
-  a record of each file and pipe. When the job ends, it needs about 100 bytes for each finding
-  or file that's "not checked", counting the repeats that `--brief` leaves out. A loop that passes a
-  file on may have one for each pair of its rounds. So 1,000 rounds take about 50 MB, and twice as
+  a record of each file and pipe. When the job ends, it needs about 100 bytes for each finding and
+  each line under "Not checked", counting the repeats that `--brief` leaves out. A loop that passes
+  a file on may have one for each pair of its rounds. So 1,000 rounds take about 50 MB, and twice as
   many take four times that.
 - The report is put together in memory, and takes a few times its own size. Without `--brief`, such
   a loop's report grows with the cube of its rounds, and would be gigabytes for 1,000.
@@ -137,7 +141,8 @@ repeats. A trace is never shortened, so one that runs through every round of a l
 ## The table
 
 [commands.table](commands.table) is one to start from. After the header, each row has a command's
-name, any arguments that it must have, and a cell for each convention. `#` starts a comment.
+name, any arguments that it must have, and a cell for each convention. A word that begins with `#`
+starts a comment.
 
     command          order             encoding   timezone
     sort -m          depends,produces  preserves  preserves
@@ -157,7 +162,8 @@ name, any arguments that it must have, and a cell for each convention. `#` start
 
 A row has just three cells, with no spaces in them. So one is refused if it has a role among its
 arguments, or if its last argument is `-`. Outside a comment, a space that isn't ASCII, such as a
-no-break space, is refused too. Other characters outside ASCII are allowed.
+no-break space, is refused too. Other characters outside ASCII are allowed, and quotes mean nothing.
+So a row with `sort –m` (an en dash) or `sort "-m"` loads and never applies.
 
 The first row that matches applies. An argument matches a whole word, or the last part of a path,
 so `load.py` matches `/opt/job/load.py`. A script goes by its interpreter's name.
@@ -216,6 +222,19 @@ Without `--watch` it takes one look at the job, and may call it clean though it 
 
 A file that a step depends on and no running step writes is listed as "not checked". What follows
 holds for a watch too, and it also misses settings that a program changes.
+
+These can make a broken job look clean too:
+- Only the names of the locales for sorting and encoding are read. If any category's locale isn't
+  installed, even LC_TIME's, a command may run wholly in C.
+- LC_NUMERIC plays no part in a sort order, though it does for `sort -n`. Nor does LC_TIME's codeset
+  in an encoding, though it does for `date`.
+- The supplied table has no row for `sort -s`, which keeps its input's order among ties.
+- A zone file is read as it is at the look, and may have been replaced since the step read it.
+- A TZ with summer time and no dates, such as `CET-1CEST`, is given `M3.2.0,M11.1.0`. The C library
+  may change the clocks at other times.
+
+A process that keeps changing its own command line can't be read. So a large `mkdir -p` may make a
+sound job uncertain. So may `env` before a short command, if no look sees that command.
 
 An open descriptor is taken to carry data, and a step's roles apply to all of its inputs and
 outputs. So a MISMATCH may be traced through standard error, or a standard input that's never read.
