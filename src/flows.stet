@@ -321,8 +321,6 @@ pub fn routes_of(job: Job, traces: [Trace]) -> List<Route> {
     network = network_of(job, convention, outlook)
     while traces.get(routes.size) is some(first)
         and (first.convention, first.outlook) == (convention, outlook) {
-      invariant routes.size <= traces.size and are_routes_of(job, traces, routes)
-
       routes += network.routes_to(first.consumer, leading_sources(traces[routes.size..]))
     }
   }

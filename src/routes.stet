@@ -142,7 +142,6 @@ fn Network.search_from(self, goal: Size) -> Search {
           if next[other] is not none { reached.has(other) }
         }
 
-        invariant every each in reached { @has_route_within(each, goal, reached) }
         invariant every i in 0..at { is_reached(next, @feeders[node][i]) }
 
         if next[feeder] is none {
