@@ -258,21 +258,16 @@ test "a process that's in an exec isn't unreadable to a watch" {
   expect glimpse(watched) == :in_exec
 }
 
-test "nor is a shell whose variables are split in other places at each read" (tries: [[u8; 2]; 3]) {
+test "variables that are split in other places at each read aren't taken for an exec" {
   add_process(7, 3, "bash", "A=1 B=2")
-  status = stat_line(7, "bash", 3)
-  for splits in tries {
-    for split in splits {
-      environment = ["A=1\0B=2\0", "A\01\0B=2\0", "A=1\0B\02\0"][split % 3]
-      for contents in [status[..], "bash\0", environment] {
-        Fs.read.answer_next(:ok(copy contents.bytes))
-      }
+  for _ in 0..2 {
+    environment = each("A=1\0B=2\0", "A\01\0B=2\0", "A=1\0B\02\0")
+    for contents in [stat_line(7, "bash", 3)[..], "bash\0", environment] {
+      Fs.read.answer_next(:ok(copy contents.bytes))
     }
-
-    Fs.read.answer_next(:ok(copy status.bytes))
   }
 
-  expect glimpse(watched) is some(:seen(process, _)) and process.command == "bash"
+  expect try_reading(7) is some(:whole(process, _)) and process.command == "bash"
 }
 
 test "one that has no command line for another reason is, or that's denied" {

@@ -303,7 +303,9 @@ test "a watch says once if it was held up for over 2 seconds, wherever that come
   pauses: Pauses,
   ends_meanwhile: Bool,
   is_stopped: Bool,
+  looks_take_time: Bool,
 ) with scenarios {
+  if not looks_take_time { sim.set_max_delay(0ms) }
   with_shell(() => {
     watcher = start_command("--watch --brief -t table 500")
     _ = tasks.sleep(100ms)
@@ -318,10 +320,11 @@ test "a watch says once if it was held up for over 2 seconds, wherever that come
     if is_stopped { watcher.signal(:term) } else { finish(500) }
     code = watcher.wait_for_exit(5s)
 
-    // A pause adds to the time between two looks, which is at most 50 ms without it.
+    // A pause adds to the 50 ms from one look to the next, and to the time that the next one takes.
+    usual_ms = if looks_take_time { 150 } else { 50 }
     has_gap = watcher.stdout().contains(gap_line)
     if pauses.any(pause => pause.length_ms > 2000) { expect has_gap }
-    if pauses.all(pause => pause.length_ms <= 1950) { expect not has_gap }
+    if pauses.all(pause => pause.length_ms + usual_ms <= 2000) { expect not has_gap }
     var lines = List<Text>()
     if is_stopped {
       lines.push("UNCERTAIN watch: it was stopped before the job ended")

@@ -329,7 +329,8 @@ file = open("sortAb12Cd")
 time.sleep(0.5)
 os.remove("sortAb12Cd")
 time.sleep(0.5)""", name="sort")
-    assert "Not checked" not in brief(step).ends_with(0)
+    report = brief(step).ends_with(0)
+    assert "sortAb12Cd" not in report and "file:[" not in report, report
 
 
 def test_an_input_whose_name_is_like_a_scratch_files():
@@ -453,6 +454,8 @@ while time.monotonic() < end:
 
 if __name__ == "__main__":
     tests = [test for name, test in list(globals().items()) if name.startswith("test_")]
-    with ThreadPoolExecutor(6) as pool:
+    tests.remove(test_large_sorts)
+    with ThreadPoolExecutor(8) as pool:
         for result in [pool.submit(test) for test in tests]:
             result.result()
+    test_large_sorts()  # It takes all of the cores, which could make the others miss a short step.
