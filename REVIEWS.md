@@ -168,3 +168,7 @@ These give a false alarm, or are hard to live with:
   `TZ=Asia/Tokyo`, and nothing says why they clash.
 - **A watch's cost grows with the machine's other processes.** Watching `sleep 3` took 3% of a core,
   and 54% beside 3,000 idle processes that weren't in the job.
+
+### Since these two reviews
+The running total, the starting bash, the suspended watch, the large sort and grep's `maps` are
+fixed. README.md gives the other bugs among its limits.
