@@ -1,7 +1,9 @@
 # Notes
 
 ## Open questions
-None.
+- Should a scratch file that gets the inode of an ordinary, deleted file have that file's writers?
+  For now it does, since a look can't tell that from a rename, and rule 13 outranks rule 18. So it
+  can give a possible mismatch in a sound job, as any reused inode can.
 
 ## Rules that must always hold
 1. A step's locale comes from LC_ALL, or else the category's own variable, or else LANG, or else is

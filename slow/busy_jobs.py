@@ -1,6 +1,6 @@
 #!/usr/bin/env python3
-"""Watches jobs that keep the machine busy with the built program, $PROGRAM, ten times each. It takes
-minutes, and leaves its files in the working folder."""
+"""Watches jobs that keep the machine busy with the built program, $PROGRAM, ten times each. It
+takes minutes, and leaves its files in the working folder."""
 import os
 import sys
 
