@@ -1,6 +1,5 @@
 #!/usr/bin/env python3
-"""Checks real processes, pipes and files with the built program, $PROGRAM."""
-import ctypes
+"""Takes one look at real processes, pipes and files with the built program, $PROGRAM."""
 import glob
 import itertools
 import os
@@ -13,13 +12,11 @@ import unittest
 from concurrent.futures import ThreadPoolExecutor
 from subprocess import DEVNULL, PIPE
 
-PROGRAM = os.environ["PROGRAM"]
-TABLE = os.path.join(os.path.dirname(os.path.abspath(__file__)), "..", "commands.table")
+from support import (C, EN, MISMATCH, POSSIBLE, PROGRAM, SIGNAL_COUNTER, TABLE, UNSEEN, file_events,
+                     findings_in, not_checked, table_with)
+
 SWEDISH = "sv_SE.UTF-8"
-EN = "LC_ALL=en_US.UTF-8"
-C = "LC_ALL=C"
 LOOP = 'while read l; do echo "$l"; sleep 100; done'
-UNSEEN_WRITER = "UNCERTAIN sort order: join depends on a writer that can't be seen"
 
 
 def check(*processes, table=TABLE):
@@ -63,26 +60,6 @@ def wait_until_idle(job):
         assert time.monotonic() < deadline, now
         before = now
         time.sleep(0.05)
-
-
-def table_with(first_row):
-    """Writes the supplied table with one more row, and returns its name."""
-    with open(TABLE) as supplied, open("table", "w") as table:
-        table.write(re.sub(r"(?m)^command .*", rf"\g<0>\n{first_row}", supplied.read()))
-    return "table"
-
-
-def findings_in(report):
-    """The headings of the mismatches and doubts, without their pids."""
-    return re.findall(r"^(?:MISMATCH|POSSIBLE|UNCERTAIN).*", re.sub(r"\[\d+\]", "", report), re.M)
-
-
-def watch(folder):
-    """Returns a file from which to read what has happened to the folder's files since now."""
-    libc, all_events = ctypes.CDLL(None), 0xfff
-    events = open(libc.inotify_init1(os.O_NONBLOCK | os.O_CLOEXEC), "rb", buffering=0)
-    assert libc.inotify_add_watch(events.fileno(), folder.encode(), all_events) >= 0
-    return events
 
 
 class RealJobs(unittest.TestCase):
@@ -225,8 +202,7 @@ class RealJobs(unittest.TestCase):
         join = self.stand_in("join", stdin=shell.stdout)
         check_until(shell, lambda text: "sort[" in text)
         code, report = check(sort, shell, join)
-        self.assertEqual(
-            (code, findings_in(report)), (3, ["POSSIBLE MISMATCH in sort order: sort to join"]))
+        self.assertEqual((code, findings_in(report)), (3, [POSSIBLE]))
 
     def test_a_row_for_a_script_has_the_last_word(self):
         with open("loop.sh", "w") as script:
@@ -241,21 +217,19 @@ class RealJobs(unittest.TestCase):
         with open("last.sh", "w") as last:
             last.write(f"{C} join - ref")
         script = f'sleep 100 | {EN} sort | while read l; do echo "$l"; done | sh ./last.sh'
-        possible = "POSSIBLE MISMATCH in sort order: sort to join"
         code, report = self.check_script("sh", script, table=table_with("sh last.sh - - -"))
         self.assertEqual(code, 3)
-        self.assertIn(possible, findings_in(report))
+        self.assertIn(POSSIBLE, findings_in(report))
         self.assertRegex(report, r"\n  sh\[\d+\] may match sh last.sh,")
         code, report = self.check_script(
             "sh", script, table=table_with("sh -c relays relays relays\nsh last.sh - - -"))
-        self.assertEqual((code, findings_in(report)), (3, [possible]))
+        self.assertEqual((code, findings_in(report)), (3, [POSSIBLE]))
 
     def test_a_shell_loop_may_pass_a_difference_on(self):
         steps = f'sleep 100 | {EN} sort | while read l; do echo "$l"; done'
         for shell in ["sh", "bash"]:
             code, report = self.check_script(shell, f"{steps} | {C} join - ref")
-            self.assertEqual(
-                (code, findings_in(report)), (3, ["POSSIBLE MISMATCH in sort order: sort to join"]))
+            self.assertEqual((code, findings_in(report)), (3, [POSSIBLE]))
             self.assertRegex(report, rf"-> fd 0\n  {shell}\[\d+\] may preserve it\n    fd 1 ->")
             code, report = self.check_script(shell, f"{steps} | {EN} join - ref")
             self.assertEqual(code, 0, report)
@@ -264,11 +238,10 @@ class RealJobs(unittest.TestCase):
         code, report = self.check_script("bash", f"""
             while read l; do echo "$l"; sleep 100; done < <(echo a; sleep 100 | {EN} sort) |
               {C} join - ref""")
-        self.assertEqual(
-            (code, findings_in(report)), (3, ["POSSIBLE MISMATCH in sort order: sort to join"]))
+        self.assertEqual((code, findings_in(report)), (3, [POSSIBLE]))
 
     def test_a_shell_passes_nothing_on_from_its_other_inputs(self):
-        for first, expected in [(EN, (1, ["MISMATCH in sort order: sort to join"])), (C, (0, []))]:
+        for first, expected in [(EN, (1, [MISMATCH])), (C, (0, []))]:
             code, report = self.check_script(
                 "bash", f"{C} join <(sleep 100 | {first} sort) <(sleep 100 | {C} sort); true")
             self.assertEqual((code, findings_in(report)), expected)
@@ -276,11 +249,11 @@ class RealJobs(unittest.TestCase):
     def test_a_shell_may_pass_on_what_comes_from_outside_the_job(self):
         code, report = self.check_script(
             "sh", f"(sleep 100 | {C} sort; true) | {C} join - ref", stdin=PIPE)
-        self.assertEqual((code, findings_in(report)), (3, [UNSEEN_WRITER]))
+        self.assertEqual((code, findings_in(report)), (3, [UNSEEN]))
 
     def test_a_shell_loop_may_pass_on_what_a_finished_step_wrote(self):
         code, report = self.check_script("bash", f"{EN} sort f | {LOOP} | {C} join - ref")
-        self.assertEqual((code, findings_in(report)), (3, [UNSEEN_WRITER]))
+        self.assertEqual((code, findings_in(report)), (3, [UNSEEN]))
         self.assertRegex(report, r"\? -> pipe:\[\d+\] -> fd 0\n  bash\[\d+\] may preserve it\n")
         code, report = self.check_script("bash", f"{EN} sort f | {LOOP} | wc -l")
         self.assertEqual(code, 0, report)
@@ -288,13 +261,12 @@ class RealJobs(unittest.TestCase):
     def test_a_file_that_a_shell_loop_reads_is_listed(self):
         code, report = self.check_script("bash", f"{LOOP} < f | {C} join - ref")
         self.assertEqual(code, 0, report)
-        listed = report.partition("\nNot checked")[2]
-        self.assertCountEqual(re.findall(r"/(\w+): join\[", listed), ["f", "ref"])
+        self.assertCountEqual(not_checked(report), ["f", "ref"])
 
     def test_an_inherited_pipe_is_doubted_only_if_a_shell_may_pass_it_on(self):
         for script, expected in [
             (f"sleep 100 | {EN} sort | {LOOP} | {EN} join - ref", (0, [])),
-            (f"(sleep 100; true) | {C} join - ref", (3, [UNSEEN_WRITER])),
+            (f"(sleep 100; true) | {C} join - ref", (3, [UNSEEN])),
             (f"(sleep 100; true) </dev/null | {C} join - ref", (0, [])),
         ]:
             code, report = self.check_script("bash", script, stdin=PIPE)
@@ -399,13 +371,13 @@ class RealJobs(unittest.TestCase):
             print("a row", file=out, flush=True)
             job = [self.stand_in("sort", stdout=fifo, LANG=SWEDISH, TZ="/proc/self/fd/0"),
                    self.stand_in("join", stdin=fifo, stdout=out, TZ=os.path.abspath(fifo.name))]
-            with watch("watched") as events:
+            with file_events("watched") as events:
                 run = subprocess.run([PROGRAM, "-t", TABLE, *(str(step.pid) for step in job)],
                                      stdin=fifo, stdout=DEVNULL, timeout=60)
                 self.assertEqual(run.returncode, 1)
                 self.assertIsNone(events.read(4096))
 
-                # The watch would have seen it.
+                # Inotify would have seen it.
                 open(f"/proc/{job[1].pid}/fd/0", "rb").close()
                 self.assertIn(b"fifo", events.read(4096))
             self.assertEqual(fifo.read(4096), b"waiting in the pipe\n")
@@ -429,12 +401,7 @@ class RealJobs(unittest.TestCase):
             self.assertEqual(pipe.read(4096), b"waiting in the pipe\n")
 
     def test_a_check_sends_no_signal(self):
-        step = self.start([sys.executable, "-c", """if True:
-            import signal, sys
-            signal.pthread_sigmask(signal.SIG_BLOCK, signal.valid_signals())
-            print(flush=True)
-            sys.stdin.read()
-            print(len(signal.sigpending()))"""], stdin=PIPE)
+        step = self.start(SIGNAL_COUNTER, stdin=PIPE)
         step.stdout.readline()
         self.assertIn(f"[{step.pid}]", check(step)[1])
         self.assertEqual(step.communicate(timeout=60)[0], b"0\n")

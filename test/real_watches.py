@@ -1,6 +1,5 @@
 #!/usr/bin/env python3
 """Watches real jobs with the built program, $PROGRAM. They mostly sleep, so several run at once."""
-import ctypes
 import os
 import random
 import re
@@ -13,14 +12,11 @@ import time
 from concurrent.futures import ThreadPoolExecutor
 from subprocess import DEVNULL, PIPE
 
-PROGRAM = os.environ["PROGRAM"]
-TABLE = os.path.join(os.path.dirname(os.path.abspath(__file__)), "..", "commands.table")
-EN, C = "LC_ALL=en_US.UTF-8", "LC_ALL=C"
+from support import (C, EN, MISMATCH, POSSIBLE, PROGRAM, SIGNAL_COUNTER, TABLE, UNSEEN, file_events,
+                     findings_in, not_checked, table_with, without_pids)
+
 EN_SORT, C_SORT = (f"sleep 0.5 | {locale} sort - a" for locale in [EN, C])
 EN_JOIN, C_JOIN = (f"sleep 0.5 | {locale} join -" for locale in [EN, C])
-MISMATCH = "MISMATCH in sort order: sort to join"
-POSSIBLE = f"POSSIBLE {MISMATCH}"
-UNSEEN = "UNCERTAIN sort order: join depends on a writer that can't be seen"
 STOPPED = "UNCERTAIN watch: it was stopped before the job ended"
 GAP = "UNCERTAIN watch: it didn't look at the job for more than 2 seconds"
 TOTAL = f"{EN} sort - a | {C} join - total"
@@ -58,18 +54,10 @@ class Watch:
             if self.job.poll() is None:
                 os.killpg(self.job.pid, signal.SIGKILL)
             self.job.wait()
-        found = re.findall(r"^(?:MISMATCH|POSSIBLE|UNCERTAIN).*", without_pids(report), re.M)
+        found = findings_in(report)
         assert (self.watcher.returncode, found, errors) == (code, list(findings), ""), (
             f"{self.script}\n{errors}{report}")
         return report
-
-
-def without_pids(report):
-    return re.sub(r"\[\d+\]", "", report)
-
-
-def not_checked(report):
-    return re.findall(r"/(\w+): join\[", report.partition("Not checked, since")[2])
 
 
 def first_sort(report):
@@ -392,11 +380,10 @@ def test_a_bash_that_is_held_up_as_it_starts():
 
 
 def test_an_environment_that_stays_overwritten():
-    with open(TABLE) as supplied, open("with_perl", "w") as table:
-        table.write(f"{supplied.read()}perl - - -\n")
+    table = table_with("perl - - -")
     for name, script in [("perl", "perl -e '$0 = q(perl); sleep 2'; true"),
                          ("bash", splitting_bash(0.5))]:
-        report = brief(script, table="with_perl").ends_with(3, "UNCERTAIN steps")
+        report = brief(script, table=table).ends_with(3, "UNCERTAIN steps")
         reason = "can't be read: it has overwritten its starting environment"
         assert f"\n  {name} {reason}\n" in without_pids(report), report
 
@@ -413,17 +400,10 @@ def test_watches_that_come_and_go_leave_the_job_alone():
     os.mkfifo(f"{folder}/fifo")
     with open(f"{folder}/fifo", "r+b", buffering=0) as fifo, open(f"{folder}/out", "w") as out:
         fifo.write(b"waiting in the pipe\n")
-        step = subprocess.Popen([sys.executable, "-c", """if True:
-            import signal, sys
-            signal.pthread_sigmask(signal.SIG_BLOCK, signal.valid_signals())
-            print(flush=True)
-            sys.stdin.read()
-            print(len(signal.sigpending()))"""], stdin=PIPE, stdout=PIPE,
+        step = subprocess.Popen(SIGNAL_COUNTER, stdin=PIPE, stdout=PIPE,
                                 pass_fds=[fifo.fileno(), out.fileno()])
         step.stdout.readline()
-        libc, all_events = ctypes.CDLL(None), 0xfff
-        with open(libc.inotify_init1(os.O_NONBLOCK | os.O_CLOEXEC), "rb", buffering=0) as events:
-            assert libc.inotify_add_watch(events.fileno(), folder.encode(), all_events) >= 0
+        with file_events(folder) as events:
             watchers = [subprocess.Popen([PROGRAM, "--watch", "-t", TABLE, str(step.pid)],
                                          stdin=DEVNULL, stdout=PIPE) for _ in range(2)]
             time.sleep(1)
