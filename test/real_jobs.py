@@ -21,7 +21,8 @@ LOOP = 'while read l; do echo "$l"; sleep 100; done'
 
 def check(*processes, table=TABLE):
     pids = [str(process.pid) for process in processes]
-    run = subprocess.run([PROGRAM, "-t", table, *pids], capture_output=True, text=True, timeout=60)
+    run = subprocess.run(
+        [PROGRAM, "--table", table, *pids], capture_output=True, text=True, timeout=60)
     assert run.stderr == "", run.stderr
     return run.returncode, run.stdout
 
@@ -105,6 +106,14 @@ class RealJobs(unittest.TestCase):
             f"  cat[{cat.pid}] preserves it\n"
             f"    fd 1 -> pipe:[{os.fstat(cat.stdout.fileno()).st_ino}] -> fd 0\n"
             f"  join[{join.pid}] depends on it with LC_COLLATE=C\n\nResult: 1 mismatch\n", report)
+
+    def test_a_shells_pid_stands_for_its_pipeline_which_runs_on_to_its_end(self):
+        job = self.start(["sh", "-c", f"{EN} sort | {C} join - /dev/null"], stdin=PIPE)
+        wait_until_idle(job)
+        code, report = check(job, table=table_with("sh -c - - -"))
+        self.assertEqual((code, findings_in(report)), (1, [MISMATCH]))
+        job.communicate(timeout=60)
+        self.assertEqual(job.returncode, 0)
 
     def test_each_verdict(self):
         for consumer, variables, expected in [
