@@ -5,7 +5,7 @@ import os
 import sys
 
 sys.path.append(os.path.join(os.path.dirname(os.path.abspath(__file__)), "..", "test"))
-from real_watches import brief
+from watching import brief
 
 
 def check(rounds, command, variables=None):

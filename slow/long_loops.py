@@ -8,7 +8,8 @@ import time
 from concurrent.futures import ThreadPoolExecutor
 
 sys.path.append(os.path.join(os.path.dirname(os.path.abspath(__file__)), "..", "test"))
-from real_watches import MERGED, MISMATCH, TOTAL, running_total
+from support import MISMATCH
+from watching import MERGED, TOTAL, running_total
 
 MAX_BYTES, MAX_SECONDS = 300_000_000, 10
 

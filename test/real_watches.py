@@ -7,57 +7,18 @@ import shlex
 import signal
 import subprocess
 import sys
-import tempfile
 import time
 from concurrent.futures import ThreadPoolExecutor
 from subprocess import DEVNULL, PIPE
 
 from support import (C, EN, MISMATCH, POSSIBLE, PROGRAM, SIGNAL_COUNTER, TABLE, UNSEEN, file_events,
                      findings_in, not_checked, table_with, without_pids)
+from watching import MERGED, TOTAL, Job, Watch, brief, folder_with, full, running_total
 
 EN_SORT, C_SORT = (f"sleep 0.5 | {locale} sort - a" for locale in [EN, C])
 EN_JOIN, C_JOIN = (f"sleep 0.5 | {locale} join -" for locale in [EN, C])
 STOPPED = "UNCERTAIN watch: it was stopped before the job ended"
 GAP = "UNCERTAIN watch: it didn't look at the job for more than 2 seconds"
-TOTAL = f"{EN} sort - a | {C} join - total"
-MERGED = "sort -m - b$i total | grep -v x | head"
-
-
-class Watch:
-    """A job in a folder of its own, and the watch that's started straight after it."""
-
-    def __init__(self, script, options=("--watch",), after=0, files=(), variables=None,
-                 table=TABLE):
-        self.script, self.folder = script, tempfile.mkdtemp(dir=".")
-        for name in ["a", "f", *files]:
-            self.append(name)
-        self.job = subprocess.Popen(
-            ["bash", "-c", f"sleep 0.5; {script}"], cwd=self.folder, stdin=DEVNULL, stdout=DEVNULL,
-            stderr=DEVNULL, env={"PATH": os.environ["PATH"], **(variables or {})},
-            start_new_session=True)
-        time.sleep(after)
-        self.watcher = subprocess.Popen(
-            [PROGRAM, *options, "-t", table, str(self.job.pid)], stdin=DEVNULL, stdout=PIPE,
-            stderr=PIPE, text=True)
-
-    def append(self, name):
-        with open(f"{self.folder}/{name}", "a") as file:
-            file.write("a 1\n")
-
-    def ends_with(self, code, *findings):
-        """Checks the exit code and the headings of the findings, and returns the report."""
-        try:
-            report, errors = self.watcher.communicate(timeout=60)
-            self.job_was_running = self.job.poll() is None
-        finally:
-            self.watcher.kill()
-            if self.job.poll() is None:
-                os.killpg(self.job.pid, signal.SIGKILL)
-            self.job.wait()
-        found = findings_in(report)
-        assert (self.watcher.returncode, found, errors) == (code, list(findings), ""), (
-            f"{self.script}\n{errors}{report}")
-        return report
 
 
 def first_sort(report):
@@ -65,49 +26,48 @@ def first_sort(report):
 
 
 def test_steps_that_run_in_turn():
-    watch = Watch(f"{EN_SORT} > f; {C_JOIN} f")
+    watch = full(f"{EN_SORT} > f; {C_JOIN} f")
     assert re.search(r"fd 1 -> \S+/f -> fd 3\n", watch.ends_with(1, MISMATCH))
     assert not watch.job_was_running
 
 
 def test_a_renamed_file():
-    Watch(f"{EN_SORT} > f; mv f g; {C_JOIN} g").ends_with(1, MISMATCH)
+    full(f"{EN_SORT} > f; mv f g; {C_JOIN} g").ends_with(1, MISMATCH)
 
 
 def test_a_copy():
-    watch = Watch(f"{EN_SORT} > f; cat - <(sleep 0.5) < f > g; {C_JOIN} g")
+    watch = full(f"{EN_SORT} > f; cat - <(sleep 0.5) < f > g; {C_JOIN} g")
     assert "\n  cat preserves it\n" in without_pids(watch.ends_with(1, MISMATCH))
 
 
 def test_steps_that_agree():
-    report = Watch(f"{EN_SORT} > f; {EN_JOIN} f").ends_with(0)
+    report = full(f"{EN_SORT} > f; {EN_JOIN} f").ends_with(0)
     assert "f" not in not_checked(report)
     assert report.endswith("\nResult: no mismatch among the steps that were seen\n")
 
 
 def test_a_file_that_is_read_before_it_is_written():
-    assert "f" in not_checked(Watch(f"{C_JOIN} f; {EN_SORT} > f").ends_with(0))
+    assert "f" in not_checked(full(f"{C_JOIN} f; {EN_SORT} > f").ends_with(0))
 
 
 def test_a_file_that_is_emptied():
-    Watch(f"{EN_SORT} > f; {EN_JOIN} f; {C_SORT} > f; {C_JOIN} f").ends_with(0)
+    full(f"{EN_SORT} > f; {EN_JOIN} f; {C_SORT} > f; {C_JOIN} f").ends_with(0)
 
 
 def test_a_file_that_is_appended_to():
-    report = Watch(f"{EN_SORT} > f; {C_SORT} >> f; {C_JOIN} f").ends_with(1, MISMATCH)
+    report = full(f"{EN_SORT} > f; {C_SORT} >> f; {C_JOIN} f").ends_with(1, MISMATCH)
     assert f"sort order: {first_sort(report)} to join" in report
 
 
 def test_a_file_that_is_sorted_in_place():
-    watch = Watch(f"{EN_SORT} > f; sleep 0.5 | {C} sort -o f - f; {C_JOIN} f")
+    watch = full(f"{EN_SORT} > f; sleep 0.5 | {C} sort -o f - f; {C_JOIN} f")
     report = watch.ends_with(3, POSSIBLE)
     assert f"sort order: {first_sort(report)} to join" in report
 
 
 def appended_to(after, script):
-    watch = Watch(script)
-    time.sleep(after)
-    watch.append("f")
+    watch = full(script)
+    watch.append_after(after, "f")
     return watch
 
 
@@ -125,29 +85,28 @@ def test_a_writer_outside_the_job_after_one_inside():
 
 
 def test_a_pipe_whose_writer_finishes_first():
-    Watch(f"({EN_SORT}; sleep 1) | {C} join - a").ends_with(1, MISMATCH)
+    full(f"({EN_SORT}; sleep 1) | {C} join - a").ends_with(1, MISMATCH)
 
 
 def test_a_pipe_whose_reader_comes_late():
-    watch = Watch(f"{EN_SORT} | (sleep 1; {C} join - <(sleep 0.5))")
+    watch = full(f"{EN_SORT} | (sleep 1; {C} join - <(sleep 0.5))")
     assert re.search(r"\? -> pipe:\[\d+\] -> fd 0\n  join", watch.ends_with(3, POSSIBLE, UNSEEN))
 
 
 def test_a_job_that_outlives_its_first_process():
-    Watch(f"(sleep 1; {EN_SORT} > f; {C_JOIN} f) & sleep 0.5").ends_with(1, MISMATCH)
+    full(f"(sleep 1; {EN_SORT} > f; {C_JOIN} f) & sleep 0.5").ends_with(1, MISMATCH)
 
 
 def test_an_exec():
-    watch = Watch(f"{EN_SORT} > f; sleep 1 | (sleep 0.5; exec env {C} join - f)")
+    watch = full(f"{EN_SORT} > f; sleep 1 | (sleep 0.5; exec env {C} join - f)")
     report = watch.ends_with(1, MISMATCH)
     pid = re.search(r"join\[(\d+)\]", report)[1]
     assert re.findall(rf"^  (\w+)\[{pid}\]  ", report, re.M) == ["bash", "join"], report
 
 
 def stopped(after, script, code, *findings, by=signal.SIGTERM):
-    watch = Watch(script)
-    time.sleep(after)
-    watch.watcher.send_signal(by)
+    watch = full(script)
+    watch.signal_after(after, by)
     watch.ends_with(code, *findings, STOPPED)
     assert watch.job_was_running
 
@@ -165,17 +124,13 @@ def test_a_mismatch_before_the_watch_is_stopped():
 
 
 def test_an_unknown_step_that_has_finished():
-    report = Watch("sleep 0.5 | tac; sleep 1").ends_with(3, "UNCERTAIN steps")
+    report = full("sleep 0.5 | tac; sleep 1").ends_with(3, "UNCERTAIN steps")
     assert "\n  tac isn't in the table\n" in without_pids(report)
 
 
 def test_short_steps():
     for _ in range(5):
-        Watch("for i in {1..1000}; do cat a; done").ends_with(0)
-
-
-def brief(script, **options):
-    return Watch(script, ["--watch", "--brief"], **options)
+        full("for i in {1..1000}; do cat a; done").ends_with(0)
 
 
 def thrice(script):
@@ -191,7 +146,7 @@ def test_a_brief_report_of_a_loop():
         watch = brief(thrice(f"{EN_SORT} > {name}; {C_JOIN} {name}"))
         assert without_pids(watch.ends_with(1, MISMATCH)) == f"""{MISMATCH}
   sort produces it with {EN}
-    fd 1 -> {os.path.realpath(watch.folder)}/{first} -> fd 3
+    fd 1 -> {os.path.realpath(watch.job.folder)}/{first} -> fd 3
   join depends on it with {C}
   and 2 more like it
 
@@ -200,7 +155,7 @@ Result: 3 mismatches
 
 
 def test_a_full_report_of_a_loop():
-    report = Watch(thrice(f"{EN_SORT} > f; {C_JOIN} f")).ends_with(1, *[MISMATCH] * 3)
+    report = full(thrice(f"{EN_SORT} > f; {C_JOIN} f")).ends_with(1, *[MISMATCH] * 3)
     assert report.startswith("Steps\n") and "\nConnections\n" in report, report
     assert "more like it" not in report and report.endswith("\nResult: 3 mismatches\n"), report
 
@@ -208,11 +163,6 @@ def test_a_full_report_of_a_loop():
 def test_a_loop_that_appends():
     report = brief(thrice(f"{EN_SORT} >> f; {C_JOIN} f")).ends_with(1, MISMATCH)
     assert report.endswith("\n  and 5 more like it\n\nResult: 6 mismatches\n"), report
-
-
-def running_total(rounds, body):
-    script = f"for ((i=1;i<={rounds};i++)); do sleep 0.15 | {body} > new; mv new total; done"
-    return brief(script, files=["total", *(f"b{i + 1}" for i in range(rounds))])
 
 
 def test_a_running_total():
@@ -254,17 +204,14 @@ def test_a_brief_report_of_steps_that_agree():
 
 def test_a_brief_watch_that_is_terminated():
     watch = brief("sleep 6")
-    time.sleep(1)
-    watch.watcher.terminate()
+    watch.signal_after(1, signal.SIGTERM)
     watch.ends_with(3, STOPPED)
 
 
 def suspended(after, seconds, script):
     watch = brief(script)
-    time.sleep(after)
-    watch.watcher.send_signal(signal.SIGSTOP)
-    time.sleep(seconds)
-    watch.watcher.send_signal(signal.SIGCONT)
+    watch.signal_after(after, signal.SIGSTOP)
+    watch.signal_after(seconds, signal.SIGCONT)
     return watch
 
 
@@ -283,7 +230,9 @@ def test_a_watch_that_is_suspended_for_a_moment():
 
 def test_a_brief_report_of_one_look():
     script = f"for i in 1 2; do sleep 3 | {EN} sort | {C} join - a & done; wait"
-    report = Watch(script, ["--brief"], after=1.5).ends_with(1, MISMATCH)
+    job = Job(script)
+    time.sleep(1.5)
+    report = Watch(job, ["--brief"]).ends_with(1, MISMATCH)
     assert repeats_in(report) == [1] and report.endswith("\nResult: 2 mismatches\n"), report
 
 
@@ -323,15 +272,14 @@ time.sleep(0.5)""", name="sort")
 
 def test_an_input_whose_name_is_like_a_scratch_files():
     watch = brief(f"sleep 1; sleep 0.5 | {C} sort -m - sortedfile")
-    time.sleep(0.7)
-    watch.append("sortedfile")
+    watch.append_after(0.7, "sortedfile")
     report = watch.ends_with(3, UNSEEN.replace("join", "sort -m"))
     assert re.search(r"\? -> \S+/sortedfile -> fd 3\n", report), report
 
 
 def test_a_scratch_file_whose_writer_is_seen():
     watch = brief(f"{EN_SORT} > sortedfile; sleep 0.5 | {C} sort -m - link")
-    os.symlink("sortedfile", f"{watch.folder}/link")
+    os.symlink("sortedfile", f"{watch.job.folder}/link")
     watch.ends_with(1, MISMATCH.replace("join", "sort -m"))
 
 
@@ -344,13 +292,13 @@ time.sleep(0.2)
     for ending in ["os._exit(0)", "os.execvp('sleep', ['sleep', '0.2'])",
                    "threading.Thread(target=os._exit, args=[0]).start(); time.sleep(9)",
                    "threading.Thread(target=time.sleep, args=[9]).start(); os._exit(0)"]:
-        Watch(python_step(fill + ending)).ends_with(0)
+        full(python_step(fill + ending)).ends_with(0)
 
 
 def test_a_step_that_carries_on_without_its_main_thread():
     step = python_step("threading.Thread(target=lambda: (time.sleep(1), os._exit(0))).start()\n"
                        "ctypes.CDLL(None).pthread_exit(0)")
-    assert " can't be read: " in Watch(step).ends_with(3, "UNCERTAIN steps")
+    assert " can't be read: " in full(step).ends_with(3, "UNCERTAIN steps")
 
 
 def test_a_file_in_proc():
@@ -396,7 +344,7 @@ def test_a_job_can_start_its_own_watch():
 
 
 def test_watches_that_come_and_go_leave_the_job_alone():
-    folder = tempfile.mkdtemp(dir=".")
+    folder = folder_with()
     os.mkfifo(f"{folder}/fifo")
     with open(f"{folder}/fifo", "r+b", buffering=0) as fifo, open(f"{folder}/out", "w") as out:
         fifo.write(b"waiting in the pipe\n")
@@ -416,7 +364,7 @@ def test_watches_that_come_and_go_leave_the_job_alone():
 
 
 def test_memory_does_not_grow_with_the_looks():
-    watch = Watch(python_step("""
+    watch = full(python_step("""
 end = time.monotonic() + 8
 while time.monotonic() < end:
     for mode in "wra":
