@@ -13,14 +13,15 @@ import unittest
 from concurrent.futures import ThreadPoolExecutor
 from subprocess import DEVNULL, PIPE
 
-from support import (C, EN, MISMATCH, POSSIBLE, PROGRAM, SIGNAL_COUNTER, TABLE, UNSEEN, file_events,
-                     findings_in, not_checked, table_with, without_pids)
+from support import (C, EN, MISMATCH, POSSIBLE, PROGRAM, SIGNAL_COUNTER, TABLE, UNSEEN,
+                     edited_table, file_events, findings_in, not_checked, table_with, without_pids)
 from watching import MERGED, TOTAL, Job, Watch, brief, folder_with, full, running_total
 
 EN_SORT, C_SORT = (f"sleep 0.5 | {locale} sort - a" for locale in [EN, C])
 EN_JOIN, C_JOIN = (f"sleep 0.5 | {locale} join -" for locale in [EN, C])
 STOPPED = "UNCERTAIN watch: it was stopped before the job ended"
 GAP = "UNCERTAIN watch: it didn't look at the job for more than 2 seconds"
+ONE_MISMATCH = "\nResult: 1 mismatch\n"
 
 
 def first_sort(report):
@@ -125,12 +126,62 @@ class FilesAndPipes(unittest.TestCase):
         report = watch.ends_with(3, POSSIBLE, UNSEEN)
         assert re.search(r"\? -> pipe:\[\d+\] -> fd 0\n  join", report), report
 
+    def test_a_named_pipe(self):
+        folder = folder_with("a")
+        os.mkfifo(f"{folder}/p")
+        report = brief(f"{EN_SORT} > p & {C} join p a; wait", folder).ends_with(1, MISMATCH)
+        assert re.search(r"fd 1 -> \S+/p -> fd 3\n", report), report
+        assert report.endswith(ONE_MISMATCH), report
+
+    def test_a_file_that_is_read_by_a_hard_link(self):
+        folder = folder_with("a", "f")
+        os.link(f"{folder}/f", f"{folder}/g")
+        report = brief(f"{EN_SORT} > f; {C_JOIN} g", folder).ends_with(1, MISMATCH)
+        assert re.search(r"fd 1 -> \S+/f -> fd 3\n", report), report
+        assert not re.search(r"/g\b", report) and report.endswith(ONE_MISMATCH), report
+
     def test_a_file_in_proc(self):
         assert not_checked(brief("sleep 1 | join - /proc/self/maps").ends_with(0)) == ["maps"]
 
     def test_a_file_in_proc_whose_process_has_gone(self):
         script = "sleep 0.3 & exec 3< /proc/$!/maps; wait; join <(sleep 1) - <&3"
         assert not_checked(brief(script).ends_with(0)) == ["maps"]
+
+
+class Conventions(unittest.TestCase):
+    def test_a_time_zone_that_is_passed_on_by_a_file(self):
+        script = "sleep 0.5 | TZ=Asia/Tokyo date -f - > f; cat - <(sleep 0.5) < f | {} date -f -"
+        watch = brief(script.format("TZ=UTC"), folder_with())
+        report = watch.ends_with(1, "MISMATCH in time zone: date -f to date -f")
+        assert "\n  cat preserves it\n" in without_pids(report), report
+        assert report.endswith(ONE_MISMATCH), report
+        brief(script.format("TZ=JST-9"), folder_with()).ends_with(0)
+
+    def test_an_encoding_that_is_passed_on_by_a_file(self):
+        script = f"sleep 0.5 | {EN} date -f - > f; cat - <(sleep 0.5) < f | {C} wc -m"
+        watch = brief(script, folder_with())
+        report = watch.ends_with(1, "MISMATCH in text encoding: date -f to wc -m")
+        assert report.endswith(ONE_MISMATCH), report
+
+
+class TwoJobs(unittest.TestCase):
+    def start(self):
+        folder = folder_with("a")
+        writer = Job(f"{EN_SORT} > f", folder)
+        self.addCleanup(writer.stop)
+        return writer, Job(f"sleep 1; {C_JOIN} f", folder)
+
+    def test_a_watch_of_both_in_any_order(self):
+        for order in [(0, 1), (1, 0, 1)]:
+            jobs = self.start()
+            watch = Watch(jobs[1], ["--watch", "--brief"], pids=[jobs[at].pid for at in order])
+            report = watch.ends_with(1, MISMATCH)
+            assert report.endswith(ONE_MISMATCH), report
+
+    def test_a_watch_of_the_reader_alone(self):
+        _, reader = self.start()
+        report = Watch(reader, ["--watch", "--brief"]).ends_with(3, UNSEEN)
+        assert re.search(r"\? -> \S+/f -> fd 3\n", report), report
 
 
 class Steps(unittest.TestCase):
@@ -290,8 +341,32 @@ time.sleep(0.5)""", name="sort")
         os.symlink("sortedfile", f"{watch.job.folder}/link")
         watch.ends_with(1, MISMATCH.replace("join", "sort -m"))
 
+    def test_a_linked_input_passes_for_a_scratch_file_in_a_watch_but_not_at_one_look(self):
+        folder = folder_with("sortedfile")
+        os.symlink("sortedfile", f"{folder}/f")
+        script = f"sleep 2 | {C} sort -m - f"
+        assert "sortedfile" not in brief(script, folder).ends_with(0)
+        job = Job(script, folder)
+        time.sleep(1.5)
+        report = Watch(job, ["--brief"]).ends_with(0)
+        assert "/sortedfile: " in report.partition("Not checked, since")[2], report
+
 
 class TheWatchItself(unittest.TestCase):
+    def test_a_table_with_tabs_and_carriage_returns(self):
+        table = edited_table(lambda text: re.sub(" +", "\t", text).replace("\n", "\r\n"))
+        report = brief(f"{EN_SORT} | {C} join - a", table=table).ends_with(1, MISMATCH)
+        assert report.endswith(ONE_MISMATCH), report
+
+    def test_a_report_that_is_lost_gives_no_verdict(self):
+        job = Job(f"{EN_SORT} | {C} join - a")
+        self.addCleanup(job.stop)
+        with open("/dev/full", "w") as output:
+            run = subprocess.run([PROGRAM, "--watch", "--brief", "-t", TABLE, str(job.pid)],
+                                 stdin=DEVNULL, stdout=output, stderr=PIPE, text=True, timeout=60)
+        assert run.returncode == 2
+        assert run.stderr.startswith("neighbors: the report is incomplete: "), run.stderr
+
     def test_a_job_can_start_its_own_watch(self):
         script = '"$0" --watch -t "$1" $$ & exec >/dev/null; sleep 0.5'
         report = subprocess.run(["bash", "-c", script, PROGRAM, TABLE], stdin=DEVNULL, stdout=PIPE,

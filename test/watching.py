@@ -39,13 +39,13 @@ class Job(subprocess.Popen):
 
 
 class Watch:
-    """The program, started on a job."""
+    """The program, started on a job. If `pids` are given, they stand in for the job's own."""
 
-    def __init__(self, job, options, table=TABLE):
+    def __init__(self, job, options, table=TABLE, pids=None):
         self.job = job
         self.watcher = subprocess.Popen(
-            [PROGRAM, *options, "-t", table, str(job.pid)], stdin=DEVNULL, stdout=PIPE, stderr=PIPE,
-            text=True)
+            [PROGRAM, *options, "-t", table, *map(str, pids or [job.pid])], stdin=DEVNULL,
+            stdout=PIPE, stderr=PIPE, text=True)
 
     def append_after(self, seconds, name):
         """Writes to one of the job's files from outside the job."""
