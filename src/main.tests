@@ -1,4 +1,4 @@
-// These tests run the real main on a simulated machine, with a made-up /proc.
+// Tests of one look, from the command line to the exit code.
 import sim
 import tasks
 import server/scenarios { CommandResult, run_command, start_command, write_file }
@@ -7,17 +7,7 @@ import ./drawn_jobs { DrawnJob, processes_of }
 import ./jobs { Process }
 import ./fake_proc { add_process, open, put, stat_line }
 import ./sample_jobs { job_of, sample_table }
-
-// Process 500 sorts into a file, which its child 501 reads.
-fn with_job(consumer: Str, variables: Str, scene: fn()) {
-  scenarios.run(main, autostart: false, files: [("table", sample_table)], () => {
-    add_process(500, 1, "/bin/sort", "LANG=sv_SE.UTF-8 TZ=UTC")
-    add_process(501, 500, consumer, variables)
-    open(500, 1, "/names", "01")
-    open(501, 3, "/names", "00")
-    scene()
-  })
-}
+import ./scenes { on_machine, with_job }
 
 test "a mismatch exits with 1" with scenarios {
   with_job("join", "LANG=sv_SE.UTF-8 LC_ALL=C", () => {
@@ -108,106 +98,6 @@ test "one language in two codesets isn't taken for one sort order" with scenario
   })
 }
 
-test "a process that can't be read doesn't show its title" with scenarios {
-  with_job("", "", () => {
-    put(501, "stat", stat_line(501, "worker --key=ab", 500))
-    result = run_command("-t table 500")
-    expect result.exit_code == 3
-    expect result.stdout.contains("\n  worker[501] can't be read: ")
-    expect not result.stdout.contains("--key")
-  })
-}
-
-// What a title may be made of. The sample table has rows for cat and wc.
-table Piece | text: Str {
-  cat       | "cat"
-  wc        | "wc"
-  folder    | "/bin/"
-  key       | "--key=é"
-  paren     | ")"
-}
-
-table Blank       | text: Str {
-  space           | " "
-  tab             | "\t"
-  line_feed       | "\n"
-  carriage_return | "\r"
-}
-
-type Word = List<Piece> where it.size <= 3
-type LaterWords = List<(Blank, Word)> where 1 <= it.size <= 3
-type Legibility = readable | no_environment | no_command_line
-
-fn spelled(word: Word) -> Text { word.map(piece => Text(piece.text)).join("") }
-
-test "nothing after the first blank in a name changes the report, and the job is uncertain" (
-  first: Word,
-  later: LaterWords,
-  legibility: Legibility,
-) with scenarios {
-  start = spelled(first)
-  title = start + later.map(((blank, word)) => "{blank.text}{spelled(word)}").join("")
-  with_job("", "LC_ALL=C", () => {
-    if legibility == :no_environment { put(501, "environ", "\0\0") }
-    results = [title, "{start} "].map(name => {
-      put(501, "stat", stat_line(501, name, 500))
-      if legibility != :no_command_line { put(501, "cmdline", "{name}\0") }
-      run_command("-t table 500")
-    })
-
-    expect results[0] == results[1]
-    expect results[0].exit_code == 3
-    shown = "\n  {start.split('/').last() else ""}[501] "
-    expect results[0].stdout.contains("{shown}is unknown, since its name may be a title\n")
-  })
-}
-
-fn error_of(message: Str) -> CommandResult {
-  CommandResult { exit_code: 2, stderr: "neighbors: {message}\n" }
-}
-
-test "an error exits with 2" with scenarios {
-  with_job("join", "", () => {
-    mode = each("", "--watch ")
-    expect run_command("{mode}-t table 500 77") == error_of("there's no process 77")
-    expect run_command("{mode}-t lost 500") == error_of("lost: no such file or folder")
-    write_file("bad", "command order encoding timezone\nsort makes - -\n")
-    expect run_command("{mode}-t bad 500")
-      == error_of("bad:2: expected produces, preserves, depends or a lone -, but found \"makes\"")
-    put(501, "stat", stat_line(501, "join", 500, state: "Z"))
-    expect run_command("{mode}-t table 501") == error_of("the job has no running processes")
-    for usage in ["", "500", "-t table", "-t table 0", "-t table x"] {
-      expect run_command(usage).exit_code == 2
-    }
-  })
-}
-
-test "a mistyped row is an error, with its line and the reason" with scenarios {
-  with_job("join", "", () => {
-    for (row, reason) in [
-      ("sort -c - depends - -", "expected three cells, but \"-\" is left over"),
-      (
-        "sort -m\u{a0} depends,produces preserves preserves",
-        "expected an ASCII space, but found U+00A0",
-      ),
-      ("date - produces,utc produces", "expected utc only in the timezone column"),
-      ("date - produces preserves,utc", "expected produces or depends in a cell with utc"),
-    ] {
-      write_file("bad", "command order encoding timezone\n{row}\n")
-      expect run_command("-t bad 500") == error_of("bad:2: {reason}")
-    }
-  })
-}
-
-test "a table may have other characters, and any space in a comment" with scenarios {
-  with_job("python3 läs.py", "LANG=sv_SE.UTF-8", () => {
-    write_file("own", "{sample_table}\n#\u{a0}\npython3 läs.py - depends produces,utc # a\u{a0}b\n")
-    result = run_command("-t own 500")
-    expect result.exit_code == 0
-    expect result.stdout.contains("\n  python3 läs.py[501] ")
-  })
-}
-
 // Process 500 is a shell. Its first child sorts into a file, and then its second one reads that.
 fn run_steps_in_turn(join_variables: Str) {
   for (pid, command, variables, number, flags) in [
@@ -225,7 +115,7 @@ fn run_steps_in_turn(join_variables: Str) {
 fn finish(pid: Int) { put(pid, "stat", stat_line(pid, "done", 1, state: "Z")) }
 
 fn with_shell(scene: fn()) {
-  scenarios.run(main, autostart: false, files: [("table", sample_table)], () => {
+  on_machine(() => {
     add_process(500, 1, "bash")
     io.save("/names", "")
     long_ago = system.FileTime.from_seconds(1)
@@ -540,7 +430,7 @@ test "a job that's read from /proc has the findings and the exit code of its pro
     0
   }
 
-  scenarios.run(main, autostart: false, files: [("table", sample_table)], () => {
+  on_machine(() => {
     for process in processes { lay_out(process) }
     add_process(499, 1, "bystander")
     roots = processes.filter(process => process.parent == 1).map(process => "{process.pid}")
