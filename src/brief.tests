@@ -70,7 +70,7 @@ test "a mismatch with another command or setting is no repeat, and keeps its pla
   ]
 }
 
-test "nor is one whose setting is only shown alike, or only means the same" {
+test "a mismatch is no repeat if its setting is only shown alike, or only means the same" {
   var processes = processes_in([sort_join, sort_join])
   processes[2].choices.order = each(
     Choice { meaning: :exact("de"), origin: "sv" },
@@ -80,7 +80,7 @@ test "nor is one whose setting is only shown alike, or only means the same" {
   expect brief_on(job_of(processes)).count("MISMATCH in") == 2
 }
 
-test "nor is one in another convention" {
+test "a mismatch in another convention is no repeat" {
   expect outline(brief_on_pipelines(List.filled(2, [("date", "sv"), ("load", "C")]))) == [
     "MISMATCH in text encoding: date[1] to load[2]",
     "  and 1 more like it",
@@ -101,7 +101,7 @@ test "a command goes by its row, and one that's unknown isn't taken for one that
     )
 }
 
-test "the steps in between don't matter, unless they make it only possible" {
+test "a mismatch is a repeat whatever steps are in between, unless they make it only possible" {
   by_cat: Stages = [("sort", "sv"), ("cat", "de"), ("join", "C")]
   by_shell: Stages = [("sort", "sv"), ("bash", "de"), ("join", "C")]
   expect outline(brief_on_pipelines([by_shell, by_cat, sort_join, by_shell, by_shell])) == [
@@ -120,7 +120,7 @@ test "a long trace is printed whole, as in the full report" {
   expect report.text_of(job, findings.examine(job)).ends_with("\n\n{brief_on(job)}")
 }
 
-test "the count comes after the line about settings that can't be compared" {
+test "the count of repeats comes after the line about settings that can't be compared" {
   expect brief_on_pipelines(List.filled(2, [("sort", "?"), ("join", "C")]))
     .ends_with("can't be compared.\n  and 1 more like it\n\nResult: uncertain\n")
 }
@@ -156,7 +156,7 @@ test "uncertain steps that differ only in their pid are listed once" {
     """
 }
 
-test "so are those that can't be read, though the reason has their pid too" {
+test "steps that can't be read are listed once, though the reason has their pid too" {
   reasons = [(1, "fdinfo/1"), (2, "fdinfo/1"), (3, "environ"), (4, "fdinfo/4"), (5, "fdinfo/1")]
   job = job_of(reasons.map(((pid, file)) => {
     Process { ..process(pid, "cat", "?", []), trouble: "/proc/{pid}/{file}: access is denied" }

@@ -72,7 +72,7 @@ test "a name at the end of what may be a shell's command only may match" {
   expect fit_of("/R&D/load.py", "/R&D/load.py") == "yes"
 }
 
-test "other words of a row are matched whole" {
+test "a row's word that's no long or one-letter option is matched whole" {
   expect fit_of("-um", "-um") == "yes"
   expect fit_of("-um", each("-umr", "-rum", "-mu", "-u -m")) == "no"
   expect fit_of("-1", each("-12", "-n1")) == "no"
@@ -188,7 +188,7 @@ test "a space that isn't ASCII is refused anywhere but in a comment, where it ch
   }
 }
 
-test "any other character outside ASCII may be in a row" (char: Char) {
+test "a row may have any character outside ASCII that isn't a space" (char: Char) {
   if Int(char) < 128 or other_spaces.contains("{char}") { return }
   expect parse("{header}\nx{char} {char} - - -").look_up("x{char}", ["{char}"]) is :listed(_)
 }
@@ -209,7 +209,7 @@ test "utc goes in a timezone cell that produces or depends" {
   expect not parse("{header}\nreport --zone utc - - produces").rows[0].uses_utc
 }
 
-test "utc is refused anywhere else" {
+test "utc is refused in any cell but a timezone one that produces or depends" {
   expect parse(
     "{header}\ndate {each("produces,utc -", "- produces,utc")} produces"
   ) fails BadTable { line_number: 2, problem: :utc_in_wrong_column }
@@ -228,7 +228,7 @@ test "a row that an earlier one hides is refused" {
   ) fails BadTable { line_number: 3, problem: :hidden_by(2) }
 }
 
-test "so is one that only spells an earlier row's option in another way" {
+test "a row that only spells an earlier row's option in another way is refused" {
   rows = "{header}\nsort -m - - -\nsort --check - - -"
   expect parse("{rows}\nsort -mu - - -") fails BadTable { line_number: 4, problem: :hidden_by(2) }
   expect parse("{rows}\nsort --check=quiet - - -") fails BadTable {

@@ -41,7 +41,7 @@ test "a mistyped row is an error, with its line and the reason" with scenarios {
   })
 }
 
-test "a table may have other characters, and any space in a comment" with scenarios {
+test "a table may have letters outside ASCII, and any space in a comment" with scenarios {
   with_job("python3 läs.py", "LANG=sv_SE.UTF-8", () => {
     write_file("own", "{sample_table}\n#\u{a0}\npython3 läs.py - depends produces,utc # a\u{a0}b\n")
     result = run_command("-t own 500")

@@ -53,7 +53,7 @@ test "a watch says once if it was held up for over 2 seconds, wherever that come
 }
 
 // Only the date shows that a machine has been asleep.
-test "so it does if the machine has slept, but not if its clock is set back" with scenarios {
+test "a watch has a gap if the machine has slept, but not if its clock is set back" with scenarios {
   with_shell(() => {
     watcher = start_command("--watch --brief -t table 500")
     _ = tasks.sleep(1s)

@@ -42,7 +42,7 @@ test "a running total's memory grows no faster than its findings can" (body: Bod
   check_growth(body)
 }
 
-test "nor does it for mismatches, possible ones or files that aren't checked" {
+test "memory grows no faster than a loop's mismatches, possible ones or files that aren't checked" {
   check_growth(
     each(
       [(:sort, :first), (:cat, :first), (:merge, :second)],

@@ -97,7 +97,7 @@ test "a descriptor that's closed meanwhile is left out" {
   expect inspected(7).trouble is none
 }
 
-test "so is one whose number is given to another file meanwhile" {
+test "a descriptor whose number is given to another file meanwhile is left out" {
   add_process(7, 3, "sort")
   open(7, 3, "/before", "00")
   open(7, 1, "/after", "01")
@@ -122,13 +122,13 @@ test "a process that can't be read is kept, with its trouble" {
   expect inspected(7).choices == unknown_choices()
 }
 
-test "so is one whose files in /proc make no sense" {
+test "a process whose files in /proc make no sense is kept, with its trouble" {
   add_process(7, 3, "sort")
   open(7, 1, "/out", each("", "9"))
   expect inspected(7).trouble == "its files in /proc have an unexpected format"
 }
 
-test "so is one that has no command line" {
+test "a process that has no command line is kept, with its trouble" {
   add_process(7, 3, "")
   expect inspected(7).trouble == "it has no command line, or kept changing"
 }
@@ -270,7 +270,7 @@ test "variables that are split in other places at each read aren't taken for an 
   expect try_reading(7) is some(:whole(process, _)) and process.command == "bash"
 }
 
-test "one that has no command line for another reason is, or that's denied" {
+test "a process is unreadable to a watch if it's denied, or has no command line outside an exec" {
   add_process(7, 3, "")
   match each(0..3) {
     0 => {}
@@ -305,7 +305,7 @@ test "a process that's exiting isn't unreadable to a watch, whichever thread is 
   expect glimpse(watched) == :exiting
 }
 
-test "one whose main thread has left the others running is" {
+test "a process whose main thread has left the others running is unreadable to a watch" {
   begin_exit([(0x4, 0), (0, 0x2)])
   expect glimpse(watched) is some(:unreadable(_))
 }

@@ -162,7 +162,7 @@ test "the findings are those of the model" (stages: Stages, convention: Conventi
 data Wiring { shell: Shell, setting: Setting, stdin: Pipe, other_input: Pipe, output: Pipe }
 type Wirings = List<Wiring> where it.size <= 4
 
-test "so are those of shells between a producer and a consumer" (
+test "the findings are those of the model for shells between a producer and a consumer" (
   wirings: Wirings,
   wanted: Setting,
   convention: Convention,

@@ -20,7 +20,11 @@ test "a job is its roots and their descendants" {
 // Pids are used again, so a parent's may be above its child's, and a torn listing may show a cycle.
 type SmallPid = Int where 1 <= it <= 8
 
-test "so it is in any tree" (parents: [SmallPid; 8], root: SmallPid, other_root: SmallPid) {
+test "in any tree of processes, a job is its roots and their descendants" (
+  parents: [SmallPid; 8],
+  root: SmallPid,
+  other_root: SmallPid,
+) {
   var expected = List<Int>()
   for pid in 1..=8 {
     put(pid, "stat", stat_line(pid, "sh", parents[pid - 1]))

@@ -76,7 +76,10 @@ test "a watch lets a shell overwrite its environment for a moment, but not for h
   })
 }
 
-test "so does one look, or a watch's first" (overwrite: Overwrite, watches: Bool) with scenarios {
+test "one look, or a watch's first, lets off a starting shell for under half a second" (
+  overwrite: Overwrite,
+  watches: Bool,
+) with scenarios {
   with_overwriter(overwrite, () => {
     put(501, "environ", overwrite.contents.text)
     command = start_command(if watches { "--watch -t table 500" } else { "-t table 500" })

@@ -53,14 +53,14 @@ test "a second writer that's found with the file empty has removed the first one
   expect outline([[sort], [second_sort(appends)], [empty], [second_sort(appends)], [join]]) == []
 }
 
-test "otherwise it leaves the route as it was if it appends, and only possible if not" {
+test "a second writer leaves a route as it was if it appends, and only possible if not" {
   expect outline([[sort], [second_sort(appends: true)], [join]]) == ["mismatch 1 9"]
   expect outline([[sort], [second_sort()], [join]]) == ["possible 1 9"]
   appender = Process { ..second_sort(appends: true), pid: 3 }
   expect outline([[sort], [second_sort()], [appender], [join]]) == ["possible 1 9"]
 }
 
-test "it takes nothing from a reader that came no later, or a writer that hadn't closed the file" {
+test "a second writer takes nothing from a reader that came no later, or a writer that stayed" {
   empty = second_sort(is_empty: true)
   expect outline(
     each(
@@ -97,7 +97,7 @@ test "a file that's modified during the watch, with no step near, has a writer t
   expect outline([[], [modified_after(0, process(2, "cat", "C", join.descriptors))]]) == []
 }
 
-test "a step accounts for it by having it open at the two looks before, or the two after" {
+test "a writer accounts for a modification at the two looks before it, or the two after" {
   held_at = each(1..=8)
   agreeing = process(1, "sort", "C", [file])
   reads_from = each(5, 6, 9)
@@ -112,7 +112,7 @@ test "a step accounts for it by having it open at the two looks before, or the t
   expect outline(looks).has("unseen 9") == not (3 <= held_at <= 6)
 }
 
-test "that writer doesn't append, and takes nothing from a reader that came before it" {
+test "an unseen writer doesn't append, and takes nothing from a reader that came before it" {
   late = modified_after(3, join)
   expect outline([[sort], [], [], [late]]) == ["possible 1 9", "unseen 9"]
   expect outline([[sort], [], [join], [late]]) == ["mismatch 1 9", "unseen 9"]
@@ -120,7 +120,7 @@ test "that writer doesn't append, and takes nothing from a reader that came befo
   expect outline([[], [], [join], [Process { ..late, pid: 10 }]]) == ["unseen 10", "unchecked 9"]
 }
 
-test "its own data is gone once a later writer is found with the file empty" {
+test "an unseen writer's data is gone once a later writer is found with the file empty" {
   is_empty = each(true, false)
   expect outline([[], [], [modified_after(0, second_sort(is_empty: is_empty))], [join]])
     == if is_empty { [] } else { ["unseen 9"] }
@@ -236,7 +236,7 @@ test "a scratch file has no writer that can't be seen, and any other file still 
   expect lines.any(line => line.starts_with("un") and line.ends_with(" 2 3")) == (change > 2)
 }
 
-test "it's still one if it's deleted while it's open, but not if it's renamed" {
+test "a scratch file is still one if it's deleted while it's open, but not if it's renamed" {
   name = each("file:[7]", "/tmp/ledger")
   looks = [scratch, Descriptor { ..scratch, name }].map(held => {
     large_sort(held).map(step => modified_after(0, step))

@@ -1,5 +1,6 @@
-// A slow and plain version of the ticket's rules for one file or pipe. It keeps every look, and
-// goes through them for each pair of steps. It shares no code with the real one, which keeps none.
+// A slow and plain version of a watch's rules for one file or pipe, which README.md and NOTES.md
+// give. It keeps every look, and goes through them for each pair of steps. It shares no code with
+// the real one, which keeps none.
 import random
 import ./commands
 import ./findings { Findings }
@@ -176,7 +177,7 @@ fn compare_with_model(story: Story) {
 test "a watch's findings are those of the model" (story: Story) { compare_with_model(story) }
 
 // Drawn numbers lean to the ends of their ranges, so few of the stories above have steps in turn.
-test "so they are when the holds are spread evenly" {
+test "a watch's findings are those of the model when the holds are spread evenly" {
   var rng = random.new(17)
   for _ in 0..3000 {
     compare_with_model(Story {
