@@ -3,27 +3,11 @@ import ./conventions { Choice }
 import ./findings
 import ./jobs { Descriptor, Job, Process }
 import ./report
-import ./sample_jobs { job_of, process, reads, supplied_table, writes }
+import ./sample_jobs {
+  Stages, job_of, pipeline, process, processes_in, reads, supplied_table, writes,
+}
 
 fn brief_on(job: Job) -> Text { report.text_of(job, findings.examine(job), :brief) }
-
-// Each stage is a command and its setting. Pids count from 1, and a stage writes to the pipe that
-// has its pid for a number.
-type Stages = List<(Text, Text)>
-
-fn processes_in(pipelines: [Stages]) -> List<Process> {
-  var processes = List<Process>()
-  for stages in pipelines {
-    for at, (command, setting) in stages {
-      pid = processes.size + 1
-      var descriptors: List<Descriptor> = [writes(1, pid)]
-      if at > 0 { descriptors.push(reads(0, pid - 1)) }
-      processes.push(process(pid, command, setting, descriptors))
-    }
-  }
-
-  processes
-}
 
 fn brief_on_pipelines(pipelines: [Stages]) -> Text { brief_on(job_of(processes_in(pipelines))) }
 
@@ -115,7 +99,7 @@ test "a mismatch is a repeat whatever steps are in between, unless they make it 
 
 test "a long trace is printed whole, as in the full report" {
   stages: Stages = sort_join[..1] + List.filled(100, ("cat", "C")) + sort_join[1..]
-  job = job_of(processes_in([stages]))
+  job = pipeline(stages)
   expect brief_on(job).count(" preserves it\n") == 100
   expect report.text_of(job, findings.examine(job)).ends_with("\n\n{brief_on(job)}")
 }

@@ -1,8 +1,5 @@
 import ./conventions { agreement }
-
-fn env_of(variables: [(Text, Text)]) -> Environment {
-  Environment { variables: Map.of_pairs(variables) }
-}
+import ./sample_jobs { env_of }
 
 test "LC_ALL overrides the category, which overrides LANG" {
   var variables: List<(Text, Text)> = []

@@ -1,6 +1,7 @@
 // Helpers for building jobs in tests.
 import ./commands { Table }
 import ./conventions { Choice, Meaning, PerConvention }
+import ./environment { Environment }
 import ./jobs { Descriptor, FileId, Job, Kind, Process }
 
 pub const sample_table = """
@@ -20,6 +21,10 @@ const supplied_bytes: [u8] = embed "../commands.table"
 
 // The table that comes with the program.
 pub fn supplied_table() -> Table { commands.parse(supplied_bytes.utf8_lossy()) }
+
+pub fn env_of(variables: [(Text, Text)]) -> Environment {
+  Environment { variables: Map.of_pairs(variables) }
+}
 
 pub fn reads(number: Int, inode: Int, kind: Kind = :pipe) -> Descriptor {
   file = FileId { device: 1, inode }
@@ -44,10 +49,21 @@ pub fn process(pid: Int, command: Str, setting: Str, descriptors: [Descriptor]) 
 
 pub fn job_of(processes: [Process]) -> Job { jobs.connect(processes, commands.parse(sample_table)) }
 
-// Each stage is a command and its setting. Pids count from 1, and stage n writes to pipe n.
-pub fn pipeline(stages: [(Text, Text)]) -> Job {
-  job_of(List.filled_by(stages.size, index => {
-    input: List<Descriptor> = if index == 0 { [] } else { [reads(0, index)] }
-    process(index + 1, stages[index].0, stages[index].1, input + [writes(1, index + 1)])
-  }))
+// Each stage of a pipeline is a command and its setting.
+pub type Stages = List<(Text, Text)>
+
+// Pids count from 1, and a stage writes to the pipe that has its pid for a number.
+pub fn processes_in(pipelines: [Stages]) -> List<Process> {
+  var processes = List<Process>()
+  for stages in pipelines {
+    for at, (command, setting) in stages {
+      pid = processes.size + 1
+      input: List<Descriptor> = if at == 0 { [] } else { [reads(0, pid - 1)] }
+      processes.push(process(pid, command, setting, input + [writes(1, pid)]))
+    }
+  }
+
+  processes
 }
+
+pub fn pipeline(stages: Stages) -> Job { job_of(processes_in([stages])) }

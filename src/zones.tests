@@ -1,5 +1,6 @@
 import tzdata
 import ./conventions { agreement }
+import ./sample_jobs { env_of }
 
 fn zone_file(name: Str) -> Lookup { :found(tzdata.tzif(name) else return :missing) }
 
@@ -14,10 +15,6 @@ fn machine(path: Str) -> Lookup {
     "/secret" => :unreadable
     else => :missing
   }
-}
-
-fn env_of(variables: [(Text, Text)]) -> Environment {
-  Environment { variables: Map.of_pairs(variables) }
 }
 
 fn tz(value: Str) -> Meaning { time_zone(env_of([("TZ", value)]), machine).meaning }
