@@ -270,12 +270,14 @@ test "variables that are split in other places at each read aren't taken for an 
   expect try_reading(7) is some(:whole(process, _)) and process.command == "bash"
 }
 
+type Obstacle = no_command_line | kernel_thread | denied
+
 test "a process is unreadable to a watch if it's denied, or has no command line outside an exec" {
   add_process(7, 3, "")
-  match each(0..3) {
-    0 => {}
-    1 => put(7, "stat", stat_line(7, "kworker", 3, is_loading: true, flags: 0x200000))
-    else => Fs.denied = ["/proc/7/{each("stat", "cmdline")}"]
+  match each(Obstacle.all) {
+    :no_command_line => {}
+    :kernel_thread => put(7, "stat", stat_line(7, "kworker", 3, is_loading: true, flags: 0x200000))
+    :denied => Fs.denied = ["/proc/7/{each("stat", "cmdline")}"]
   }
 
   expect glimpse(watched) == :unreadable(inspected(7))

@@ -1,34 +1,9 @@
 import ./findings
-import ./flows { Trace }
 import ./jobs { Descriptor, Process }
 import ./report
 import ./sample_jobs { process, reads, reads_and_writes, sample_table, writes }
 import ./sample_looks { instant_of, look_at, time_of, watched }
-
-// Each finding as its kind and the pids along its route.
-fn outline(looks: [List<Process>]) -> List<Text> {
-  job = watched(looks)
-  found = findings.examine(job)
-  lines(job, "mismatch", found.mismatches)
-    + lines(job, "possible", found.doubts)
-    + lines(job, "unseen", found.unseen_writers)
-    + lines(job, "unchecked", found.input_files)
-}
-
-fn lines(job: Job, label: Str, traces: [Trace]) -> List<Text> {
-  flows.routes_of(job, traces).map(route => {
-    pids = route.filter_map(node => job.steps.get(node)?.process.pid)
-    "{label} {pids.map(pid => "{pid}").join(" ")}"
-  })
-}
-
-const file = writes(1, 7, :file)
-const sort = process(1, "sort", "sv", [file])
-const join = process(9, "join", "C", [reads(3, 7, :file)])
-
-fn second_sort(appends: Bool = false, is_empty: Bool = false) -> Process {
-  process(2, "sort", "C", [Descriptor { ..file, appends, is_empty }])
-}
+import ./sample_watches { file, join, modified_after, outline, second_sort, sort }
 
 test "a file carries data to a reader at the same look or a later one, and no earlier one" {
   expect outline(each([[sort, join]], [[sort], [join]], [[sort], [], [], [join]]))
@@ -83,12 +58,6 @@ test "a file goes by the name that its writer knew" {
   job = watched([[named], [join], [reusing], [Process { ..join, pid: 10 }]])
   expect report.text_of(job, findings.examine(job))
     .contains("\nConnections\n  sort[1] -> f -> join[9]\n  sort[2] -> h -> join[10]\n\n")
-}
-
-// Its file was modified halfway between this look and the next.
-fn modified_after(look: Int, step: Process) -> Process {
-  modified = time_of(look) + 25ms
-  Process { ..step, descriptors: step.descriptors.map(each => Descriptor { ..each, modified }) }
 }
 
 test "a file that's modified during the watch, with no step near, has a writer that can't be seen" {
@@ -201,104 +170,4 @@ test "a gap runs from the beginning of one look to the end of the next" {
   timeline.add(Look { ..look_at(21, []), ended: instant_of(end) }, known)
   timeline.add(look_at(42, []), known)
   expect timeline.finish(known, :whole_watch).has_gap == (end == 41)
-}
-
-// Sort 2 holds the file, and passes its text encoding on to load.
-fn large_sort(held: Descriptor) -> List<Process> {
-  [process(2, "sort", "de", [writes(1, 8), held]), process(3, "load", "C", [reads(0, 8)])]
-}
-
-const scratch = Descriptor { ..reads(3, 7, :file), name: "/tmp/sortMt9UYu" }
-
-test "a scratch file has no writer that can't be seen, and any other file still does" {
-  var steps = large_sort(scratch)
-  edit held = steps[0].descriptors[1]
-  change = each(0..14)
-  match change {
-    0 => {}
-    1 => held.name = "/sortedfile"
-    2 => steps[0].arguments = ["-T", "/tmp", "sortMt9UYu.old"]
-    3 => steps[0].arguments = ["-m", each("sortMt9UYu", "./sortMt9UYu", "-osortMt9UYu")]
-    4 => held.name = each("/tmp/sortMt9UY", "/tmp/sortMt9UYuu", "/tmp/sort")
-    5 => held.name = each("/tmp/sortMt9U_u", "/tmp/sortMt9Ué", "/tmp/sortMt9UYé")
-    6 => held.name = each("/tmp/SortMt9UYu", "/tmp/asortMt9UYu")
-    7 => held.name = "/sortMt9UYu/f"
-    8 => held.number = each(0, 2)
-    9 => held.kind = :pipe
-    10 => held.kind = :socket
-    11 => steps[0].may_be_title = true
-    12 => steps[0].command = "merge"
-    else => steps[0].command = "cat"
-  }
-
-  is_new = each(true, false)
-  lines = outline([[], steps.map(step => if is_new { modified_after(0, step) } else { step })])
-  expect lines.any(line => line.starts_with("un") and line.ends_with(" 2 3")) == (change > 2)
-}
-
-test "a scratch file is still one if it's deleted while it's open, but not if it's renamed" {
-  name = each("file:[7]", "/tmp/ledger")
-  looks = [scratch, Descriptor { ..scratch, name }].map(held => {
-    large_sort(held).map(step => modified_after(0, step))
-  })
-
-  expect outline(looks).has("unseen 2 3") == (name == "/tmp/ledger")
-}
-
-// What one look sees of a file that sort is using.
-type ScratchUse = unopened | written | read_back | read_after_unseen_write
-type ScratchUses = List<ScratchUse> where it.size <= 4
-type Successor = ordinary(appends: Bool, is_empty: Bool) | scratch_file
-
-test "what comes after a sort is judged the same, even if it gets a scratch file's inode" (
-  uses: ScratchUses,
-  successor: Successor,
-  had_a_file_before: Bool,
-) {
-  outlines = [7, 70].map(inode => {
-    date = process(1, "date", "sv", [writes(1, 6)])
-    var looks: List<List<Process>> = [[], [], [], []]
-    if had_a_file_before { looks[0] = [process(8, "cat", "C", [file])] }
-    for each_use in uses {
-      held = Descriptor { ..scratch, can_write: each_use == :written }
-      var sorting = process(2, "sort", "sv", [reads(0, 6), held])
-      if each_use == :read_after_unseen_write { sorting = modified_after(looks.size, sorting) }
-      if each_use == :unopened { sorting.descriptors.truncate(1) }
-      looks.push([date, sorting])
-    }
-
-    match successor {
-      :ordinary(appends, is_empty) => {
-        output = Descriptor { ..writes(1, inode, :file), appends, is_empty }
-        looks.push([process(4, "cat", "C", [output])])
-        looks.push([
-          process(5, "merge", "C", [reads(3, inode, :file), writes(1, 8)]),
-          process(6, "load", "C", [reads(0, 8)]),
-        ])
-      }
-      :scratch_file => {
-        held = Descriptor { ..reads(3, inode, :file), name: "/tmp/sortZZZZZZ" }
-        looks.push(large_sort(held).map(step => Process { ..step, pid: step.pid + 10 }))
-      }
-    }
-
-    outline(looks)
-  })
-
-  expect outlines[0] == outlines[1]
-}
-
-test "a file that only passed for a scratch file keeps its writers when it's renamed" {
-  named = Descriptor { ..file, name: scratch.name }
-  writer = process(1, "sort", "sv", each([named], [named, Descriptor { ..named, number: 3 }]))
-  passing =
-    process(3, "sort", "C", [Descriptor { ..scratch, can_write: each(true, false), appends: true }])
-  expect outline([[writer], [passing], [second_sort(appends: true)], [join]]) == ["mismatch 1 9"]
-}
-
-test "a scratch file's writers still reach a step that reads it by another name" {
-  writer = process(1, "sort", "sv", [Descriptor { ..scratch, can_write: true }])
-  expect outline([[writer], [join]]) == ["mismatch 1 9"]
-  reader = modified_after(0, process(2, "sort", "C", [scratch]))
-  expect outline([[], [reader], [modified_after(0, join)]]) == ["unseen 9"]
 }
