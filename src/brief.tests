@@ -143,7 +143,10 @@ test "uncertain steps that differ only in their pid are listed once" {
 test "steps that can't be read are listed once, though the reason has their pid too" {
   reasons = [(1, "fdinfo/1"), (2, "fdinfo/1"), (3, "environ"), (4, "fdinfo/4"), (5, "fdinfo/1")]
   job = job_of(reasons.map(((pid, file)) => {
-    Process { ..process(pid, "cat", "?", []), trouble: "/proc/{pid}/{file}: access is denied" }
+    Process {
+      ..process(pid, "cat", "?", []),
+      trouble: :io_error("/proc/{pid}/{file}: access is denied"),
+    }
   }))
 
   expect brief_on(job) == """

@@ -29,7 +29,7 @@ test "an unknown command isn't harmless, even if it agrees or stands alone" {
 }
 
 test "a process that can't be read isn't harmless" {
-  hidden = Process { ..process(1, "cat", "?", []), trouble: "access is denied" }
+  hidden = Process { ..process(1, "cat", "?", []), trouble: :io_error("access is denied") }
   expect examine(job_of([hidden])).verdict == :uncertain
 }
 

@@ -10,7 +10,7 @@ import ./commands
 import ./conventions { Choice, PerConvention }
 import ./environment
 import ./instants
-import ./jobs { Descriptor, FileId, Kind, Process }
+import ./jobs { Descriptor, FileId, Kind, Process, Trouble }
 import ./locales
 import ./looks { Image, Sighting }
 import ./process_tree { BadFormat, Identity, Status }
@@ -19,7 +19,6 @@ import ./zones { Lookup }
 
 const attempts = 3
 const pause_between_attempts = 10ms
-const kept_changing = "it has no command line, or kept changing"
 const blanks = ascii_set(" \t\n\r")
 
 // The flags of open(2).
@@ -29,9 +28,6 @@ const write_only = 1
 const read_write = 2
 const append = 0o2000
 const path_only = 0o10000000
-
-// The process was starting another program or exiting, so its parts may not belong together.
-data Changed {}
 
 // Returns those of the processes that haven't finished.
 pub fn inspect_all(pids: [Int]) -> List<Process> {
@@ -78,12 +74,11 @@ pub fn inspect(pid: Int) -> Process? {
 }
 
 fn read_with_retries(pid: Int) -> Process? {
-  var trouble = ""
+  var trouble = Trouble.changing
   for attempt in 0..attempts {
     if attempt > 0 { _ = tasks.sleep(pause_between_attempts) }
     match try try_reading(pid) {
       :whole(process, _) => return process
-      :changed => trouble = kept_changing
       :failed(reason) => trouble = reason
     }
   }
@@ -95,14 +90,13 @@ fn read_with_retries(pid: Int) -> Process? {
 // exit. It doesn't wait for those, and they don't count as unreadable. Returns none if it has gone.
 pub fn glimpse(identity: Identity) -> Sighting? {
   pid = identity.pid
-  var trouble = "", status: Status? = none
+  var trouble = Trouble.changing, status: Status? = none
   for _ in 0..attempts {
     attempt = try try_reading(pid)
     match attempt {
       :whole(process, image) => {
         return if identity.may_have_started(image.started) { :seen(process, image) } else { none }
       }
-      :changed => trouble = kept_changing
       :failed(reason) => trouble = reason
     }
 
@@ -110,29 +104,29 @@ pub fn glimpse(identity: Identity) -> Sighting? {
     if not identity.may_have_started(now.started) { return none }
     if process_tree.is_ending(pid, now) catch _ { false } { return :exiting }
     is_in_exec = now.is_loading and not now.is_exiting and not now.is_kernel_thread
-    if attempt is :changed and is_in_exec { return :in_exec }
+    if trouble == :changing and is_in_exec { return :in_exec }
     status = now
   }
 
   :unreadable(unreadable(pid, status, trouble))
 }
 
-type Attempt = whole(Process, Image) | changed | failed(reason: Text)
+type Attempt = whole(Process, Image) | failed(Trouble)
 
 // Returns none if the process has finished.
 fn try_reading(pid: Int) -> Attempt? {
   (process, image) = try (read_process(pid) catch e {
     return match e {
-      io.Error(error) => :failed(error.unquoted())
-      BadFormat(_) => :failed("its files in /proc have an unexpected format")
-      Changed(_) => :changed
+      io.Error(error) => :failed(:io_error(error.unquoted()))
+      BadFormat(_) => :failed(:bad_format)
+      Trouble(trouble) => :failed(trouble)
     }
   })
 
   :whole(process, image)
 }
 
-fn unreadable(pid: Int, status: Status?, trouble: Str) -> Process {
+fn unreadable(pid: Int, status: Status?, trouble: Trouble) -> Process {
   // The kernel's name for it is no path, as in kworker/0:1, unless it's the start of a title.
   (name, may_be_title) = cut_at_blank(status?.name else "?")
   Process {
@@ -173,12 +167,12 @@ fn read_process(pid: Int) -> (Process, Image)? {
   image = image_of(pid, status)
   descriptors = descriptors_of(pid)
   choices = choices_of(pid, image.environment)
-  if image.command_line.is_empty() { fail Changed {} }
+  if image.command_line.is_empty() { fail Trouble.changing }
   later = try running_status(pid)
-  if not is_same_program(image, image_of(pid, later)) { fail Changed {} }
+  if not is_same_program(image, image_of(pid, later)) { fail Trouble.changing }
 
   // An exec shows the new command line first, and the environment is empty for a while.
-  if later.is_loading and image.environment.is_empty() { fail Changed {} }
+  if later.is_loading and image.environment.is_empty() { fail Trouble.changing }
 
   command_line = image.command_line.strip_suffix([0]) else image.command_line[..]
   words = command_line.split(0).map(word => system.decode_file_name(word))
@@ -191,7 +185,7 @@ fn read_process(pid: Int) -> (Process, Image)? {
     arguments: copy words[1..],
     choices: choices else unknown_choices(),
     descriptors,
-    trouble: if choices is none { startups.overwritten } else { none },
+    trouble: if choices is none { :overwritten_environment } else { none },
   }
 
   (process, image)

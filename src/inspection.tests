@@ -118,25 +118,25 @@ test "a process that can't be read is kept, with its trouble" {
   open(7, 1, "/out", "01")
   path = "/proc/7/{each("stat", "cmdline", "environ", "fd", "fdinfo/1")}"
   Fs.denied = [path]
-  expect inspected(7).trouble == "{path}: access is denied"
+  expect inspected(7).trouble == :io_error("{path}: access is denied")
   expect inspected(7).choices == unknown_choices()
 }
 
 test "a process whose files in /proc make no sense is kept, with its trouble" {
   add_process(7, 3, "sort")
   open(7, 1, "/out", each("", "9"))
-  expect inspected(7).trouble == "its files in /proc have an unexpected format"
+  expect inspected(7).trouble == :bad_format
 }
 
 test "a process that has no command line is kept, with its trouble" {
   add_process(7, 3, "")
-  expect inspected(7).trouble == "it has no command line, or kept changing"
+  expect inspected(7).trouble == :changing
 }
 
 test "an overwritten environment isn't read as the C locale" {
   add_process(7, 3, "postgres")
   put(7, "environ", "\0\0\0")
-  expect inspected(7).trouble == "it has overwritten its starting environment"
+  expect inspected(7).trouble == :overwritten_environment
   expect inspected(7).choices == unknown_choices()
 }
 
@@ -150,7 +150,7 @@ test "a process that starts another program meanwhile is read again" {
 test "a process that's still being given its environment isn't read as the C locale" {
   add_process(7, 3, "sort")
   put(7, "stat", stat_line(7, "sort", 3, is_loading: true))
-  expect inspected(7).trouble == "it has no command line, or kept changing"
+  expect inspected(7).trouble == :changing
   expect inspected(7).choices == unknown_choices()
 }
 

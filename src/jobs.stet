@@ -21,6 +21,14 @@ pub data Descriptor {
   modified: Moment = Moment.epoch(),
 }
 
+// Why a process can't be read.
+pub type Trouble =
+  | io_error(message: Text)
+  | bad_format
+  // It was starting another program or exiting, so its parts may not belong together.
+  | changing
+  | overwritten_environment
+
 pub data Process {
   pid: Int,
   parent: Int,
@@ -31,7 +39,7 @@ pub data Process {
   choices: PerConvention<Choice>,
   descriptors: List<Descriptor>,
   // Why some of the above couldn't be read, if that's so.
-  trouble: Text? = none,
+  trouble: Trouble? = none,
 }
 
 // A title says nothing of what's running, so it gets no row.

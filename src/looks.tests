@@ -13,8 +13,9 @@ fn steps_for(words: Str) -> Text {
   sightings = words.words().map(word => match word {
     "in_exec" => Sighting.in_exec
     "exiting" => :exiting
-    "denied" => :unreadable(Process { ..process(1, word, "?", []), trouble: "access is denied" })
-    "titled" => seen(Process { ..process(1, word, "?", []), trouble: "it has a title" })
+    "denied" =>
+      :unreadable(Process { ..process(1, word, "?", []), trouble: :io_error("access is denied") })
+    "titled" => seen(Process { ..process(1, word, "?", []), trouble: :overwritten_environment })
     else => seen(process(1, word.cut(':').0, word.cut(':').1 else "C", []))
   })
 

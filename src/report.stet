@@ -4,7 +4,7 @@ import unicode
 import ./conventions { Choice, Convention }
 import ./findings { Findings }
 import ./flows { Trace }
-import ./jobs { Channel, End, Job, Step }
+import ./jobs { Channel, End, Job, Step, Trouble }
 import ./repeats { Group }
 import ./routes { Route }
 
@@ -229,7 +229,7 @@ fn gap_item(step: Step, gap: Str) -> Item {
 
 fn gaps_in(step: Step) -> List<Text> {
   var gaps = List<Text>()
-  if step.process.trouble is some(why) { gaps.push("can't be read: {why}") }
+  if step.process.trouble is some(trouble) { gaps.push("can't be read: {wording_of(trouble)}") }
   if step.process.may_be_title { gaps.push("is unknown, since its name may be a title") }
   match step.listing {
     :listed(_) => {}
@@ -238,6 +238,15 @@ fn gaps_in(step: Step) -> List<Text> {
   }
 
   gaps
+}
+
+fn wording_of(trouble: Trouble) -> Text {
+  match trouble {
+    :io_error(message) => message
+    :bad_format => "its files in /proc have an unexpected format"
+    :changing => "it has no command line, or kept changing"
+    :overwritten_environment => "it has overwritten its starting environment"
+  }
 }
 
 fn input_files_section(job: Job, traces: [Trace], detail: Detail) -> Text {

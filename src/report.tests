@@ -92,8 +92,15 @@ test "a step whose row says utc has that zone, and its other settings are its ow
 }
 
 test "a process's trouble is given" {
-  hidden = Process { ..process(1, "cat", "?", []), trouble: "access is denied" }
-  expect report_on(job_of([hidden])).contains("\n  cat[1] can't be read: access is denied\n")
+  (trouble, reason) = each(
+    (Trouble.io_error("access is denied"), "access is denied"),
+    (Trouble.bad_format, "its files in /proc have an unexpected format"),
+    (Trouble.changing, "it has no command line, or kept changing"),
+    (Trouble.overwritten_environment, "it has overwritten its starting environment"),
+  )
+
+  hidden = Process { ..process(1, "cat", "?", []), trouble }
+  expect report_on(job_of([hidden])).contains("\n  cat[1] can't be read: {reason}\n")
 }
 
 test "a step that may match a row is unknown, and only the row's words are shown" {
@@ -112,7 +119,9 @@ test "a step that may match a row is unknown, and only the row's words are shown
 
     """)
 
-  report = report_on(jobs.connect([Process { ..merge, trouble: "it changed" }], supplied_table()))
+  report = report_on(
+    jobs.connect([Process { ..merge, trouble: :io_error("it changed") }], supplied_table())
+  )
   expect report.contains("sort[2] can't be read: it changed\n  sort[2] may match sort -m,")
   expect not report.contains("-um")
 }

@@ -3,10 +3,9 @@
 import ./instants { Instant }
 import ./jobs { Process }
 
-pub const overwritten = "it has overwritten its starting environment"
-
 pub fn may_be_starting(process: Process) -> Bool {
-  process.trouble == overwritten and (process.command == "sh" or process.command.ends_with("bash"))
+  process.trouble == :overwritten_environment
+    and (process.command == "sh" or process.command.ends_with("bash"))
 }
 
 // Whether an environment that's only overwritten between these times is let off.
