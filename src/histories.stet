@@ -3,8 +3,8 @@
 part history_channels
 
 import ./jobs { Channel, End, Kind, Outside }
-import ./looks { FileKey, Usage }
 import ./runs { Run, Runs }
+import ./snapshots { FileKey, Usage }
 
 // Where a look comes among the others. One before the first counts as the watch's start, and one
 // after the last as the last.

@@ -1,8 +1,10 @@
 // Gathers the looks of a watch into one job. It only keeps the last few of them.
+import ./casts { Cast }
 import ./commands { Table }
 import ./histories { History, Occasion }
 import ./jobs { Coverage, Job }
-import ./looks { Cast, FileKey, Look, Snapshot }
+import ./looks { Look }
+import ./snapshots { FileKey, Snapshot }
 
 // A modification time is judged by this many looks after it.
 const looks_ahead = 2

@@ -4,8 +4,8 @@ import ./sample_looks { look_at, look_of, seen }
 fn take_in_all(looks: [Look]) -> (List<Text>, List<Snapshot>) {
   known = commands.parse(sample_table)
   var cast = Cast.new()
-  snapshots = List.filled_by(looks.size, at => cast.take_in(looks[at], looks.get(at + 1), known))
-  (cast.steps.map(step => "{step.process.command}[{step.process.pid}]"), snapshots)
+  taken = List.filled_by(looks.size, at => cast.take_in(looks[at], looks.get(at + 1), known))
+  (cast.steps.map(step => "{step.process.command}[{step.process.pid}]"), taken)
 }
 
 // Each word is what one look saw of process 1: a command, and any setting after a colon.
@@ -56,17 +56,16 @@ test "steps come in the order first seen, and a pid that's used again replaces n
 }
 
 test "a step that's left out has nothing open" {
-  (_, snapshots) = take_in_all([
+  (_, taken) = take_in_all([
     look_at(1, [process(1, "env", "C", [writes(1, 7)])]),
     look_at(2, [process(1, "sort", "C", [writes(1, 7)])]),
   ])
-  expect snapshots.map(snapshot => snapshot.files.size) == [0, 1]
+  expect taken.map(snapshot => snapshot.files.size) == [0, 1]
 }
 
 test "an inherited descriptor may still be idle once the parent has gone" {
   child = Process { ..process(2, "join", "C", [reads(5, 7)]), parent: 1 }
-  (_, snapshots) =
+  (_, taken) =
     take_in_all([look_at(1, [process(1, "bash", "C", [reads(5, 7)]), child]), look_at(2, [child])])
-  expect snapshots[1].files.values()[0].readers
-    == [End { step: 1, descriptor: 5, may_be_idle: true }]
+  expect taken[1].files.values()[0].readers == [End { step: 1, descriptor: 5, may_be_idle: true }]
 }

@@ -1,0 +1,148 @@
+// Works out which step each process is at each look of a watch, and what that step has open.
+import ./commands { Table }
+import ./instants { Instant }
+import ./jobs { Descriptor, End, FileId, Process, Step }
+import ./looks { Image, Look, Sighting }
+import ./process_tree { Identity }
+import ./snapshots { FileKey, Snapshot, Usage, Writing }
+import ./startups
+
+// The step that a process was at when it was last seen.
+data Current {
+  step: Size,
+  image: Image?,
+  // Each file that it had open, by the descriptor's number.
+  holds: Map<(Int, FileId), Hold> = Map(),
+}
+
+data Hold { end: End, is_scratch: Bool }
+
+pub type Cast {
+  // In the order first seen.
+  pub readonly steps: List<Step> = [],
+  current: Map<Identity, Current> = Map(),
+  last_began: Instant? = none,
+  // The shells that may have been starting at the last look, and how early that may have begun.
+  starting: Map<Identity, Instant> = Map(),
+}
+
+pub fn Cast.new() -> Cast { Cast {} }
+
+// Adds the steps that `look` is the first to see, but for those that the look after it replaces.
+pub fn Cast.take_in(edit self, look: Look, next: read Look?, known: Table) -> Snapshot {
+  held = jobs.held_by(look.sightings.filter_map((_, sighting) => copy sighting.process()))
+  var earlier = replace(edit @current, Map()), files = Map<FileKey, Usage>()
+  @note_starting(look)
+  for identity, sighting in look.sightings {
+    var last = earlier.swap_remove(identity)
+
+    // The next look may be the last chance to see how long it lasted.
+    is_let_off = @starting.get(identity) is some(since)
+      and startups.is_momentary(since, next?.ended else look.ended)
+    process = (if is_let_off { none } else { sighting.process() }) else {
+      if last.take() is some(current) { @current[identity] = current }
+      continue
+    }
+
+    if last is none or last?.image != sighting.image() {
+      if is_left_out(sighting, next?.sightings.get(identity)) { continue }
+      last = Current { step: @steps.size, image: copy sighting.image() }
+      @steps.push(step_of(process, known))
+    }
+
+    var current = last else panic("it has a step by now")
+    current.holds = Map.of(process.descriptors, descriptor => {
+      key = (descriptor.number, descriptor.file)
+      before = current.holds.get(key)
+
+      // A descriptor that was inherited doesn't come into use when the parent lets go of it.
+      end = before?.end else End {
+        step: current.step,
+        descriptor: descriptor.number,
+        may_be_idle: process.may_ignore(descriptor, held),
+      }
+
+      // A sort that's interrupted deletes its files while they're open, and then they have no path.
+      has_path = descriptor.name.starts_with("/")
+      hold = Hold {
+        end,
+        is_scratch: if has_path {
+          is_scratch(process, descriptor)
+        } else {
+          before?.is_scratch == true
+        },
+      }
+
+      add_use(edit files, descriptor, hold)
+      (key, hold)
+    })
+
+    @current[identity] = current
+  }
+
+  Snapshot { time: look.ended.date, files }
+}
+
+fn Cast.note_starting(edit self, look: Look) {
+  earlier = replace(edit @starting, Map())
+  for identity, sighting in look.sightings {
+    if sighting is :seen(process, _) and startups.may_be_starting(process) {
+      @starting[identity] = earlier.get(identity) else @last_began else look.began
+    }
+  }
+
+  @last_began = look.began
+}
+
+// A step that only one look saw is left out if another replaces it, unless it couldn't be read.
+fn is_left_out(first: Sighting, second: read Sighting?) -> Bool {
+  :seen(process, image) = first else return false
+  process.trouble is none and match second {
+    some(:seen(_, later)) => later != image
+    some(:in_exec) => true
+    some(:unreadable(_) | :exiting) | none => false
+  }
+}
+
+// A long watch may see many steps, so each keeps only what the report needs.
+fn step_of(process: Process, known: Table) -> Step {
+  Step {
+    process: Process { ..process, arguments: [], descriptors: [] },
+    listing: process.listing_in(known),
+  }
+}
+
+// Sort keeps what won't fit in memory in files such as sortMt9UYu. It writes one too quickly to be
+// seen, and then reads it back.
+fn is_scratch(process: Process, descriptor: Descriptor) -> Bool {
+  if process.command != "sort" or process.may_be_title { return false }
+  name = commands.file_name(descriptor.name)
+  suffix = name.strip_prefix("sort") else return false
+  descriptor.kind == :file
+    and descriptor.number > 2
+    and suffix.size == 6
+    and suffix.bytes.all(byte => byte.is_letter() or byte.is_digit())
+    and not process.arguments.any(word => word.ends_with(name))
+}
+
+fn add_use(edit files: Map<FileKey, Usage>, descriptor: Descriptor, hold: Hold) {
+  end = hold.end
+  edit usage = files.get_or_insert_by(
+    FileKey { id: descriptor.file, kind: descriptor.kind },
+    () => {
+      Usage { name: descriptor.name, modified: descriptor.modified }
+    },
+  )
+
+  usage.modified = max(usage.modified, descriptor.modified)
+  if hold.is_scratch { usage.scratch_of.push(end.step) }
+  if not hold.is_scratch or descriptor.appends { usage.is_only_scratch = false }
+  if descriptor.is_input() { usage.readers.push(end) }
+  if descriptor.is_output() {
+    usage.writers.push(Writing {
+      end,
+      appends: descriptor.appends,
+      finds_empty: descriptor.is_empty,
+    })
+  }
+}
