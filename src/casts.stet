@@ -1,11 +1,10 @@
 // Works out which step each process is at each look of a watch, and what that step has open.
 import ./commands { Table }
-import ./instants { Instant }
 import ./jobs { Descriptor, End, FileId, Process, Step }
 import ./looks { Image, Look, Sighting }
 import ./process_tree { Identity }
 import ./snapshots { FileKey, Snapshot, Usage, Writing }
-import ./startups
+import ./startups { Startups }
 
 // The step that a process was at when it was last seen.
 data Current {
@@ -21,9 +20,7 @@ pub type Cast {
   // In the order first seen.
   pub readonly steps: List<Step> = [],
   current: Map<Identity, Current> = Map(),
-  last_began: Instant? = none,
-  // The shells that may have been starting at the last look, and how early that may have begun.
-  starting: Map<Identity, Instant> = Map(),
+  startups: Startups = Startups.new(),
 }
 
 pub fn Cast.new() -> Cast { Cast {} }
@@ -32,14 +29,10 @@ pub fn Cast.new() -> Cast { Cast {} }
 pub fn Cast.take_in(edit self, look: Look, next: read Look?, known: Table) -> Snapshot {
   held = jobs.held_by(look.sightings.filter_map((_, sighting) => copy sighting.process()))
   var earlier = replace(edit @current, Map()), files = Map<FileKey, Usage>()
-  @note_starting(look)
+  let_off = @startups.let_off(look, next)
   for identity, sighting in look.sightings {
     var last = earlier.swap_remove(identity)
-
-    // The next look may be the last chance to see how long it lasted.
-    is_let_off = @starting.get(identity) is some(since)
-      and startups.is_momentary(since, next?.ended else look.ended)
-    process = (if is_let_off { none } else { sighting.process() }) else {
+    process = (if let_off.has(identity) { none } else { sighting.process() }) else {
       if last.take() is some(current) { @current[identity] = current }
       continue
     }
@@ -81,17 +74,6 @@ pub fn Cast.take_in(edit self, look: Look, next: read Look?, known: Table) -> Sn
   }
 
   Snapshot { time: look.ended.date, files }
-}
-
-fn Cast.note_starting(edit self, look: Look) {
-  earlier = replace(edit @starting, Map())
-  for identity, sighting in look.sightings {
-    if sighting is :seen(process, _) and startups.may_be_starting(process) {
-      @starting[identity] = earlier.get(identity) else @last_began else look.began
-    }
-  }
-
-  @last_began = look.began
 }
 
 // A step that only one look saw is left out if another replaces it, unless it couldn't be read.

@@ -9,7 +9,6 @@ import zone
 import ./commands
 import ./conventions { Choice, PerConvention }
 import ./environment
-import ./instants
 import ./jobs { Descriptor, FileId, Kind, Process, Trouble }
 import ./locales
 import ./looks { Image, Sighting }
@@ -61,16 +60,7 @@ pub fn inspect(pid: Int) -> Process? {
     or result?.trouble is not none
     or (last read_process(asked) returned whole and asked == pid and whole?.0 == result)
 
-  began = instants.now()
-  var process = try read_with_retries(pid)
-  while startups.may_be_starting(process) {
-    _ = tasks.sleep(pause_between_attempts)
-    later = read_with_retries(pid)
-    if not startups.is_momentary(began, instants.now()) { break }
-    process = try later
-  }
-
-  process
+  startups.wait_out(() => read_with_retries(pid))
 }
 
 fn read_with_retries(pid: Int) -> Process? {
@@ -149,14 +139,6 @@ fn image_of(pid: Int, status: Status) -> Image {
   }
 }
 
-// An environment that's being overwritten changes too, but keeps its size.
-fn is_same_program(a: Image, b: Image) -> Bool {
-  a == b
-    or ((a.started, a.environment.size) == (b.started, b.environment.size)
-      and a.command_line == b.command_line
-      and (environment.parse(a.environment) is none or environment.parse(b.environment) is none))
-}
-
 fn running_status(pid: Int) -> Status? {
   status = try process_tree.status_of(pid)
   if status.has_finished { none } else { status }
@@ -169,7 +151,8 @@ fn read_process(pid: Int) -> (Process, Image)? {
   choices = choices_of(pid, image.environment)
   if image.command_line.is_empty() { fail Trouble.changing }
   later = try running_status(pid)
-  if not is_same_program(image, image_of(pid, later)) { fail Trouble.changing }
+  again = image_of(pid, later)
+  if image != again and not startups.may_be_splitting(image, again) { fail Trouble.changing }
 
   // An exec shows the new command line first, and the environment is empty for a while.
   if later.is_loading and image.environment.is_empty() { fail Trouble.changing }

@@ -1,6 +1,5 @@
 // Tests of an environment that's overwritten for a while, as by a bash that's starting.
 import sim
-import tasks
 import server/scenarios { start_command, write_file }
 import ./fake_proc { add_process, put }
 import ./sample_jobs { sample_table }
