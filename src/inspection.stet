@@ -60,60 +60,60 @@ pub fn inspect(pid: Int) -> Process? {
     or result?.trouble is not none
     or (last read_process(asked) returned whole and asked == pid and whole?.0 == result)
 
-  startups.wait_out(() => read_with_retries(pid))
+  startups.wait_out(() => read_or_give_up(pid))
 }
 
-fn read_with_retries(pid: Int) -> Process? {
-  var trouble = Trouble.changing
-  for attempt in 0..attempts {
-    if attempt > 0 { _ = tasks.sleep(pause_between_attempts) }
-    match try try_reading(pid) {
-      :whole(process, _) => return process
-      :failed(reason) => trouble = reason
-    }
+fn read_or_give_up(pid: Int) -> Process? {
+  with_retries(pause_between_attempts, () => try_reading(pid)?.0) catch trouble {
+    unreadable(pid, process_tree.status_of(pid) catch _ { none }, trouble)
   }
-
-  unreadable(pid, process_tree.status_of(pid) catch _ { none }, trouble)
 }
 
 // Reads a process for a watch, which looks so often that it's bound to catch some as they exec or
 // exit. It doesn't wait for those, and they don't count as unreadable. Returns none if it has gone.
 pub fn glimpse(identity: Identity) -> Sighting? {
-  pid = identity.pid
-  var trouble = Trouble.changing, status: Status? = none
-  for _ in 0..attempts {
-    attempt = try try_reading(pid)
-    match attempt {
-      :whole(process, image) => {
-        return if identity.may_have_started(image.started) { :seen(process, image) } else { none }
-      }
-      :failed(reason) => trouble = reason
-    }
-
-    now = try (running_status(pid) catch _ { continue })
-    if not identity.may_have_started(now.started) { return none }
-    if process_tree.is_ending(pid, now) catch _ { false } { return :exiting }
-    is_in_exec = now.is_loading and not now.is_exiting and not now.is_kernel_thread
-    if trouble == :changing and is_in_exec { return :in_exec }
-    status = now
+  var last_status: Status? = none
+  with_retries(pause: 0s, () => try_glimpsing(identity, edit last_status)) catch trouble {
+    :unreadable(unreadable(identity.pid, last_status, trouble))
   }
-
-  :unreadable(unreadable(pid, status, trouble))
 }
 
-type Attempt = whole(Process, Image) | failed(Trouble)
-
-// Returns none if the process has finished.
-fn try_reading(pid: Int) -> Attempt? {
-  (process, image) = try (read_process(pid) catch e {
-    return match e {
-      io.Error(error) => :failed(:io_error(error.unquoted()))
-      BadFormat(_) => :failed(:bad_format)
-      Trouble(trouble) => :failed(trouble)
-    }
+// It only fails if the process's status doesn't explain why it can't be read.
+fn try_glimpsing(identity: Identity, edit last_status: Status?) -> Sighting? {
+  pid = identity.pid
+  (process, image) = try (try_reading(pid) catch trouble {
+    status = try (running_status(pid) catch _ { fail trouble })
+    if not identity.may_have_started(status.started) { return none }
+    if process_tree.is_ending(pid, status) catch _ { false } { return :exiting }
+    if trouble == :changing and status.is_in_exec() { return :in_exec }
+    last_status = status
+    fail trouble
   })
 
-  :whole(process, image)
+  if identity.may_have_started(image.started) { :seen(process, image) } else { none }
+}
+
+// If every attempt fails, it fails with the last one's trouble.
+fn with_retries<T>(pause: Duration, attempt: fn() -> T fails Trouble) -> T {
+  for _ in 1..attempts {
+    return attempt() catch _ {
+      if pause > 0s { _ = tasks.sleep(pause) }
+      continue
+    }
+  }
+
+  attempt()
+}
+
+// Returns none if the process has finished, and only fails with a Trouble.
+fn try_reading(pid: Int) -> (Process, Image)? {
+  read_process(pid) catch e {
+    fail match e {
+      io.Error(error) => Trouble.io_error(error.unquoted())
+      BadFormat(_) => Trouble.bad_format
+      Trouble(trouble) => trouble
+    }
+  }
 }
 
 fn unreadable(pid: Int, status: Status?, trouble: Trouble) -> Process {

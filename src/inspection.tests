@@ -267,7 +267,7 @@ test "variables that are split in other places at each read aren't taken for an 
     }
   }
 
-  expect try_reading(7) is some(:whole(process, _)) and process.command == "bash"
+  expect try_reading(7) is some((process, _)) and process.command == "bash"
 }
 
 type Obstacle = no_command_line | kernel_thread | denied

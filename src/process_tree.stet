@@ -22,6 +22,8 @@ pub data Status {
   is_killed: Bool = false,
 }
 
+pub fn Status.is_in_exec(self) -> Bool { @is_loading and not @is_exiting and not @is_kernel_thread }
+
 // The kernel's PF_EXITING, PF_SIGNALED and PF_KTHREAD, and SIGKILL in a set of signals.
 const exiting_flag = 0x4
 const signaled_flag = 0x400
