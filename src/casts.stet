@@ -109,14 +109,14 @@ fn is_scratch(process: Process, descriptor: Descriptor) -> Bool {
 
 fn add_use(edit files: Map<FileKey, Usage>, descriptor: Descriptor, hold: Hold) {
   end = hold.end
-  edit usage = files.get_or_insert_by(
-    FileKey { id: descriptor.file, kind: descriptor.kind },
-    () => {
-      Usage { name: descriptor.name, modified: descriptor.modified }
-    },
-  )
+  key = FileKey { id: descriptor.file, kind: descriptor.kind }
+  edit usage = files.get_or_insert_by(key, () => Usage { name: descriptor.name })
 
-  usage.modified = max(usage.modified, descriptor.modified)
+  // A file in /proc is dated by when it's looked up, and not by a writer.
+  if not descriptor.name.starts_with("/proc/") {
+    usage.modified = max(usage.modified else descriptor.modified, descriptor.modified)
+  }
+
   if hold.is_scratch { usage.scratch_of.push(end.step) }
   if not hold.is_scratch or descriptor.appends { usage.is_only_scratch = false }
   if descriptor.is_input() { usage.readers.push(end) }

@@ -177,7 +177,7 @@ pub fn History.add(edit self, now: Occasion, usage: Usage, is_written_next: Bool
 
 // Looks for a writer that has slipped between the looks, or is outside the job.
 fn History.judge_modification(edit self, now: Occasion, usage: Usage, is_written_next: Bool) {
-  time = usage.modified
+  time = usage.modified else return
   if @modified == time or not (now.watch_start < time <= now.time) { return }
   @modified = time
   is_accounted_for = (@written?.has(time) else false)

@@ -262,8 +262,7 @@ fn descriptor_of(pid: Int, number: Int) -> Descriptor? {
     can_write: mode == write_only or mode == read_write,
     appends: (flags & append) != 0,
     is_empty: target.size == 0,
-    // A file in /proc is dated by when it's looked up, and not by a writer.
-    modified: if name.starts_with("/proc/") { Moment.epoch() } else { target.modified.moment() },
+    modified: target.modified.moment(),
   }
 }
 

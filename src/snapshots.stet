@@ -9,7 +9,8 @@ pub data Writing { end: End, appends: Bool, finds_empty: Bool }
 // How the steps have one file open at one look.
 pub data Usage {
   name: Text,
-  modified: Moment,
+  // When it was last written, if its date tells that.
+  modified: Moment? = none,
   writers: List<Writing> = [],
   readers: List<End> = [],
   // The steps that have it open as a scratch file.
