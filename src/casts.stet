@@ -1,9 +1,10 @@
 // Works out which step each process is at each look of a watch, and what that step has open.
 import ./commands { Table }
-import ./jobs { Descriptor, End, FileId, Process, Step }
+import ./jobs { End, FileId, Process, Step }
 import ./looks { Image, Look, Sighting }
 import ./process_tree { Identity }
-import ./snapshots { FileKey, Snapshot, Usage, Writing }
+import ./scratch_files
+import ./snapshots { Hold, Snapshot }
 import ./startups { Startups }
 
 // The step that a process was at when it was last seen.
@@ -13,8 +14,6 @@ data Current {
   // Each file that it had open, by the descriptor's number.
   holds: Map<(Int, FileId), Hold> = Map(),
 }
-
-data Hold { end: End, is_scratch: Bool }
 
 pub type Cast {
   // In the order first seen.
@@ -28,7 +27,7 @@ pub fn Cast.new() -> Cast { Cast {} }
 // Adds the steps that `look` is the first to see, but for those that the look after it replaces.
 pub fn Cast.take_in(edit self, look: Look, next: read Look?, known: Table) -> Snapshot {
   held = jobs.held_by(look.sightings.filter_map((_, sighting) => copy sighting.process()))
-  var earlier = replace(edit @current, Map()), files = Map<FileKey, Usage>()
+  var earlier = replace(edit @current, Map()), snapshot = Snapshot { time: look.ended.date }
   let_off = @startups.let_off(look, next)
   for identity, sighting in look.sightings {
     var last = earlier.swap_remove(identity)
@@ -55,25 +54,21 @@ pub fn Cast.take_in(edit self, look: Look, next: read Look?, known: Table) -> Sn
         may_be_idle: process.may_ignore(descriptor, held),
       }
 
-      // A sort that's interrupted deletes its files while they're open, and then they have no path.
-      has_path = descriptor.name.starts_with("/")
       hold = Hold {
         end,
-        is_scratch: if has_path {
-          is_scratch(process, descriptor)
-        } else {
-          before?.is_scratch == true
-        },
+        appends: descriptor.appends,
+        finds_empty: descriptor.is_empty,
+        is_scratch: scratch_files.is_scratch(process, descriptor, before),
       }
 
-      add_use(edit files, descriptor, hold)
+      snapshot.add(descriptor, hold)
       (key, hold)
     })
 
     @current[identity] = current
   }
 
-  Snapshot { time: look.ended.date, files }
+  snapshot
 }
 
 // A step that only one look saw is left out if another replaces it, unless it couldn't be read.
@@ -91,40 +86,5 @@ fn step_of(process: Process, known: Table) -> Step {
   Step {
     process: Process { ..process, arguments: [], descriptors: [] },
     listing: process.listing_in(known),
-  }
-}
-
-// Sort keeps what won't fit in memory in files such as sortMt9UYu. It writes one too quickly to be
-// seen, and then reads it back.
-fn is_scratch(process: Process, descriptor: Descriptor) -> Bool {
-  if process.command != "sort" or process.may_be_title { return false }
-  name = commands.file_name(descriptor.name)
-  suffix = name.strip_prefix("sort") else return false
-  descriptor.kind == :file
-    and descriptor.number > 2
-    and suffix.size == 6
-    and suffix.bytes.all(byte => byte.is_letter() or byte.is_digit())
-    and not process.arguments.any(word => word.ends_with(name))
-}
-
-fn add_use(edit files: Map<FileKey, Usage>, descriptor: Descriptor, hold: Hold) {
-  end = hold.end
-  key = FileKey { id: descriptor.file, kind: descriptor.kind }
-  edit usage = files.get_or_insert_by(key, () => Usage { name: descriptor.name })
-
-  // A file in /proc is dated by when it's looked up, and not by a writer.
-  if not descriptor.name.starts_with("/proc/") {
-    usage.modified = max(usage.modified else descriptor.modified, descriptor.modified)
-  }
-
-  if hold.is_scratch { usage.scratch_of.push(end.step) }
-  if not hold.is_scratch or descriptor.appends { usage.is_only_scratch = false }
-  if descriptor.is_input() { usage.readers.push(end) }
-  if descriptor.is_output() {
-    usage.writers.push(Writing {
-      end,
-      appends: descriptor.appends,
-      finds_empty: descriptor.is_empty,
-    })
   }
 }

@@ -4,6 +4,7 @@ part history_channels
 
 import ./jobs { Channel, End, Kind, Outside }
 import ./runs { Run, Runs }
+import ./scratch_files
 import ./snapshots { FileKey, Usage }
 
 // Where a look comes among the others. One before the first counts as the watch's start, and one
@@ -52,7 +53,9 @@ data Intake {
 
 pub type History {
   key: FileKey,
+  // What it was called when it was last written, and whether it was only a scratch file then.
   name: Text,
+  is_scratch: Bool = false,
   // A writer's number is its position here.
   sources: Map<End, Source> = Map(),
   // A writer's data may be gone if it was last seen before the first of these looks, and is gone if
@@ -68,17 +71,13 @@ pub type History {
   emptied: Moment? = none,
   // It may still have the data of a writer that can't be seen.
   has_unseen_data: Bool = false,
-  // It was only a scratch file when it was last written, which is when it got its name.
-  is_scratch: Bool = false,
 }
 
 pub fn History.new(key: FileKey, name: Str) -> History { History { key, name } }
 
-// Sort deletes its scratch files, and never renames one. So if one seems to be written under
-// another name, a new file has its inode. Another scratch file may only be seen once it has been
-// written.
+// The file has been deleted, and this usage is of another one with the same inode.
 pub fn History.is_over(self, usage: Usage) -> Bool {
-  @is_scratch and @name != usage.name and (usage.is_only_scratch or not usage.writers.is_empty())
+  @is_scratch and scratch_files.has_taken_inode(usage, @name)
 }
 
 // 0 if the reader can't get this writer's data, 1 if it may, and 2 if it does.
@@ -153,6 +152,7 @@ pub fn History.add(edit self, now: Occasion, usage: Usage, is_written_next: Bool
 
   if @key.kind == :file { @judge_modification(now, usage, is_written_next) }
   @add_writers(now, usage)
+  scratch_users = scratch_files.users_of(usage)
   for at, reader in usage.readers {
     invariant every other: End {
       @intakes.has(other) == ((old @intakes).has(other) or usage.readers[..at].has(other))
@@ -168,7 +168,7 @@ pub fn History.add(edit self, now: Occasion, usage: Usage, is_written_next: Bool
       }
     }
 
-    @add_reader(now.number, usage, reader)
+    @add_reader(now.number, usage, reader, is_input: not scratch_users.has(reader.step))
   }
 
   // What a second writer does only matters to the readers that come after this look.
@@ -192,8 +192,12 @@ fn History.judge_modification(edit self, now: Occasion, usage: Usage, is_written
 
   if @emptied is some(emptied) and time <= emptied { return }
   @has_unseen_data = true
+  @take_name(usage)
+}
+
+fn History.take_name(edit self, usage: Usage) {
   @name = usage.name
-  @is_scratch = usage.is_only_scratch
+  @is_scratch = scratch_files.is_only_scratch(usage)
 }
 
 fn History.add_writers(edit self, now: Occasion, usage: Usage) {
@@ -203,8 +207,7 @@ fn History.add_writers(edit self, now: Occasion, usage: Usage) {
     opened = if @sources.get(writer.end) is some(source) and source.last == now.number - 1 {
       source.opened
     } else {
-      @name = usage.name
-      @is_scratch = usage.is_only_scratch
+      @take_name(usage)
       now.number
     }
 
@@ -232,7 +235,8 @@ fn History.overwrite(edit self, now: Occasion, usage: Usage) {
   }
 }
 
-fn History.add_reader(edit self, look: Int, usage: Usage, reader: End) {
+// The file `is_input` unless it's the reader's own scratch file.
+fn History.add_reader(edit self, look: Int, usage: Usage, reader: End, is_input: Bool) {
   claim every other: End {
     @intakes.has(other) == ((old @intakes).has(other) or other == reader)
   }
@@ -246,7 +250,6 @@ fn History.add_reader(edit self, look: Int, usage: Usage, reader: End) {
   has_just_opened = @intakes.get(reader)?.last != look - 1
   edit intake = @intakes.get_or_insert_by(reader, () => Intake { name: @name, last: look })
   intake.last = look
-  is_input = not usage.scratch_of.has(reader.step)
   if has_just_opened {
     // Another reader may have taken what was in a pipe.
     sure_from = if @key.kind == :file { @overwritten_at } else { look }

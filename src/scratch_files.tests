@@ -1,5 +1,4 @@
 // Tests of what a watch makes of sort's scratch files.
-import ./jobs { Descriptor, Process }
 import ./sample_jobs { process, reads, writes }
 import ./sample_watches { file, join, modified_after, outline, second_sort }
 
