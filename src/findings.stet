@@ -111,14 +111,13 @@ pub fn examine(job: Job) -> Findings {
     }
   }
 
-  claim if result.verdict == :clean { job.coverage != :stopped_watch and not job.has_gap }
+  claim if result.verdict == :clean and job.coverage is :watch(lapses) { lapses.size == 0 }
 
   // An uncertain verdict has a reason.
   claim if result.verdict == :uncertain {
     result.doubts.size > 0
       or result.unseen_writers.size > 0
-      or job.coverage == :stopped_watch
-      or job.has_gap
+      or (job.coverage is :watch(lapses) and lapses.size > 0)
       or any step in job.steps {
         step.listing is not :listed(_) or step.process.trouble is not none
       }
@@ -134,8 +133,7 @@ pub fn examine(job: Job) -> Findings {
   is_settled = doubts.is_empty()
     and unseen_writers.is_empty()
     and job.steps.all(is_understood)
-    and job.coverage != :stopped_watch
-    and not job.has_gap
+    and job.coverage.lapses().is_empty()
   verdict: Verdict = if not mismatches.is_empty() {
     :mismatch
   } else if is_settled {

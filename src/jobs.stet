@@ -93,16 +93,19 @@ pub data Channel {
   outside: Outside? = none,
 }
 
-// How much of the job's run was looked at.
-pub type Coverage = one_look | whole_watch | stopped_watch
+// A reason that a watch may not have seen the whole job.
+pub type Lapse =
+  | stopped  // It was stopped before the job ended.
+  | gap      // More than 2 seconds passed between two of its looks.
 
-pub data Job {
-  steps: List<Step>,
-  channels: List<Channel>,
-  coverage: Coverage = :one_look,
-  // More than 2 seconds passed between two looks of its watch.
-  has_gap: Bool = false,
+// How much of the job's run was looked at.
+pub type Coverage = one_look | watch(lapses: List<Lapse>)
+
+pub fn Coverage.lapses(self) -> List<Lapse> {
+  if self is :watch(lapses) { lapses } else { [] }
 }
+
+pub data Job { steps: List<Step>, channels: List<Channel>, coverage: Coverage = :one_look }
   where every channel in channels {
     channel.writers.all(end => end.step < steps.size)
       and channel.readers.all(end => end.step < steps.size)

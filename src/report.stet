@@ -4,7 +4,7 @@ import unicode
 import ./conventions { Choice, Convention }
 import ./findings { Findings }
 import ./flows { Trace }
-import ./jobs { Channel, End, Job, Step, Trouble }
+import ./jobs { Channel, End, Job, Lapse, Step, Trouble }
 import ./repeats { Group }
 import ./routes { Route }
 
@@ -29,16 +29,9 @@ pub fn text_of(job: Job, found: Findings, detail: Detail = :full) -> Text {
     unseen_writer_section(job, trace, route)
   })
 
-  sections.push(gaps_section(job, detail))
+  sections.push(uncertain_steps_section(job, detail))
   sections.push(input_files_section(job, found.input_files, detail))
-  if job.coverage == :stopped_watch {
-    sections.push(line("UNCERTAIN watch: it was stopped before the job ended"))
-  }
-
-  if job.has_gap {
-    sections.push(line("UNCERTAIN watch: it didn't look at the job for more than 2 seconds"))
-  }
-
+  sections += job.coverage.lapses().map(lapse_line)
   sections.push(verdict_line(job, found))
   sections.filter(section => not section.is_empty()).join("\n")
 }
@@ -216,28 +209,31 @@ fn list_section<T>(heading: Str, things: [T], detail: Detail, item_of: pure fn(T
   }))
 }
 
-fn gaps_section(job: Job, detail: Detail) -> Text {
-  items = job.steps.flat_map(step => gaps_in(step).map(gap => gap_item(step, gap)))
+fn uncertain_steps_section(job: Job, detail: Detail) -> Text {
+  items = job.steps.flat_map(
+    step => reasons_to_doubt(step).map(reason => uncertain_step_item(step, reason))
+  )
   list_section("UNCERTAIN steps", items, detail, item => item)
 }
 
-fn gap_item(step: Step, gap: Str) -> Item {
+fn uncertain_step_item(step: Step, reason: Str) -> Item {
   // The reason that it can't be read may have its pid too, as in /proc/4321/environ.
-  reason = gap.replace("/proc/{step.process.pid}/", "/proc/PID/")
-  Item { text: "{name_of(step)} {gap}", without_pid: "{command_of(step)}[PID] {reason}" }
+  without_pid = reason.replace("/proc/{step.process.pid}/", "/proc/PID/")
+  Item { text: "{name_of(step)} {reason}", without_pid: "{command_of(step)}[PID] {without_pid}" }
 }
 
-fn gaps_in(step: Step) -> List<Text> {
-  var gaps = List<Text>()
-  if step.process.trouble is some(trouble) { gaps.push("can't be read: {wording_of(trouble)}") }
-  if step.process.may_be_title { gaps.push("is unknown, since its name may be a title") }
+fn reasons_to_doubt(step: Step) -> List<Text> {
+  var reasons = List<Text>()
+  if step.process.trouble is some(trouble) { reasons.push("can't be read: {wording_of(trouble)}") }
+  if step.process.may_be_title { reasons.push("is unknown, since its name may be a title") }
   match step.listing {
     :listed(_) => {}
-    :doubtful(row) => gaps.push("may match {row.title()}, on line {row.line_number} of the table")
-    :unlisted => if gaps.is_empty() { gaps.push("isn't in the table") }
+    :doubtful(row) =>
+      reasons.push("may match {row.title()}, on line {row.line_number} of the table")
+    :unlisted => if reasons.is_empty() { reasons.push("isn't in the table") }
   }
 
-  gaps
+  reasons
 }
 
 fn wording_of(trouble: Trouble) -> Text {
@@ -263,6 +259,13 @@ fn input_file_item(job: Job, trace: Trace) -> Item {
     text: "{file}: {name_of(consumer)} {need}",
     without_pid: "{file}: {command_of(consumer)}[PID] {need}",
   }
+}
+
+fn lapse_line(lapse: Lapse) -> Text {
+  line(match lapse {
+    :stopped => "UNCERTAIN watch: it was stopped before the job ended"
+    :gap => "UNCERTAIN watch: it didn't look at the job for more than 2 seconds"
+  })
 }
 
 fn verdict_line(job: Job, found: Findings) -> Text {

@@ -154,10 +154,10 @@ test "a watch is only clean if it lasted until the job ended" {
   agreeing = pipeline([("sort", "C"), ("join", "C")])
   clashing = pipeline([("sort", "sv"), ("join", "C")])
   stopped = "\n\nUNCERTAIN watch: it was stopped before the job ended\n\n"
-  expect report_on(Job { ..agreeing, coverage: :whole_watch })
+  expect report_on(Job { ..agreeing, coverage: :watch([]) })
     .ends_with("-> join[2]\n\nResult: no mismatch among the steps that were seen\n")
-  expect report_on(Job { ..agreeing, coverage: :stopped_watch })
+  expect report_on(Job { ..agreeing, coverage: :watch([:stopped]) })
     .ends_with("{stopped}Result: uncertain\n")
-  expect report_on(Job { ..clashing, coverage: :stopped_watch })
+  expect report_on(Job { ..clashing, coverage: :watch([:stopped]) })
     .ends_with("{stopped}Result: 1 mismatch\n")
 }

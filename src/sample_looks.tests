@@ -40,5 +40,5 @@ pub fn watched(looks: [List<Process>]) -> Job {
   known = commands.parse(sample_table)
   var timeline = Timeline.new(time_of(0))
   for at, processes in looks { timeline.add(look_at(at + 1, processes), known) }
-  timeline.finish(known, :whole_watch)
+  timeline.finish(known, was_stopped: false)
 }

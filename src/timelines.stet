@@ -2,7 +2,7 @@
 import ./casts { Cast }
 import ./commands { Table }
 import ./histories { History, Occasion }
-import ./jobs { Coverage, Job }
+import ./jobs { Job, Lapse }
 import ./looks { Look }
 import ./snapshots { FileKey, Snapshot }
 
@@ -57,14 +57,20 @@ pub fn Timeline.add(edit self, take look: Look, known: Table) {
   if @waiting.size > looks_ahead { @record_next() }
 }
 
-pub fn Timeline.finish(take self, known: Table, coverage: Coverage) -> Job {
-  claim result.coverage == coverage and result.has_gap == old @has_gap
+pub fn Timeline.finish(take self, known: Table, was_stopped: Bool) -> Job {
+  claim result.coverage is :watch(lapses)
+    and lapses.has(:stopped) == was_stopped
+    and lapses.has(:gap) == old @has_gap
 
   if @latest.take() is some(last) { @waiting.push(@cast.take_in(last, none, known)) }
   while not @waiting.is_empty() { @record_next() }
   channels = @past_histories.flat_map(history => history.channels())
     + @histories.map((_, history) => history.channels()).join([])
-  Job { steps: @cast.steps, channels, coverage, has_gap: @has_gap }
+
+  var lapses = List<Lapse>()
+  if was_stopped { lapses.push(:stopped) }
+  if @has_gap { lapses.push(:gap) }
+  Job { steps: @cast.steps, channels, coverage: :watch(lapses) }
 }
 
 fn Timeline.record_next(edit self) {

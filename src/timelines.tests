@@ -169,5 +169,6 @@ test "a gap runs from the beginning of one look to the end of the next" {
   timeline.add(Look { ..look_at(20, []), began: instant_of(0) }, known)
   timeline.add(Look { ..look_at(21, []), ended: instant_of(end) }, known)
   timeline.add(look_at(42, []), known)
-  expect timeline.finish(known, :whole_watch).has_gap == (end == 41)
+  expect timeline.finish(known, was_stopped: false).coverage
+    == :watch(if end == 41 { [:gap] } else { [] })
 }

@@ -17,14 +17,14 @@ const shortest_pause = 10ms
 
 pub fn watch_job(known: Table, roots: [Int], stop: SignalQueue) -> Job {
   // A watch counts as stopped unless no signal came, and the last roll had only this program on it.
-  claim fails
-    or result.coverage == :stopped_watch
-    or (result.coverage == :whole_watch
-      and last SignalQueue.next returned none
+  claim fails or result.coverage is :watch(_)
+  claim if succeeds and result.coverage is :watch(lapses) and not lapses.has(:stopped) {
+    last SignalQueue.next returned none
       and last Roll.next returned roll
       and any unix.Process.pid() returned own {
         every member in roll.members { member.pid == own }
-      })
+      }
+  }
 
   // The job may have started this program, which isn't one of its steps.
   own_pid = unix.Process.pid()
@@ -41,11 +41,14 @@ pub fn watch_job(known: Table, roots: [Int], stop: SignalQueue) -> Job {
     roll = roll.next()
     has_ended = roll.members.all(member => member.pid == own_pid)
 
-    // The look that finds the job ended sees nothing, but there may be a gap before it too.
+    // A stray is only a doubt while the job runs. One that's first found after its end mustn't
+    // become a step that can't be read, and make a sound job uncertain.
     if has_ended { roll.strays.clear() }
+
+    // So the look that finds the job ended sees nothing, but there may be a gap before it too.
     timeline.add(look_at(roll, own_pid, began), known)
-    if signal is not none { return timeline.finish(known, :stopped_watch) }
-    if has_ended { return timeline.finish(known, :whole_watch) }
+    was_stopped = signal is not none
+    if was_stopped or has_ended { return timeline.finish(known, was_stopped) }
   }
 }
 

@@ -1,4 +1,5 @@
 // Tests of how a watch ends, from the command line to the exit code.
+import sim
 import tasks
 import server/scenarios { start_command }
 import ./fake_proc { add_process, open, put, stat_line }
@@ -83,5 +84,16 @@ test "a process that may be in the job is a doubt, but doesn't keep a watch goin
     finish(500)
     expect watcher.wait_for_exit(100ms) == 3
     expect watcher.stdout().count("?[77] can't be read: ") == 1
+  })
+}
+
+test "a process that can't be placed is no doubt once the job has ended" with scenarios {
+  sim.set_max_delay(0ms)  // No look may come between the two changes.
+  with_shell(() => {
+    watcher = start_command("--watch -t table 500")
+    _ = tasks.sleep(1025ms)
+    finish(500)
+    put(77, "stat", "77 (sh) S")
+    expect watcher.wait_for_exit(100ms) == 0
   })
 }

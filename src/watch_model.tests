@@ -152,7 +152,7 @@ fn Story.watched(self) -> Findings {
     timeline.add(look_at(look, processes), known)
   }
 
-  findings.examine(timeline.finish(known, :whole_watch))
+  findings.examine(timeline.finish(known, was_stopped: false))
 }
 
 fn pairs_of(traces: [Trace]) -> List<(Int, Int)> {
