@@ -90,7 +90,7 @@ fn Current.holds_of(self, process: Process, held: Set<(Int, Int, FileId)>) -> Ho
     end = before?.end else End {
       step: @step,
       descriptor: descriptor.number,
-      may_be_idle: process.may_ignore(descriptor, held),
+      may_be_unused: descriptor.may_be_unused(process, held),
     }
 
     hold = Hold {

@@ -63,9 +63,9 @@ test "a step that's left out has nothing open" {
   expect taken.map(snapshot => snapshot.files.size) == [0, 1]
 }
 
-test "an inherited descriptor may still be idle once the parent has gone" {
+test "an inherited descriptor may still be unused once the parent has gone" {
   child = Process { ..process(2, "join", "C", [reads(5, 7)]), parent: 1 }
   (_, taken) =
     take_in_all([look_at(1, [process(1, "bash", "C", [reads(5, 7)]), child]), look_at(2, [child])])
-  expect taken[1].files.values()[0].readers == [End { step: 1, descriptor: 5, may_be_idle: true }]
+  expect taken[1].files.values()[0].readers == [End { step: 1, descriptor: 5, may_be_unused: true }]
 }

@@ -40,7 +40,7 @@ test "settings that can't be compared leave a doubt" {
   expect routes_of(job, found.doubts) == [[0, 2, 1]]
 }
 
-test "a descriptor that may be idle leaves a doubt" {
+test "a descriptor that may be unused leaves a doubt" {
   job = job_of([
     process(1, "sort", "sv", [writes(1, 7)]),
     process(2, "cat", "C", [reads(63, 7)]),

@@ -14,7 +14,7 @@ pub type Outlook = certain | possible
 
 spec fn has_end(ends: [End], step: Int, outlook: Outlook) -> Bool {
   any end in ends {
-    end.step == step and (outlook == :possible or not (end.may_be_idle or end.may_be_lost))
+    end.step == step and (outlook == :possible or not (end.may_be_unused or end.may_be_lost))
   }
 }
 
@@ -188,7 +188,7 @@ pub fn mismatches(job: Job) -> List<Trace> {
 }
 
 // Traces the mismatches that can't be ruled out, including the certain ones. The others involve an
-// unknown command, a step that relays, a descriptor that may be idle, data that may be lost, or
+// unknown command, a step that relays, a descriptor that may be unused, data that may be lost, or
 // settings that can't be compared.
 pub fn possible_mismatches(job: Job) -> List<Trace> {
   claim every trace in result { trace.shows_possible_mismatch(job) }

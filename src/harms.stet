@@ -46,8 +46,8 @@ pub proof fn neighbors_that_disagree_are_named(
   if jobs.connect(processes, known) returns job {
     prove any channel in job.channels { channel.file == input.file }
     at = job.channels.find_where(channel => channel.file == input.file) else return
-    prove any end in job.channels[at].writers { end.step == producer and not end.may_be_idle }
-    prove any end in job.channels[at].readers { end.step == consumer and not end.may_be_idle }
+    prove any end in job.channels[at].writers { end.step == producer and not end.may_be_unused }
+    prove any end in job.channels[at].readers { end.step == consumer and not end.may_be_unused }
     route: Route = [producer, job.steps.size + at, consumer]
     prove flows.is_mismatch(job, convention, route)
   }

@@ -292,4 +292,4 @@ fn Intake.link_present(edit self, sources: Map<End, Source>, usage: Usage) {
 }
 
 // A descriptor that's open for both doesn't account for what it reads.
-fn accounts_for(writer: End, reader: End) -> Bool { writer != reader and not writer.may_be_idle }
+fn accounts_for(writer: End, reader: End) -> Bool { writer != reader and not writer.may_be_unused }

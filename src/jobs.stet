@@ -71,12 +71,12 @@ pub data End {
   step: Size,
   descriptor: Int,
   // The step may only have inherited this descriptor, and never use it.
-  may_be_idle: Bool,
+  may_be_unused: Bool,
   // It's a writer that had closed the channel, and its data may have gone before the readers came.
   may_be_lost: Bool = false,
 }
 
-pub fn End.is_certain(self) -> Bool { not @may_be_idle and not @may_be_lost }
+pub fn End.is_certain(self) -> Bool { not @may_be_unused and not @may_be_lost }
 
 // Data that no step is known to have written.
 pub type Outside =
@@ -145,7 +145,7 @@ pub spec fn may_be_unused(processes: [Process], process: Process, descriptor: De
 spec fn End.is_for(self, processes: [Process], descriptor: Descriptor) -> Bool {
   @step < processes.size
     and @descriptor == descriptor.number
-    and @may_be_idle == may_be_unused(processes, processes[@step], descriptor)
+    and @may_be_unused == may_be_unused(processes, processes[@step], descriptor)
     and not @may_be_lost
 }
 
@@ -261,8 +261,12 @@ fn channels_of(processes: [Process]) -> Map<FileId, Channel> {
         is_connected(channels, processes, step, process.descriptors[earlier])
       }
 
-      may_be_idle = process.may_ignore(descriptor, held)
-      end = End { step, descriptor: descriptor.number, may_be_idle }
+      end = End {
+        step,
+        descriptor: descriptor.number,
+        may_be_unused: descriptor.may_be_unused(process, held),
+      }
+
       prove end.is_for(processes, descriptor)
       edit channel = channels.get_or_insert(descriptor.file, Channel {
         file: descriptor.file,
@@ -291,8 +295,8 @@ pub fn Descriptor.is_output(self) -> Bool {
 }
 
 // `held` is what all of the job's processes have open.
-pub fn Process.may_ignore(self, descriptor: Descriptor, held: Set<(Int, Int, FileId)>) -> Bool {
-  held.has((@parent, descriptor.number, descriptor.file)) and not @was_told_of(descriptor)
+pub fn Descriptor.may_be_unused(self, process: Process, held: Set<(Int, Int, FileId)>) -> Bool {
+  held.has((process.parent, @number, @file)) and not process.was_told_of(self)
 }
 
 // A command knows of its standard streams, and of a descriptor that's named as in /dev/fd/63.
@@ -300,10 +304,10 @@ fn Process.was_told_of(self, descriptor: Descriptor) -> Bool {
   descriptor.number <= 2 or @arguments.any(word => word.ends_with("/fd/{descriptor.number}"))
 }
 
-// Some reader has no writer but itself, or ones that may be idle.
+// Some reader has no writer but itself, or ones that may be unused.
 pub spec fn Channel.lacks_writer(self) -> Bool {
   any reader in @readers {
-    not any writer in @writers { not writer.may_be_idle and writer != reader }
+    not any writer in @writers { not writer.may_be_unused and writer != reader }
   }
 }
 
@@ -312,7 +316,7 @@ pub spec fn Channel.lacks_writer(self) -> Bool {
 pub fn Channel.is_fed_from_outside(self) -> Bool {
   claim result == @lacks_writer()
 
-  @readers.any(reader => @writers.all(writer => writer == reader or writer.may_be_idle))
+  @readers.any(reader => @writers.all(writer => writer == reader or writer.may_be_unused))
 }
 
 fn Channel.outside_at_one_look(self) -> Outside? {

@@ -8,8 +8,8 @@ test "a pipe joins its writer to its reader" {
     file: FileId { device: 1, inode: 1 },
     name: "pipe:[1]",
     kind: :pipe,
-    writers: [End { step: 0, descriptor: 1, may_be_idle: false }],
-    readers: [End { step: 1, descriptor: 0, may_be_idle: false }],
+    writers: [End { step: 0, descriptor: 1, may_be_unused: false }],
+    readers: [End { step: 1, descriptor: 0, may_be_unused: false }],
   }
 
   expect job.steps.map(step => step.listing.row()?.title()) == [some("sort"), none]
@@ -49,7 +49,7 @@ test "two steps that hold one socket don't feed each other" {
   expect job.channels[0].is_fed_from_outside()
 }
 
-test "an inherited descriptor may be idle, unless it's standard or an argument names it" {
+test "an inherited descriptor may be unused, unless it's standard or an argument names it" {
   child = Process {
     ..process(2, "join", "C", [reads(0, 7), reads(6, 7), reads(63, 7), reads(5, 7)]),
     parent: 1,
@@ -57,19 +57,19 @@ test "an inherited descriptor may be idle, unless it's standard or an argument n
   }
 
   job = job_of([child, process(1, "sh", "C", [reads(0, 7), reads(6, 7), reads(63, 7)])])
-  expect job.channels[0].readers.filter(end => end.may_be_idle)
-    == [End { step: 0, descriptor: 6, may_be_idle: true }]
+  expect job.channels[0].readers.filter(end => end.may_be_unused)
+    == [End { step: 0, descriptor: 6, may_be_unused: true }]
 }
 
-test "a writer that may be idle doesn't account for what's read" {
-  idle = End { step: 0, descriptor: 5, may_be_idle: true }
-  reader = End { step: 1, descriptor: 0, may_be_idle: false }
+test "a writer that may be unused doesn't account for what's read" {
+  unused = End { step: 0, descriptor: 5, may_be_unused: true }
+  reader = End { step: 1, descriptor: 0, may_be_unused: false }
   file = FileId { device: 1, inode: 7 }
   expect Channel {
     file,
     name: "",
     kind: :pipe,
-    writers: [idle],
+    writers: [unused],
     readers: [reader],
   }.is_fed_from_outside()
 }

@@ -193,7 +193,7 @@ fn descriptor_of(ends: [End], step: Size) -> Text {
   own = ends.filter(end => end.step == step).sorted_by(end => end.descriptor)
   end = own.first_where(end => end.is_certain()) else own[0]
   var text = "fd {end.descriptor}"
-  if end.may_be_idle { text.add(" (inherited, and may be unused)") }
+  if end.may_be_unused { text.add(" (inherited, and may be unused)") }
   if end.may_be_lost { text.add(" (closed earlier, and its data may be gone)") }
   text
 }
