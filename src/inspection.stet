@@ -64,6 +64,10 @@ pub fn inspect(pid: Int) -> Process? {
 }
 
 fn read_or_give_up(pid: Int) -> Process? {
+  claim result is none
+    or result?.trouble is not none
+    or (last read_process(asked) returned whole and asked == pid and whole?.0 == result)
+
   with_retries(pause_between_attempts, () => try_reading(pid)?.0) catch trouble {
     unreadable(pid, process_tree.status_of(pid) catch _ { none }, trouble)
   }
