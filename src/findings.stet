@@ -2,7 +2,7 @@
 import ./conventions { Convention }
 import ./flows { Trace }
 import ./jobs { Job, Step }
-import ./routes { Route }
+import ./nodes { Node, Route }
 
 pub type Verdict = clean | mismatch | uncertain
 
@@ -18,15 +18,17 @@ pub data Findings {
 }
 
 // The route is from a writer that can't be seen.
-spec fn has_unseen_writer(job: Job, convention: Convention, route: [Size]) -> Bool {
+spec fn has_unseen_writer(job: Job, convention: Convention, route: [Node]) -> Bool {
   flows.is_outside_input(job, convention, route)
-    and job.channels[route[0] - job.steps.size].outside == :unseen_writer
+    and route[0] is :channel(input)
+    and job.channels[input].outside == :unseen_writer
 }
 
 // The route is from a file that no running step writes.
-spec fn is_input_file(job: Job, convention: Convention, route: [Size]) -> Bool {
+spec fn is_input_file(job: Job, convention: Convention, route: [Node]) -> Bool {
   flows.is_outside_input(job, convention, route)
-    and job.channels[route[0] - job.steps.size].outside == :input_file
+    and route[0] is :channel(input)
+    and job.channels[input].outside == :input_file
 }
 
 pub fn examine(job: Job) -> Findings {
@@ -42,7 +44,12 @@ pub fn examine(job: Job) -> Findings {
   // Each mismatch that can't be ruled out is a doubt, unless it's among the certain ones.
   claim every trace in result.doubts {
     trace.shows_possible_mismatch(job)
-      and not flows.is_traced(result.mismatches, trace.convention, trace.source, trace.consumer)
+      and not flows.is_traced(
+        result.mismatches,
+        trace.convention,
+        trace.source,
+        :step(trace.consumer),
+      )
   }
 
   claim every convention: Convention {
@@ -57,12 +64,14 @@ pub fn examine(job: Job) -> Findings {
   // What comes from outside the job is all listed, under the right heading.
   claim every trace in result.unseen_writers {
     trace.shows_outside_input(job)
-      and job.channels[trace.source - job.steps.size].outside == :unseen_writer
+      and trace.source is :channel(input)
+      and job.channels[input].outside == :unseen_writer
   }
 
   claim every trace in result.input_files {
     trace.shows_outside_input(job)
-      and job.channels[trace.source - job.steps.size].outside == :input_file
+      and trace.source is :channel(input)
+      and job.channels[input].outside == :input_file
   }
 
   claim every convention: Convention {
@@ -87,8 +96,8 @@ pub fn examine(job: Job) -> Findings {
   claim every trace in result.mismatches {
     every route: Route {
       every node in route {
-        if trace.may_follow(job, route) and node < job.steps.size {
-          job.steps[node].listing is :listed(row) and not row.roles.of(trace.convention).relays
+        if trace.may_follow(job, route) and node is :step(at) {
+          job.steps[at].listing is :listed(row) and not row.roles.of(trace.convention).relays
         }
       }
     }
@@ -147,10 +156,10 @@ pub fn examine(job: Job) -> Findings {
 
 fn is_understood(step: Step) -> Bool { step.listing is :listed(_) and step.process.trouble is none }
 
-fn ends_of(trace: Trace) -> (Convention, Size, Size) {
+fn ends_of(trace: Trace) -> (Convention, Node, Size) {
   (trace.convention, trace.source, trace.consumer)
 }
 
 fn starts_at_input_file(job: Job, trace: Trace) -> Bool {
-  job.channels[trace.source - job.steps.size].outside == :input_file
+  trace.source.channel_in(job)?.outside == :input_file
 }

@@ -20,7 +20,7 @@ test "an unknown command may produce, preserve or depend on a convention" {
   )
   found = examine(pipeline(stages))
   expect found.verdict == :uncertain
-  expect found.doubts.any(trace => ends_of(trace) == (:order, 0, stages.size - 1))
+  expect found.doubts.any(trace => ends_of(trace) == (:order, :step(0), stages.size - 1))
 }
 
 test "an unknown command isn't harmless, even if it agrees or stands alone" {
@@ -37,7 +37,7 @@ test "settings that can't be compared leave a doubt" {
   job = pipeline([("sort", "?"), ("join", each("C", "?"))])
   found = examine(job)
   expect found.verdict == :uncertain
-  expect routes_of(job, found.doubts) == [[0, 2, 1]]
+  expect routes_of(job, found.doubts) == [[:step(0), :channel(0), :step(1)]]
 }
 
 test "a descriptor that may be unused leaves a doubt" {
@@ -48,7 +48,7 @@ test "a descriptor that may be unused leaves a doubt" {
   ])
   found = examine(job)
   expect found.verdict == :uncertain
-  expect routes_of(job, found.doubts) == [[0, 3, 2]]
+  expect routes_of(job, found.doubts) == [[:step(0), :channel(0), :step(2)]]
 }
 
 test "a writer that can't be seen matters only if a step depends on its data" {
@@ -56,7 +56,7 @@ test "a writer that can't be seen matters only if a step depends on its data" {
   job = job_of([first, process(2, "join", "C", [reads(0, 8)])])
   found = examine(job)
   expect found.verdict == :uncertain
-  expect routes_of(job, found.unseen_writers) == [[2, 0, 3, 1]]
+  expect routes_of(job, found.unseen_writers) == [[:channel(0), :step(0), :channel(1), :step(1)]]
   expect examine(job_of([first, process(2, "wc", "C", [reads(0, 8)])])).verdict == :clean
 }
 
@@ -64,7 +64,7 @@ test "an input file is noted" {
   job = job_of([process(1, "join", "C", [reads(3, 7, :file)])])
   found = examine(job)
   expect found.verdict == :clean
-  expect routes_of(job, found.input_files) == [[1, 0]]
+  expect routes_of(job, found.input_files) == [[:channel(0), :step(0)]]
 }
 
 test "a file may have a writer that can't be seen" {
@@ -72,7 +72,8 @@ test "a file may have a writer that can't be seen" {
   job.channels[0].outside = :unseen_writer
   found = examine(job)
   expect found.verdict == :uncertain
-  expect (routes_of(job, found.unseen_writers), found.input_files) == ([[1, 0]], [])
+  expect (routes_of(job, found.unseen_writers), found.input_files)
+    == ([[:channel(0), :step(0)]], [])
 }
 
 test "a shell may pass on its standard input, though no step writes it" {
@@ -83,5 +84,6 @@ test "a shell may pass on its standard input, though no step writes it" {
   ])
   found = examine(job)
   expect found.verdict == if kind == :file { :clean } else { :uncertain }
-  expect routes_of(job, found.unseen_writers + found.input_files) == [[2, 0, 3, 1]]
+  expect routes_of(job, found.unseen_writers + found.input_files)
+    == [[:channel(0), :step(0), :channel(1), :step(1)]]
 }

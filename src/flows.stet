@@ -2,12 +2,13 @@
 import ./commands { Roles }
 import ./conventions { Agreement, Convention }
 import ./jobs { Channel, End, Job, Step }
-import ./routes { Network, Route }
+import ./nodes { Node, Route }
+import ./routes { Network, NumberedRoute }
 
-// Data carries a convention from one node to another. The steps are the first nodes, and the
-// channels are numbered after them. A loop may have a trace for each pair of its rounds, through
-// all those between, so a trace doesn't keep its route. `routes_of` finds the ones to be printed.
-pub data Trace { convention: Convention, outlook: Outlook, source: Size, consumer: Size }
+// Data carries a convention from a node to the step at the position `consumer`. A loop may have a
+// trace for each pair of its rounds, through all those between, so a trace doesn't keep its route.
+// `routes_of` finds the ones to be printed.
+pub data Trace { convention: Convention, outlook: Outlook, source: Node, consumer: Size }
 
 // What's known to happen, or all that can't be ruled out.
 pub type Outlook = certain | possible
@@ -44,42 +45,49 @@ spec fn sends(
   job: Job,
   convention: Convention,
   outlook: Outlook,
-  from: Int,
-  to: Int,
+  from: Node,
+  to: Node,
   count: Int,
 ) -> Bool {
-  (written, taken) = (to - job.steps.size, from - job.steps.size)
   limit = min(count, job.channels.size)
-  (0 <= written < limit and has_end(job.channels[written].writers, from, outlook))
-    or (0 <= taken < limit and takes_in(job, convention, outlook, job.channels[taken], to))
+  match (from, to) {
+    (:step(step), :channel(at)) => at < limit and has_end(job.channels[at].writers, step, outlook)
+    (:channel(at), :step(step)) => {
+      at < limit and takes_in(job, convention, outlook, job.channels[at], step)
+    }
+    else => false
+  }
 }
 
-spec fn preserves(job: Job, convention: Convention, outlook: Outlook, node: Int) -> Bool {
-  if 0 <= node < job.steps.size {
-    roles_of(job.steps[node], convention, outlook).preserves or relays(job, convention, node)
-  } else {
-    0 <= node - job.steps.size < job.channels.size
+spec fn preserves(job: Job, convention: Convention, outlook: Outlook, node: Node) -> Bool {
+  match node {
+    :step(at) => {
+      at < job.steps.size
+        and (roles_of(job.steps[at], convention, outlook).preserves or relays(job, convention, at))
+    }
+    :channel(at) => at < job.channels.size
   }
 }
 
 // Data carries the convention along the route, from another node to a step that depends on it. A
 // route alternates between steps and channels.
-pub spec fn carries(job: Job, convention: Convention, outlook: Outlook, route: [Size]) -> Bool {
+pub spec fn carries(job: Job, convention: Convention, outlook: Outlook, route: [Node]) -> Bool {
   if route.size == 0 { return false }
-  consumer = route[route.size - 1]
-  route[0] != consumer
+  goal = route[route.size - 1]
+  route[0] != goal
+    and goal is :step(consumer)
     and consumer < job.steps.size
     and roles_of(job.steps[consumer], convention, outlook).depends
     and every i in 1..route.size {
       sends(job, convention, outlook, route[i - 1], route[i], job.channels.size)
-        and (route[i] == consumer or preserves(job, convention, outlook, route[i]))
+        and (route[i] == goal or preserves(job, convention, outlook, route[i]))
     }
 }
 
-pub spec fn Trace.may_follow(self, job: Job, route: [Size]) -> Bool {
+pub spec fn Trace.may_follow(self, job: Job, route: [Node]) -> Bool {
   carries(job, @convention, @outlook, route)
     and route[0] == @source
-    and route[route.size - 1] == @consumer
+    and route[route.size - 1] == :step(@consumer)
 }
 
 pub spec fn Trace.has_route(self, job: Job) -> Bool {
@@ -105,28 +113,30 @@ pub spec fn Trace.shows_outside_input(self, job: Job) -> Bool {
   }
 }
 
-pub spec fn is_mismatch(job: Job, convention: Convention, route: [Size]) -> Bool {
+pub spec fn is_mismatch(job: Job, convention: Convention, route: [Node]) -> Bool {
   carries(job, convention, :certain, route)
-    and route[0] < job.steps.size
-    and roles_of(job.steps[route[0]], convention, :certain).produces
-    and agreement_of(job.steps[route[0]], job.steps[route[route.size - 1]], convention)
-      == :different
+    and (route[0], route[route.size - 1]) is (:step(producer), :step(consumer))
+    and producer < job.steps.size
+    and roles_of(job.steps[producer], convention, :certain).produces
+    and agreement_of(job.steps[producer], job.steps[consumer], convention) == :different
 }
 
-pub spec fn may_be_mismatch(job: Job, convention: Convention, route: [Size]) -> Bool {
+pub spec fn may_be_mismatch(job: Job, convention: Convention, route: [Node]) -> Bool {
   carries(job, convention, :possible, route)
-    and route[0] < job.steps.size
-    and roles_of(job.steps[route[0]], convention, :possible).produces
-    and agreement_of(job.steps[route[0]], job.steps[route[route.size - 1]], convention) != :same
+    and (route[0], route[route.size - 1]) is (:step(producer), :step(consumer))
+    and producer < job.steps.size
+    and roles_of(job.steps[producer], convention, :possible).produces
+    and agreement_of(job.steps[producer], job.steps[consumer], convention) != :same
 }
 
 // The route begins at a channel with data that no step is known to have written, and ends at a step
 // that's known to depend on the convention.
-pub spec fn is_outside_input(job: Job, convention: Convention, route: [Size]) -> Bool {
+pub spec fn is_outside_input(job: Job, convention: Convention, route: [Node]) -> Bool {
   carries(job, convention, :possible, route)
-    and 0 <= route[0] - job.steps.size < job.channels.size
-    and job.channels[route[0] - job.steps.size].outside is not none
-    and roles_of(job.steps[route[route.size - 1]], convention, :certain).depends
+    and (route[0], route[route.size - 1]) is (:channel(input), :step(consumer))
+    and input < job.channels.size
+    and job.channels[input].outside is not none
+    and roles_of(job.steps[consumer], convention, :certain).depends
 }
 
 // Checks the definitions above against the harm that a shell can do. If it's between a producer and
@@ -154,18 +164,18 @@ pub proof fn a_shell_hides_no_difference(
   require any end in job.channels[out_of].readers { end.step == consumer }
   require job.steps[producer].meaning(convention) != job.steps[consumer].meaning(convention)
   claim may_be_mismatch(job, convention, [
-    producer,
-    job.steps.size + into,
-    shell,
-    job.steps.size + out_of,
-    consumer,
+    :step(producer),
+    :channel(into),
+    :step(shell),
+    :channel(out_of),
+    :step(consumer),
   ])
 }
 
 // One of the traces is about this convention, and joins these two nodes.
-pub spec fn is_traced(traces: [Trace], convention: Convention, from: Int, to: Int) -> Bool {
+pub spec fn is_traced(traces: [Trace], convention: Convention, from: Node, to: Node) -> Bool {
   any trace in traces {
-    trace.convention == convention and trace.source == from and trace.consumer == to
+    trace.convention == convention and trace.source == from and to == :step(trace.consumer)
   }
 }
 
@@ -181,9 +191,9 @@ pub fn mismatches(job: Job) -> List<Trace> {
   }
 
   traces_in(job, :certain, (convention, node, consumer) => {
-    node < job.steps.size
-      and roles_of(job.steps[node], convention, :certain).produces
-      and agreement_of(job.steps[node], job.steps[consumer], convention) == :different
+    node.step_in(job) is some(producer)
+      and roles_of(producer, convention, :certain).produces
+      and agreement_of(producer, job.steps[consumer], convention) == :different
   })
 }
 
@@ -201,9 +211,9 @@ pub fn possible_mismatches(job: Job) -> List<Trace> {
   }
 
   traces_in(job, :possible, (convention, node, consumer) => {
-    node < job.steps.size
-      and roles_of(job.steps[node], convention, :possible).produces
-      and agreement_of(job.steps[node], job.steps[consumer], convention) != :same
+    node.step_in(job) is some(producer)
+      and roles_of(producer, convention, :possible).produces
+      and agreement_of(producer, job.steps[consumer], convention) != :same
   })
 }
 
@@ -219,8 +229,7 @@ pub fn outside_inputs(job: Job) -> List<Trace> {
   }
 
   traces_in(job, :possible, (convention, node, consumer) => {
-    node >= job.steps.size
-      and job.channels[node - job.steps.size].outside is not none
+    node.channel_in(job)?.outside is not none
       and roles_of(job.steps[consumer], convention, :certain).depends
   })
 }
@@ -229,7 +238,7 @@ pub fn outside_inputs(job: Job) -> List<Trace> {
 fn traces_in(
   job: Job,
   outlook: Outlook,
-  is_source: pure fn(Convention, Size, Size) -> Bool,
+  is_source: pure fn(Convention, Node, Size) -> Bool,
 ) -> List<Trace> {
   claim every trace in result {
     trace.outlook == outlook
@@ -240,7 +249,8 @@ fn traces_in(
   claim every convention: Convention {
     every route: Route {
       if carries(job, convention, outlook, route)
-          and is_source(convention, route[0], route[route.size - 1]) {
+          and route[route.size - 1] is :step(goal)
+          and is_source(convention, route[0], goal) {
         is_traced(result, convention, route[0], route[route.size - 1])
       }
     }
@@ -255,7 +265,7 @@ fn traces_of(
   job: Job,
   convention: Convention,
   outlook: Outlook,
-  is_source: pure fn(Convention, Size, Size) -> Bool,
+  is_source: pure fn(Convention, Node, Size) -> Bool,
 ) -> List<Trace> {
   claim every trace in result {
     trace.convention == convention
@@ -266,7 +276,8 @@ fn traces_of(
 
   claim every route: Route {
     if carries(job, convention, outlook, route)
-        and is_source(convention, route[0], route[route.size - 1]) {
+        and route[route.size - 1] is :step(goal)
+        and is_source(convention, route[0], goal) {
       is_traced(result, convention, route[0], route[route.size - 1])
     }
   }
@@ -283,24 +294,86 @@ fn traces_of(
 
     invariant every route: Route {
       if carries(job, convention, outlook, route)
-          and route[route.size - 1] < consumer
-          and is_source(convention, route[0], route[route.size - 1]) {
+          and route[route.size - 1] is :step(goal)
+          and goal < consumer
+          and is_source(convention, route[0], goal) {
         is_traced(traces, convention, route[0], route[route.size - 1])
       }
     }
 
     if not roles_of(job.steps[consumer], convention, outlook).depends { continue }
-    found = network.sources_of(consumer, node => is_source(convention, node, consumer))
-    prove every route: Route {
-      if carries(job, convention, outlook, route) and route[route.size - 1] == consumer {
-        network.is_route(route, consumer)
-      }
-    }
-
+    found = sources_of(
+      job,
+      convention,
+      outlook,
+      network,
+      consumer,
+      node => is_source(convention, node, consumer),
+    )
     traces += found.map(source => Trace { convention, outlook, source, consumer })
   }
 
   traces
+}
+
+// Returns each node that's wanted and carries the convention to the consumer, nearest first.
+fn sources_of(
+  job: Job,
+  convention: Convention,
+  outlook: Outlook,
+  network: Network,
+  consumer: Size,
+  is_wanted: pure fn(Node) -> Bool,
+) -> List<Node> {
+  proved require is_network_of(job, convention, outlook, network)
+  proved require consumer < job.steps.size
+    and roles_of(job.steps[consumer], convention, outlook).depends
+  claim every source in result {
+    is_wanted(source) and Trace { convention, outlook, source, consumer }.has_route(job)
+  }
+
+  claim every route: Route {
+    if carries(job, convention, outlook, route)
+        and route[route.size - 1] == :step(consumer)
+        and is_wanted(route[0]) {
+      result.has(route[0])
+    }
+  }
+
+  found = network.sources_of(consumer, number => is_wanted(nodes.numbered(job, number)))
+  prove every numbers: NumberedRoute {
+    if network.is_route(numbers, consumer) and numbers[0] != consumer {
+      Trace { convention, outlook, source: nodes.numbered(job, numbers[0]), consumer }.has_route(
+        job
+      )
+    }
+  } by {
+    is_a_route(
+      job,
+      Trace { convention, outlook, source: nodes.numbered(job, numbers[0]), consumer },
+      numbers.map(number => nodes.numbered(job, number)),
+    )
+  }
+
+  prove every route: Route {
+    if carries(job, convention, outlook, route) and route[route.size - 1] == :step(consumer) {
+      network.has_route(route[0].number_in(job), consumer)
+    }
+  } by {
+    is_numbered_route(network, route.map(node => node.number_in(job)), consumer)
+  }
+
+  found.map(number => nodes.numbered(job, number))
+}
+
+proof fn is_a_route(job: Job, trace: Trace, route: Route) {
+  require trace.may_follow(job, route)
+  claim trace.has_route(job)
+}
+
+proof fn is_numbered_route(network: Network, numbers: NumberedRoute, goal: Size) {
+  require network.is_route(numbers, goal)
+  claim network.has_route(numbers[0], goal)
 }
 
 spec fn are_routes_of(job: Job, traces: [Trace], routes: [Route]) -> Bool {
@@ -309,29 +382,42 @@ spec fn are_routes_of(job: Job, traces: [Trace], routes: [Route]) -> Bool {
   }
 }
 
-// Finds a shortest route for each trace. Those in a row that have one consumer share a search.
+// Finds a shortest route for each trace. Traces in a row share a network if they can.
 pub fn routes_of(job: Job, traces: [Trace]) -> List<Route> {
   claim result.size == traces.size and are_routes_of(job, traces, result)
 
   var routes = List<Route>()
-  while routes.size < traces.size {
-    invariant routes.size <= traces.size and are_routes_of(job, traces, routes)
+  runs = traces.chunks_by(trace => (trace.convention, trace.outlook))
+  for at, run in runs {
+    invariant traces[routes.size..] == runs[at..].flat_map(each => each)
+    invariant are_routes_of(job, traces, routes)
 
-    Trace { convention, outlook, .. } = traces[routes.size]
-    network = network_of(job, convention, outlook)
-    while traces.get(routes.size) is some(first)
-        and (first.convention, first.outlook) == (convention, outlook) {
-      routes += network.routes_to(first.consumer, leading_sources(traces[routes.size..]))
-    }
+    routes += routes_in(job, run[0].convention, run[0].outlook, run)
   }
 
   routes
 }
 
-// The sources of the first trace, and of those straight after it that differ in nothing else.
-fn leading_sources(traces: [Trace]) -> List<Size> {
-  end = traces.find_where(trace => trace != Trace { ..traces[0], source: trace.source })
-  traces[..end else traces.size].map(trace => trace.source)
+// Traces in a row that have one consumer share a search.
+fn routes_in(job: Job, convention: Convention, outlook: Outlook, traces: [Trace]) -> List<Route> {
+  proved require every trace in traces {
+    trace.convention == convention and trace.outlook == outlook
+  }
+
+  claim result.size == traces.size and are_routes_of(job, traces, result)
+
+  network = network_of(job, convention, outlook)
+  var routes = List<Route>()
+  runs = traces.chunks_by(trace => trace.consumer)
+  for at, run in runs {
+    invariant traces[routes.size..] == runs[at..].flat_map(each => each)
+    invariant are_routes_of(job, traces, routes)
+
+    found = network.routes_to(run[0].consumer, run.map(trace => trace.source.number_in(job)))
+    routes += found.map(numbers => numbers.map(number => nodes.numbered(job, number)))
+  }
+
+  routes
 }
 
 pub fn agreement_of(a: Step, b: Step, convention: Convention) -> Agreement {
@@ -387,34 +473,55 @@ fn receivers_of(
   ends.map(end => end.step)
 }
 
-fn network_of(job: Job, convention: Convention, outlook: Outlook) -> Network {
-  claim every from: Int {
-    every to: Int {
-      result.feeds(from, to) == sends(job, convention, outlook, from, to, job.channels.size)
+// The network has just the job's nodes, and the ways that the convention may go between them.
+spec fn is_network_of(
+  job: Job,
+  convention: Convention,
+  outlook: Outlook,
+  network: Network,
+) -> Bool {
+  has_links(job, convention, outlook, network, job.channels.size) and every number: Size {
+    network.lets_through(number) == preserves(job, convention, outlook, nodes.numbered(job, number))
+  }
+}
+
+// It has the links of the first `count` channels, and no others.
+spec fn has_links(
+  job: Job,
+  convention: Convention,
+  outlook: Outlook,
+  network: Network,
+  count: Int,
+) -> Bool {
+  every from: Size {
+    every to: Size {
+      network.feeds(from, to) == sends(
+        job,
+        convention,
+        outlook,
+        nodes.numbered(job, from),
+        nodes.numbered(job, to),
+        count,
+      )
     }
   }
+}
 
-  claim every node: Int {
-    result.lets_through(node) == preserves(job, convention, outlook, node)
-  }
+fn network_of(job: Job, convention: Convention, outlook: Outlook) -> Network {
+  claim is_network_of(job, convention, outlook, result)
 
-  first = job.steps.size
-  passes = List.filled_by(first + job.channels.size, node => {
-    if node >= first { return true }
-    roles = roles_of(job.steps[node], convention, outlook)
+  passes = List.filled_by(job.steps.size + job.channels.size, number => {
+    step = nodes.numbered(job, number).step_in(job) else return true
+    roles = roles_of(step, convention, outlook)
     roles.preserves or roles.relays
   })
 
   var network = Network { feeders: List.filled(passes.size, List<Size>()), passes }
   for index, channel in job.channels {
-    invariant every from: Int {
-      every to: Int {
-        network.feeds(from, to) == sends(job, convention, outlook, from, to, index)
-      }
-    }
+    invariant has_links(job, convention, outlook, network, index)
 
     network.add_hub(
-      first + index,
+      Node.channel(index).number_in(job),
       steps_at(channel.writers, outlook),
       receivers_of(job, convention, outlook, channel),
     )

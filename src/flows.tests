@@ -3,7 +3,7 @@ import ./sample_jobs { job_of, pipeline, process, reads, writes }
 // Shows each trace as its convention and the commands along it.
 fn outline(job: Job, traces: [Trace]) -> List<Text> {
   traces.map(trace => {
-    names = routes_of(job, [trace])[0].filter_map(node => job.steps.get(node)?.process.command)
+    names = routes_of(job, [trace])[0].filter_map(node => node.step_in(job)?.process.command)
     "{trace.convention.name}: {names.join(" ")}"
   })
 }
@@ -45,7 +45,11 @@ test "every producer is traced to every consumer of a shared file" {
     process(3, "join", "C", [reads(3, 7, :file)]),
     process(4, "join", "de", [reads(3, 7, :file)]),
   ])
-  expect routes_of(job, mismatches(job)) == [[0, 4, 2], [1, 4, 2], [0, 4, 3]]
+  expect routes_of(job, mismatches(job)) == [
+    [:step(0), :channel(0), :step(2)],
+    [:step(1), :channel(0), :step(2)],
+    [:step(0), :channel(0), :step(3)],
+  ]
 }
 
 test "steps that only write to the same log aren't connected" {

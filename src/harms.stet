@@ -5,8 +5,8 @@ import ./commands { Listing, Roles, Table }
 import ./conventions { Convention, Meaning }
 import ./findings
 import ./jobs { Descriptor, FileId, Process }
-import ./routes { Route }
 import ./flows
+import ./nodes { Route }
 import ./zones
 
 spec fn roles_in(listing: Listing, convention: Convention) -> Roles {
@@ -40,7 +40,8 @@ pub proof fn neighbors_that_disagree_are_named(
     and given != wanted
 
   claim if jobs.connect(processes, known) returns job and findings.examine(job) returns found {
-    found.verdict == :mismatch and flows.is_traced(found.mismatches, convention, producer, consumer)
+    found.verdict == :mismatch
+      and flows.is_traced(found.mismatches, convention, :step(producer), :step(consumer))
   }
 
   if jobs.connect(processes, known) returns job {
@@ -48,7 +49,7 @@ pub proof fn neighbors_that_disagree_are_named(
     at = job.channels.find_where(channel => channel.file == input.file) else return
     prove any end in job.channels[at].writers { end.step == producer and not end.may_be_unused }
     prove any end in job.channels[at].readers { end.step == consumer and not end.may_be_unused }
-    route: Route = [producer, job.steps.size + at, consumer]
+    route: Route = [:step(producer), :channel(at), :step(consumer)]
     prove flows.is_mismatch(job, convention, route)
   }
 }
@@ -92,7 +93,7 @@ pub proof fn a_hidden_writer_is_never_clean(
 
     prove job.channels[at].ends(:writes).first() is none
     prove any end in job.channels[at].readers { end.step == consumer }
-    route: Route = [job.steps.size + at, consumer]
+    route: Route = [:channel(at), :step(consumer)]
     prove flows.is_outside_input(job, convention, route)
   }
 }
@@ -134,7 +135,7 @@ pub proof fn a_shell_hides_no_writer(
     prove any end in job.channels[into].readers { end.step == shell and end.descriptor == 0 }
     prove any end in job.channels[out_of].writers { end.step == shell }
     prove any end in job.channels[out_of].readers { end.step == consumer }
-    route: Route = [job.steps.size + into, shell, job.steps.size + out_of, consumer]
+    route: Route = [:channel(into), :step(shell), :channel(out_of), :step(consumer)]
     prove flows.is_outside_input(job, convention, route)
   }
 }

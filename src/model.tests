@@ -5,7 +5,7 @@ import ./conventions { Convention, PerConvention }
 import ./findings
 import ./flows { Trace }
 import ./jobs { Descriptor, Process }
-import ./sample_jobs { process, reads, supplied_table, writes }
+import ./sample_jobs { process, reads, steps_at_ends, supplied_table, writes }
 
 type Pipe = a | b | c | d
 
@@ -122,10 +122,7 @@ fn examine(stages: [Stage], convention: Convention) -> findings.Findings {
 }
 
 fn pairs_of(traces: [Trace], convention: Convention) -> List<(Int, Int)> {
-  traces
-    .filter(trace => trace.convention == convention)
-    .map(trace => (Int(trace.source), Int(trace.consumer)))
-    .sorted()
+  traces.filter(trace => trace.convention == convention).map(trace => steps_at_ends(trace)).sorted()
 }
 
 fn compare_with_model(stages: [Stage], convention: Convention) {

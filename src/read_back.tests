@@ -5,6 +5,7 @@ import ./drawn_jobs { DrawnJob, processes_of }
 import ./findings
 import ./flows { Trace }
 import ./jobs { Descriptor, Job, Process }
+import ./nodes { Node }
 import ./report
 import ./sample_jobs { job_of }
 
@@ -18,9 +19,17 @@ fn title_of(convention: Convention) -> Str {
 
 fn label_of(process: Process) -> Text { "{process.command}[{process.pid}]" }
 
-fn label_at(job: Job, node: Size) -> Text { label_of(job.steps[node].process) }
+fn process_at(job: Job, node: Node) -> Process {
+  :step(at) = node else panic("it's a step")
+  job.steps[at].process
+}
 
-fn file_at(job: Job, node: Size) -> Text { job.channels[node - job.steps.size].name }
+fn label_at(job: Job, node: Node) -> Text { label_of(process_at(job, node)) }
+
+fn file_at(job: Job, node: Node) -> Text {
+  :channel(at) = node else panic("it's a channel")
+  job.channels[at].name
+}
 
 // The descriptors by which a process reads or writes the file.
 fn open_on(process: Process, file: Str, writes: Bool) -> List<Descriptor> {
@@ -33,8 +42,8 @@ fn open_on(process: Process, file: Str, writes: Bool) -> List<Descriptor> {
 
 // What the report may call the step's end of the file. An inherited descriptor only comes into it
 // if there's no other, and a shell's input is always its standard input.
-fn names_for_end(job: Job, node: Size, file: Str, writes: Bool) -> List<Text> {
-  process = job.steps[node].process
+fn names_for_end(job: Job, node: Node, file: Str, writes: Bool) -> List<Text> {
+  process = process_at(job, node)
   if process.command == "bash" and not writes { return ["fd 0"] }
   open = open_on(process, file, writes)
   own = open.filter(each => each.number <= 2 or process.parent == 1)
@@ -42,8 +51,8 @@ fn names_for_end(job: Job, node: Size, file: Str, writes: Bool) -> List<Text> {
   open.map(each => "fd {each.number} (inherited, and may be unused)")
 }
 
-fn step_line(job: Job, trace: Trace, route: [Size], at: Size) -> Text {
-  process = job.steps[route[at]].process
+fn step_line(job: Job, trace: Trace, route: [Node], at: Size) -> Text {
+  process = process_at(job, route[at])
   setting = process.choices.of(trace.convention).origin
   (is_first, is_last) = (at == 0, at == route.size - 1)
   role = match (process.command[..], is_first, is_last) {
@@ -63,7 +72,7 @@ fn check_route(job: Job, trace: Trace, lines: [Text]) {
   route = flows.routes_of(job, [trace])[0]
   expect lines.size == route.size
   for at, node in route {
-    if node < job.steps.size {
+    if node is :step(_) {
       expect lines[at] == step_line(job, trace, route, at)
       continue
     }
@@ -80,10 +89,10 @@ fn check_route(job: Job, trace: Trace, lines: [Text]) {
 }
 
 fn check_clash(job: Job, label: Str, trace: Trace, section: [Text]) {
-  ends = [trace.source, trace.consumer]
+  ends = [trace.source, :step(trace.consumer)]
   between = ends.map(end => label_at(job, end)).join(" to ")
   expect section[0] == "{label} in {title_of(trace.convention)}: {between}"
-  if ends.any(end => job.steps[end].process.choices.of(trace.convention).meaning == :unknown) {
+  if ends.any(end => process_at(job, end).choices.of(trace.convention).meaning == :unknown) {
     expect section[section.size - 1] == "  These two settings can't be compared."
     check_route(job, trace, section[1..section.size - 1])
   } else {
@@ -135,7 +144,7 @@ test "the report has every finding, with the right steps and descriptors, and no
 
   for trace in found.unseen_writers {
     section = next(edit sections)
-    consumer = label_at(job, trace.consumer)
+    consumer = label_at(job, :step(trace.consumer))
     expect section[0]
       == "UNCERTAIN {title_of(trace.convention)}: {consumer} depends on a writer that can't be seen"
     check_route(job, trace, section[1..])
@@ -151,7 +160,7 @@ test "the report has every finding, with the right steps and descriptors, and no
     edit sections,
     "Not checked, since no running step writes them",
     found.input_files.map(trace => {
-      consumer = label_at(job, trace.consumer)
+      consumer = label_at(job, :step(trace.consumer))
       "{file_at(job, trace.source)}: {consumer} depends on its {title_of(trace.convention)}"
     }),
   )

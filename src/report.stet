@@ -5,8 +5,8 @@ import ./conventions { Choice, Convention }
 import ./findings { Findings }
 import ./flows { Trace }
 import ./jobs { Channel, End, Job, Lapse, Step, Trouble }
+import ./nodes { Node, Route }
 import ./repeats { Group }
-import ./routes { Route }
 
 // A brief report has no steps or connections, and says a repeated finding once.
 pub type Detail = full | brief
@@ -108,10 +108,10 @@ fn party_of(step: Step, convention: Convention) -> Party {
 fn likeness_of(job: Job, trace: Trace) -> Likeness {
   // So no finding is counted under one in another convention, or with other commands or settings.
   claim result.convention == trace.convention
-  claim (result.producer is none) == (trace.source >= job.steps.size)
-  claim if result.producer is some(producer) {
-    producer.command == command_of(job.steps[trace.source])
-      and producer.setting.meaning == job.steps[trace.source].meaning(trace.convention)
+  claim (result.producer is none) == (trace.source is :channel(_))
+  claim if result.producer is some(producer) and trace.source is :step(at) {
+    producer.command == command_of(job.steps[at])
+      and producer.setting.meaning == job.steps[at].meaning(trace.convention)
   }
 
   claim result.consumer.command == command_of(job.steps[trace.consumer])
@@ -120,7 +120,7 @@ fn likeness_of(job: Job, trace: Trace) -> Likeness {
   convention = trace.convention
   Likeness {
     convention,
-    producer: job.steps.get(trace.source).map(step => party_of(step, convention)),
+    producer: trace.source.step_in(job).map(step => party_of(step, convention)),
     consumer: party_of(job.steps[trace.consumer], convention),
   }
 }
@@ -141,7 +141,8 @@ fn trace_sections(
 }
 
 fn clash_section(job: Job, label: Str, trace: Trace, route: Route) -> Text {
-  (producer, consumer) = (job.steps[trace.source], job.steps[trace.consumer])
+  producer = trace.source.step_in(job) else panic("a mismatch begins at a step")
+  consumer = job.steps[trace.consumer]
   heading = "{label} in {trace.convention.title}: {name_of(producer)} to {name_of(consumer)}"
   var lines = route_lines(job, trace.convention, route)
   if flows.agreement_of(producer, consumer, trace.convention) == :unsure {
@@ -158,17 +159,13 @@ fn unseen_writer_section(job: Job, trace: Trace, route: Route) -> Text {
 }
 
 fn route_lines(job: Job, convention: Convention, route: Route) -> List<Text> {
-  List.filled_by(route.size, at => {
-    if route[at] < job.steps.size {
-      step_line(job, convention, route, at)
-    } else {
-      channel_line(job, route, at)
-    }
+  List.filled_by(route.size, at => match route[at] {
+    :step(step) => step_line(job.steps[step], convention, route, at)
+    :channel(channel) => channel_line(job.channels[channel], route, at)
   })
 }
 
-fn step_line(job: Job, convention: Convention, route: Route, at: Size) -> Text {
-  step = job.steps[route[at]]
+fn step_line(step: Step, convention: Convention, route: Route, at: Size) -> Text {
   setting = origin_of(step, convention)
   (role, possible_role) = if at == 0 {
     ("produces it with {setting}", "may produce it with {setting}")
@@ -182,15 +179,14 @@ fn step_line(job: Job, convention: Convention, route: Route, at: Size) -> Text {
   "{name_of(step)} {if row.roles.of(convention).relays { possible_role } else { role }}"
 }
 
-fn channel_line(job: Job, route: Route, at: Size) -> Text {
-  channel = job.channels[route[at] - job.steps.size]
+fn channel_line(channel: Channel, route: Route, at: Size) -> Text {
   writer = if at == 0 { "?" } else { descriptor_of(channel.writers, route[at - 1]) }
   "  {writer} -> {channel.name} -> {descriptor_of(channel.readers, route[at + 1])}"
 }
 
-fn descriptor_of(ends: [End], step: Size) -> Text {
+fn descriptor_of(ends: [End], step: Node) -> Text {
   // A shell's input is its lowest descriptor, which a watch may have seen last.
-  own = ends.filter(end => end.step == step).sorted_by(end => end.descriptor)
+  own = ends.filter(end => step == :step(end.step)).sorted_by(end => end.descriptor)
   end = own.first_where(end => end.is_certain()) else own[0]
   var text = "fd {end.descriptor}"
   if end.may_be_unused { text.add(" (inherited, and may be unused)") }
@@ -252,7 +248,7 @@ fn input_files_section(job: Job, traces: [Trace], detail: Detail) -> Text {
 }
 
 fn input_file_item(job: Job, trace: Trace) -> Item {
-  file = job.channels[trace.source - job.steps.size].name
+  file = trace.source.channel_in(job)?.name else panic("an input begins at a channel")
   consumer = job.steps[trace.consumer]
   need = "depends on its {trace.convention.title}"
   Item {

@@ -9,7 +9,7 @@ pub data Network {
 }
 
 // The nodes that data visits, in order.
-pub type Route = List<Size>
+pub type NumberedRoute = List<Size>
 
 // Data can move from one node straight to the other.
 pub spec fn Network.feeds(self, from: Int, to: Int) -> Bool {
@@ -44,18 +44,18 @@ pub fn Network.add_hub(edit self, hub: Size, senders: [Size], receivers: [Size])
 }
 
 pub spec fn Network.has_route(self, start: Int, goal: Int) -> Bool {
-  any route: Route { @is_route(route, goal) and route[0] == start }
+  any route: NumberedRoute { @is_route(route, goal) and route[0] == start }
 }
 
 // Returns each other node that's wanted and has a route to `goal`, nearest first.
 pub fn Network.sources_of(self, goal: Size, is_wanted: pure fn(Size) -> Bool) -> List<Size> {
   claim every node in result { @has_route(node, goal) and node != goal and is_wanted(node) }
-  claim every route: Route {
+  claim every route: NumberedRoute {
     if @is_route(route, goal) and route[0] != goal and is_wanted(route[0]) { result.has(route[0]) }
   }
 
   search = @search_from(goal)
-  prove every route: Route {
+  prove every route: NumberedRoute {
     if @is_route(route, goal) { search.reached.has(route[0]) }
   } by {
     no_route_is_missed(self, search.next, route, goal, 0)
@@ -65,7 +65,7 @@ pub fn Network.sources_of(self, goal: Size, is_wanted: pure fn(Size) -> Bool) ->
 }
 
 // Returns a shortest route to `goal` from each of `starts`, which must all have one.
-pub fn Network.routes_to(self, goal: Size, starts: [Size]) -> List<Route> {
+pub fn Network.routes_to(self, goal: Size, starts: [Size]) -> List<NumberedRoute> {
   claim result.size == starts.size
   claim every at, route in result { @is_route(route, goal) and route[0] == starts[at] }
 
@@ -108,9 +108,9 @@ spec fn Network.is_exhausted(self, next: [Size?], goal: Int) -> Bool {
   }
 }
 
-// It has a route that's no longer than this list, which is how a proof knows that one fits a Route.
+// It has a route that's no longer than this list, so a proof knows that one fits a NumberedRoute.
 spec fn Network.has_route_within(self, start: Int, goal: Int, reached: [Size]) -> Bool {
-  any route: Route {
+  any route: NumberedRoute {
     @is_route(route, goal) and route[0] == start and route.size <= reached.size
   }
 }
@@ -158,11 +158,11 @@ fn Network.search_from(self, goal: Size) -> Search {
   Search { reached, next }
 }
 
-fn Network.route_from(self, next: [Size?], start: Size, goal: Size) -> Route {
+fn Network.route_from(self, next: [Size?], start: Size, goal: Size) -> NumberedRoute {
   proved require @points_onward(next, goal)
   claim @is_route(result, goal) and result[0] == start
 
-  var route: Route = [start], node = start
+  var route: NumberedRoute = [start], node = start
   while node != goal {
     node = next[node] else panic("a route only visits nodes that were reached")
     route.push(node)
@@ -180,7 +180,7 @@ proof fn no_route_is_missed(network: Network, next: [Size?], route: [Size], goal
   if at + 1 < route.size { no_route_is_missed(network, next, route, goal, at + 1) }
 }
 
-proof fn is_a_start(network: Network, route: Route, goal: Int, reached: List<Size>) {
+proof fn is_a_start(network: Network, route: NumberedRoute, goal: Int, reached: List<Size>) {
   require network.is_route(route, goal), route.size <= reached.size
   claim network.has_route_within(route[0], goal, reached)
 }
@@ -196,7 +196,7 @@ proof fn a_feeder_has_a_route(
   require network.feeds(feeder, node), node == goal or network.lets_through(node)
   claim network.has_route_within(feeder, goal, reached)
 
-  prove every route: Route {
+  prove every route: NumberedRoute {
     if network.is_route(route, goal) and route[0] == node and route.size < reached.size {
       network.has_route_within(feeder, goal, reached)
     }

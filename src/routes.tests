@@ -4,7 +4,11 @@ fn network_of(edges: [(Size, Size)], blocked: [Size] = []) -> Network {
   Network { feeders, passes: List.filled_by(5, node => not blocked.has(node)) }
 }
 
-fn Network.wanted_routes_to(self, goal: Size, is_wanted: pure fn(Size) -> Bool) -> List<Route> {
+fn Network.wanted_routes_to(
+  self,
+  goal: Size,
+  is_wanted: pure fn(Size) -> Bool,
+) -> List<NumberedRoute> {
   @routes_to(goal, @sources_of(goal, is_wanted))
 }
 

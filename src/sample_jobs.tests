@@ -2,6 +2,7 @@
 import ./commands { Table }
 import ./conventions { Choice, Meaning, PerConvention }
 import ./environment { Environment }
+import ./flows { Trace }
 import ./jobs { Descriptor, FileId, Job, Kind, Process }
 
 pub const sample_table = """
@@ -67,3 +68,9 @@ pub fn processes_in(pipelines: [Stages]) -> List<Process> {
 }
 
 pub fn pipeline(stages: Stages) -> Job { job_of(processes_in([stages])) }
+
+// The positions of a mismatch's producer and consumer.
+pub fn steps_at_ends(trace: Trace) -> (Int, Int) {
+  :step(producer) = trace.source else panic("a mismatch begins at a step")
+  (producer, trace.consumer)
+}

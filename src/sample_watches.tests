@@ -17,7 +17,7 @@ pub fn outline(looks: [List<Process>]) -> List<Text> {
 
 fn lines(job: Job, label: Str, traces: [Trace]) -> List<Text> {
   flows.routes_of(job, traces).map(route => {
-    pids = route.filter_map(node => job.steps.get(node)?.process.pid)
+    pids = route.filter_map(node => node.step_in(job)?.process.pid)
     "{label} {pids.map(pid => "{pid}").join(" ")}"
   })
 }

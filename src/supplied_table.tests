@@ -18,7 +18,7 @@ fn known() -> Table {
 
 // The conventions whose mismatches are traced from one step to the other.
 fn traced(traces: [Trace], from: Size, to: Size) -> Text {
-  between = traces.filter(trace => trace.source == from and trace.consumer == to)
+  between = traces.filter(trace => trace.source == :step(from) and trace.consumer == to)
   between.map(trace => Text(trace.convention.name)).join(" ")
 }
 

@@ -1,7 +1,7 @@
 import ./findings
 import ./jobs { Descriptor, Process }
 import ./report
-import ./sample_jobs { process, reads, reads_and_writes, sample_table, writes }
+import ./sample_jobs { process, reads, reads_and_writes, sample_table, steps_at_ends, writes }
 import ./sample_looks { instant_of, look_at, time_of, watched }
 import ./sample_watches { file, join, modified_after, outline, second_sort, sort }
 
@@ -125,7 +125,7 @@ test "steps that each read what all before them wrote aren't listed for each pai
   pairs = 1000 * 1001 / 2
   expect job.channels.sum(channel => channel.writers.size * channel.readers.size) == pairs
   expect job.channels.sum(channel => channel.writers.size + channel.readers.size) < pairs / 10
-  expect findings.examine(job).mismatches.map(trace => (Int(trace.source), Int(trace.consumer)))
+  expect findings.examine(job).mismatches.map(trace => steps_at_ends(trace))
     == List.filled_by(650, at => (700, 701 + 2 * at))
 }
 

@@ -6,7 +6,7 @@ import ./commands
 import ./findings { Findings }
 import ./flows { Trace }
 import ./jobs { Descriptor, Kind }
-import ./sample_jobs { process, reads, writes }
+import ./sample_jobs { process, reads, steps_at_ends, writes }
 import ./sample_looks { look_at, time_of }
 import ./timelines { Timeline }
 
@@ -156,10 +156,10 @@ fn Story.watched(self) -> Findings {
 }
 
 fn pairs_of(traces: [Trace]) -> List<(Int, Int)> {
-  traces.map(trace => (Int(trace.source), Int(trace.consumer))).sorted()
+  traces.map(trace => steps_at_ends(trace)).sorted()
 }
 
-fn consumers_of(traces: [Trace]) -> List<Int> { pairs_of(traces).map(pair => pair.1).sorted() }
+fn consumers_of(traces: [Trace]) -> List<Int> { traces.map(trace => Int(trace.consumer)).sorted() }
 
 fn compare_with_model(story: Story) {
   steps = [0, 1, 2, 3]
