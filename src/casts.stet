@@ -1,6 +1,6 @@
 // Works out which step each process is at each look of a watch, and what that step has open.
 import ./commands { Table }
-import ./jobs { Descriptor, End, FileId, Process, Step }
+import ./jobs { Descriptor, End, FileId, Held, Process, Step }
 import ./looks { Image, Look, Sighting }
 import ./process_tree { Identity }
 import ./scratch_files
@@ -26,7 +26,7 @@ pub fn Cast.new() -> Cast { Cast {} }
 
 // Adds the steps that `look` is the first to see, but for those that the look after it replaces.
 pub fn Cast.take_in(edit self, look: Look, next: read Look?, known: Table) -> Snapshot {
-  held = jobs.held_by(look.sightings.filter_map((_, sighting) => copy sighting.process()))
+  held = look.held()
   let_off = @startups.let_off(look, next)
   var earlier = replace(edit @current, Map()), snapshot = Snapshot { time: look.ended.date }
   for identity, sighting in look.sightings {
@@ -82,7 +82,7 @@ fn step_of(process: Process, known: Table) -> Step {
 }
 
 // What the step has open now. `held` is what all of the look's processes have open.
-fn Current.holds_of(self, process: Process, held: Set<(Int, Int, FileId)>) -> Holds {
+fn Current.holds_of(self, process: Process, held: Held) -> Holds {
   Map.of(process.descriptors, descriptor => {
     before = @holds.get(key_of(descriptor))
 

@@ -277,7 +277,11 @@ pub fn Listing.row(self) -> read Row? {
   if self is :listed(row) { row } else { none }
 }
 
-pub fn Row.title(self) -> Text { ([@command] + @arguments).join(" ") }
+pub fn Row.title(self) -> Text {
+  var title = @command
+  for word in @arguments { title.add(" {word}") }
+  title
+}
 
 pub fn file_name(path: Str) -> Str {
   (before, after) = path.cut_last('/')

@@ -133,8 +133,9 @@ pub fn examine(job: Job) -> Findings {
   }
 
   mismatches = flows.mismatches(job)
-  certain = Set.of(mismatches.map(trace => ends_of(trace)))
-  doubts = flows.possible_mismatches(job).filter(trace => not certain.has(ends_of(trace)))
+  certain = Set.of(mismatches)
+  doubts = flows.possible_mismatches(job)
+    .filter(trace => not certain.has(Trace { ..trace, outlook: :certain }))
   inputs = flows.outside_inputs(job)
   unseen_writers = inputs.filter(trace => not starts_at_input_file(job, trace))
   input_files = inputs.filter(trace => starts_at_input_file(job, trace))
@@ -155,10 +156,6 @@ pub fn examine(job: Job) -> Findings {
 }
 
 fn is_understood(step: Step) -> Bool { step.listing is :listed(_) and step.process.trouble is none }
-
-fn ends_of(trace: Trace) -> (Convention, Node, Size) {
-  (trace.convention, trace.source, trace.consumer)
-}
 
 fn starts_at_input_file(job: Job, trace: Trace) -> Bool {
   trace.source.channel_in(job)?.outside == :input_file

@@ -20,7 +20,12 @@ test "an unknown command may produce, preserve or depend on a convention" {
   )
   found = examine(pipeline(stages))
   expect found.verdict == :uncertain
-  expect found.doubts.any(trace => ends_of(trace) == (:order, :step(0), stages.size - 1))
+  expect found.doubts.has(Trace {
+    convention: :order,
+    outlook: :possible,
+    source: :step(0),
+    consumer: stages.size - 1,
+  })
 }
 
 test "an unknown command isn't harmless, even if it agrees or stands alone" {

@@ -181,7 +181,7 @@ pub spec fn is_traced(traces: [Trace], convention: Convention, from: Node, to: N
 
 // Traces each producer to each step that depends on the convention and has another setting.
 pub fn mismatches(job: Job) -> List<Trace> {
-  claim every trace in result { trace.shows_mismatch(job) }
+  claim every trace in result { trace.outlook == :certain and trace.shows_mismatch(job) }
   claim every convention: Convention {
     every route: Route {
       if is_mismatch(job, convention, route) {

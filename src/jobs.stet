@@ -215,16 +215,18 @@ pub fn connect(processes: [Process], known: Table) -> Job {
   Job { steps, channels }
 }
 
-pub fn held_by(processes: [Process]) -> Set<(Int, Int, FileId)> {
+// What some processes have open, as a pid, a descriptor's number and its file.
+pub type Held = Set<(Int, Int, FileId)>
+
+pub fn Process.add_to(self, edit held: Held) {
+  for descriptor in @descriptors { held.add((@pid, descriptor.number, descriptor.file)) }
+}
+
+fn held_by(processes: [Process]) -> Held {
   claim every key: (Int, Int, FileId) { result.has(key) == holds(processes, key.0, key.1, key.2) }
 
-  var held = Set<(Int, Int, FileId)>()
-  for process in processes {
-    for descriptor in process.descriptors {
-      held.add((process.pid, descriptor.number, descriptor.file))
-    }
-  }
-
+  var held = Held()
+  for process in processes { process.add_to(edit held) }
   held
 }
 
@@ -295,7 +297,7 @@ pub fn Descriptor.is_output(self) -> Bool {
 }
 
 // `held` is what all of the job's processes have open.
-pub fn Descriptor.may_be_unused(self, process: Process, held: Set<(Int, Int, FileId)>) -> Bool {
+pub fn Descriptor.may_be_unused(self, process: Process, held: Held) -> Bool {
   held.has((process.parent, @number, @file)) and not process.was_told_of(self)
 }
 

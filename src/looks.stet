@@ -1,6 +1,6 @@
 // What a watch sees of each process at one look.
 import ./instants { Instant }
-import ./jobs { Process }
+import ./jobs { Held, Process }
 import ./process_tree { Identity }
 
 // What an exec, or another process taking the same pid, would change.
@@ -28,4 +28,13 @@ pub data Look {
   began: Instant,
   ended: Instant,
   sightings: Map<Identity, Sighting>,
+}
+
+pub fn Look.held(self) -> Held {
+  var held = Held()
+  for _, sighting in @sightings {
+    if sighting.process() is some(process) { process.add_to(edit held) }
+  }
+
+  held
 }

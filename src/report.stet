@@ -33,7 +33,8 @@ pub fn text_of(job: Job, found: Findings, detail: Detail = :full) -> Text {
   sections.push(input_files_section(job, found.input_files, detail))
   sections += job.coverage.lapses().map(lapse_line)
   sections.push(verdict_line(job, found))
-  sections.filter(section => not section.is_empty()).join("\n")
+  sections.retain(section => not section.is_empty())
+  sections.join("\n")
 }
 
 // Commands, paths and settings are chosen by other processes, and mustn't be able to forge a line
