@@ -341,18 +341,16 @@ fn sources_of(
   }
 
   found = network.sources_of(consumer, number => is_wanted(nodes.numbered(job, number)))
+
+  // Each of the network's routes stands for one of the job's, and the other way around.
   prove every numbers: NumberedRoute {
     if network.is_route(numbers, consumer) and numbers[0] != consumer {
-      Trace { convention, outlook, source: nodes.numbered(job, numbers[0]), consumer }.has_route(
-        job
-      )
+      source = nodes.numbered(job, numbers[0])
+      Trace { convention, outlook, source, consumer }.has_route(job)
     }
   } by {
-    is_a_route(
-      job,
-      Trace { convention, outlook, source: nodes.numbered(job, numbers[0]), consumer },
-      numbers.map(number => nodes.numbered(job, number)),
-    )
+    trace = Trace { convention, outlook, source: nodes.numbered(job, numbers[0]), consumer }
+    is_a_route(job, trace, numbers.map(number => nodes.numbered(job, number)))
   }
 
   prove every route: Route {
@@ -366,6 +364,7 @@ fn sources_of(
   found.map(number => nodes.numbered(job, number))
 }
 
+// These two show the prover which route it is that exists.
 proof fn is_a_route(job: Job, trace: Trace, route: Route) {
   require trace.may_follow(job, route)
   claim trace.has_route(job)

@@ -207,9 +207,10 @@ fn list_section<T>(heading: Str, things: [T], detail: Detail, item_of: pure fn(T
 }
 
 fn uncertain_steps_section(job: Job, detail: Detail) -> Text {
-  items = job.steps.flat_map(
-    step => reasons_to_doubt(step).map(reason => uncertain_step_item(step, reason))
-  )
+  items = job.steps.flat_map(step => {
+    reasons_to_doubt(step).map(reason => uncertain_step_item(step, reason))
+  })
+
   list_section("UNCERTAIN steps", items, detail, item => item)
 }
 
