@@ -43,8 +43,8 @@
   picks a default codeset.
 - Encodings are compared by codeset, ignoring case and punctuation. C is ASCII, which differs from
   UTF-8. A locale that names no codeset, or is given as a path, is only known to agree with itself.
-- Without TZ, the zone is the process's /etc/localtime, or UTC if there's none. An empty TZ is UTC.
-  A name is looked up under TZDIR or /usr/share/zoneinfo, and otherwise read as a POSIX rule.
+- /etc/localtime is the process's own, and the zone is UTC if there's none. A name in TZ is looked
+  up under TZDIR or /usr/share/zoneinfo, and otherwise read as a POSIX rule.
 - Two zones agree if their offsets are the same from 1970 to 2100, so Europe/Berlin differs from
   Europe/Paris. A TZ that means nothing is only known to agree with itself.
 - A zone is unknown if its file can't be read or counts leap seconds, or if it's a link and the
@@ -66,14 +66,10 @@
   watch settles this when it first sees the descriptor, even if the parent then exits.
 - A writer that may be unused, or a reader's own two-way descriptor, doesn't account for what's
   read. In a watch, it does count as a second writer, and for a modification time.
-- At one look, a file that a step depends on, and that no running step writes, is listed as "not
-  checked" and leaves the result alone. A pipe or a socket whose writer can't be seen makes it
-  uncertain.
 
 ### The table
 - An unknown command may produce, preserve and depend on everything. It can only give a possible
-  mismatch. It makes the result uncertain even if it shares no data, so the job's shell needs a row
-  in the table too.
+  mismatch.
 - A row is an error if an earlier one hides it, by matching its words or by being one that they may
   match. So `sort -mu` or `sort -um` has to be above `sort -m`.
 - The spaces that a table mustn't have are Unicode's White_Space characters outside ASCII. A
@@ -102,7 +98,6 @@
   the file's latest spell of writing counts as a writer that can't be seen.
 
 ### The report
-- Each producer and consumer get one trace for each convention, along a shortest route.
 - A certain mismatch exits with 1, even if something else is uncertain. The report shows both.
 - The report shows no arguments but those in the table, and no variables but the ones that chose a
   setting. It replaces control characters.
